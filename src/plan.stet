@@ -1,0 +1,88 @@
+// What the planner decides: the route, and the trains that run on it. Times at stations and
+// conflicts are worked out from this, and are never stored.
+import unicode
+
+// The ranges are far beyond any real railway's. They're here to catch a slip of the finger.
+pub type Position = Int where 0 <= it <= 10_000_000  // meters along the line
+pub type LoopLength = Int where 0 <= it <= 10_000    // meters, or 0 for a station with no loop
+pub type TrainLength = Int where 1 <= it <= 10_000   // meters
+pub type Speed = Int where 1 <= it <= 600            // km/h
+pub type Priority = Int where 1 <= it <= 5           // 1 is the most important
+pub type TimeOfDay = Int where 0 <= it < 24 * 60     // minutes after midnight
+pub type StopMinutes = Int where 0 <= it <= 24 * 60
+
+pub type Name = Text where is_name(it), "must be printable text that isn't blank"
+
+fn is_name(text: Str) -> Bool {
+  not unicode.trim(text).is_empty() and not text.char_list().any(char => char.is_unsafe_to_print())
+}
+
+pub data Station { name: Name, position: Position, loop_length: LoopLength }
+
+// What a train does at one station. By default it runs through on the main line.
+pub data Call { minutes: StopMinutes = 0, in_loop: Bool = false }
+
+pub data Train {
+  name: Name,
+  origin: Size,
+  destination: Size,
+  // When it appears at its origin. It leaves after its stop there, if it has one.
+  start: TimeOfDay,
+  length: TrainLength,
+  speed: Speed,
+  priority: Priority,
+  // One for each station of the route, even those that the train doesn't reach.
+  calls: List<Call>,
+}
+
+// Whether the train runs down the chart, from the route's first station toward its last.
+pub fn Train.runs_down(self) -> Bool { @origin < @destination }
+
+pub fn Train.reaches(self, station: Int) -> Bool {
+  min(@origin, @destination) <= station <= max(@origin, @destination)
+}
+
+// Why a plan or a change can't be accepted, in words for the planner.
+pub data Refusal { reason: Text }
+
+pub fn refusal(reason: Str) -> Refusal { Refusal { reason } }
+
+// Trains are shared between versions of a plan, so that a long undo history stays small.
+pub type Plan { pub readonly stations: List<Station>, pub readonly trains: List<Frozen<Train>> }
+
+// Every plan is made here, so every plan has passed these checks.
+pub fn Plan.new(take stations: List<Station>, take trains: List<Frozen<Train>>) -> Plan {
+  check_route(stations)
+  check_unique("trains", trains.map(train => "{train.name}"))
+  for train in trains { check_train(train.value, stations.size) }
+  Plan { stations, trains }
+}
+
+fn check_route(stations: [Station]) {
+  if stations.size < 2 { fail refusal("A route needs at least two stations.") }
+  check_unique("stations", stations.map(station => "{station.name}"))
+  for at in 1..stations.size {
+    if stations[at].position <= stations[at - 1].position {
+      fail refusal("{stations[at].name} must be farther along than {stations[at - 1].name}.")
+    }
+  }
+}
+
+fn check_train(train: Train, station_count: Size) {
+  if max(train.origin, train.destination) >= station_count or train.calls.size != station_count {
+    fail refusal("{train.name} doesn't match the route's stations.")
+  }
+
+  if train.origin == train.destination {
+    fail refusal("{train.name} must end at a different station from where it starts.")
+  }
+}
+
+fn check_unique(kind: Str, names: [Text]) {
+  var seen = Set<Text>()
+  for name in names {
+    key = unicode.name_key(name)
+    if seen.has(key) { fail refusal("Two {kind} can't both be called {name}.") }
+    seen.add(key)
+  }
+}
