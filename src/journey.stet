@@ -1,0 +1,132 @@
+// When one train is where, and which pieces of track it holds meanwhile.
+import ./plan { Station, Train }
+
+// Counted from the midnight that begins the plan's day. A late train runs on past 24 * 60.
+pub type Minute = Int
+
+// The minutes from `first` to `last`. Both count, so a train that leaves a piece of track and one
+// that enters it must be at least a minute apart.
+pub data Span { first: Minute, last: Minute }
+
+pub fn Span.has(self, minute: Minute) -> Bool { @first <= minute <= @last }
+
+pub fn Span.overlap(self, other: Span) -> Span? {
+  claim every minute: Minute {
+    (@has(minute) and other.has(minute)) == (result is some(both) and both.has(minute))
+  }
+
+  claim if result is some(both) { both.first <= both.last }
+
+  both = Span { first: max(@first, other.first), last: min(@last, other.last) }
+  if both.first <= both.last { both } else { none }
+}
+
+// A piece of track that has room for one train. Each holds a station's index, and a stretch runs
+// from that station to the next.
+pub type Track = stretch(Size) | main_line(Size) | passing_loop(Size)
+
+pub fn Track.station(self) -> Size {
+  match self {
+    :stretch(station) | :main_line(station) | :passing_loop(station) => station
+  }
+}
+
+pub data Visit {
+  arrival: Minute,
+  departure: Minute,
+  in_loop: Bool,
+  // When its tail leaves the stretch that it came by.
+  cleared: Minute,
+} where arrival <= departure and arrival <= cleared
+
+pub data Journey {
+  // One for each station of the route, which is none where the train doesn't go.
+  visits: List<Visit?>,
+  runs_down: Bool,
+  // From its start until its tail is off the line.
+  span: Span,
+}
+
+pub fn Journey.of(stations: [Station], train: Train) -> Journey {
+  require train.calls.size == stations.size
+
+  // No part of the train's run is left out.
+  claim result.visits.size == stations.size and result.runs_down == train.runs_down()
+  claim every at in 0..stations.size { (result.visits[at] is not none) == train.reaches(at) }
+
+  arrivals = arrival_times(stations, train)
+  var visits = List<Visit?>()
+  for at in 0..stations.size {
+    visits.push(if train.reaches(at) { visit_of(stations, train, arrivals, at) } else { none })
+  }
+
+  ends = visits.filter_map(visit => visit.map(each => max(each.departure, each.cleared)))
+  last = ends.max() else panic("a train visits its origin")
+  Journey { visits, runs_down: train.runs_down(), span: Span { first: train.start, last } }
+}
+
+// When the train holds this track, if it ever does.
+pub fn Journey.hold(self, track: Track) -> Span? {
+  visit = try @visit(track.station())
+  stay = Span { first: visit.arrival, last: visit.departure }
+  match track {
+    :main_line(_) => if visit.in_loop { none } else { stay }
+    :passing_loop(_) => if visit.in_loop { stay } else { none }
+    :stretch(station) => {
+      lower = try @visit(station + 1)
+      if @runs_down {
+        Span { first: visit.departure, last: lower.cleared }
+      } else {
+        Span { first: lower.departure, last: visit.cleared }
+      }
+    }
+  }
+}
+
+pub fn Journey.visit(self, station: Int) -> Visit? {
+  if 0 <= station < @visits.size { @visits[station] } else { none }
+}
+
+fn visit_of(stations: [Station], train: Train, arrivals: [Minute], at: Int) -> Visit {
+  Visit {
+    arrival: arrivals[at],
+    departure: arrivals[at] + train.calls[at].minutes,
+    in_loop: train.calls[at].in_loop and stations[at].loop_length > 0,
+    cleared: clearing_time(stations, train, arrivals, at),
+  }
+}
+
+fn next_station(train: Train, at: Int) -> Int {
+  if train.runs_down() { at + 1 } else { at - 1 }
+}
+
+fn distance(stations: [Station], from: Int, to: Int) -> Int {
+  (stations[to].position - stations[from].position).abs()
+}
+
+// By station. Those that the train doesn't reach have no meaning.
+fn arrival_times(stations: [Station], train: Train) -> List<Minute> {
+  var arrivals = List.filled(stations.size, Int(train.start)), at = Int(train.origin)
+  while at != train.destination {
+    next = next_station(train, at)
+    running_time = (distance(stations, at, next) * 60).ceil_div(train.speed * 1000)
+    arrivals[next] = arrivals[at] + train.calls[at].minutes + running_time
+    at = next
+  }
+
+  arrivals
+}
+
+// A train that fits in a station leaves the stretch behind it as it arrives. A longer one hangs out
+// over that stretch until it has moved on by the difference, which may be some stations later.
+fn clearing_time(stations: [Station], train: Train, arrivals: [Minute], station: Int) -> Minute {
+  var overhang = train.length - stations[station].loop_length, at = station
+  if overhang <= 0 { return arrivals[station] }
+
+  while at != train.destination and overhang > distance(stations, at, next_station(train, at)) {
+    overhang -= distance(stations, at, next_station(train, at))
+    at = next_station(train, at)
+  }
+
+  arrivals[at] + train.calls[at].minutes + overhang * 60 / (train.speed * 1000)
+}
