@@ -37,3 +37,45 @@ pub fn railway(loops: [LoopLength], trains: [Train]) -> Plan {
     }),
   )
 }
+
+// What a generated railway is made from. The ranges are narrow so that trains often meet.
+pub type Stop = Int where 0 <= it <= 4
+
+pub data Sketch {
+  origin: Stop,
+  destination: Stop,
+  start: u8,
+  is_long: Bool,
+  is_slow: Bool,
+  priority: plan.Priority,
+  stop: (Stop, Stop, Bool),
+}
+
+pub table Loop | length: LoopLength {
+  long         | 800
+  short        | 300
+  missing      | 0
+}
+
+pub fn sketched(loops: [Loop; 5], sketches: [Sketch]) -> Plan {
+  var trains = List<Train>()
+  for at, sketch in sketches.first_items(8) {
+    destination = if sketch.destination == sketch.origin {
+      (sketch.origin + 4) % 5
+    } else {
+      sketch.destination
+    }
+
+    train = Train {
+      ..service("T{at}", sketch.origin, destination, Int(sketch.start) % 90),
+      length: if sketch.is_long { 700 } else { 200 },
+      speed: if sketch.is_slow { 35 } else { 60 },
+      priority: sketch.priority,
+    }
+
+    (station, minutes, in_loop) = sketch.stop
+    trains.push(stopping(train, station, minutes * 4, in_loop))
+  }
+
+  railway(loops.map(each => each.length), trains)
+}
