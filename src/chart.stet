@@ -1,0 +1,242 @@
+// The time and distance chart: time runs across, stations run down, and each train is a line.
+import extra/tui { Color, Frame, Style }
+import ./dots { Dots }
+import ./journey { Journey, Minute }
+import ./plan { Station }
+import ./schedule { Schedule }
+import ./viewport { Direction, Scale, Viewport }
+import ./words
+
+// The part of the chart that the planner is looking at, and what's selected in it.
+pub data Focus { train: Size = 0, station: Size = 0, middle: Minute, scale: Scale }
+
+// The first minute of a chart with this many columns.
+pub fn Focus.start(self, columns: Size) -> Minute {
+  max(@middle / @scale - columns / 2, 0) * @scale
+}
+
+// Red is kept for conflicts, and yellow for proposed waits.
+const train_colors: [u8] = [39, 77, 177, 44, 215, 105, 149, 212, 73, 180]
+
+pub fn train_color(train: Size) -> Color { :numbered(train_colors[train % train_colors.size]) }
+
+pub const alarm = Style { color: :numbered(231), background: :numbered(160), bold: true }
+const grid = Style { color: :numbered(239) }
+
+// The columns on the left that hold the stations' names and loops.
+pub fn margin(stations: [Station], columns: Size) -> Size {
+  longest = stations.map(station => tui.display_width(station.name)).max() else 0
+  min(longest + 8, columns / 3)
+}
+
+pub fn draw(edit frame: Frame, day: Schedule, focus: Focus) {
+  stations = day.plan.stations
+  left = margin(stations, frame.columns)
+  columns = viewport.Extent.of(frame.columns - left) else return
+  rows = viewport.Extent.of(frame.rows - 1) else return
+  view = Viewport {
+    columns,
+    rows,
+    start: focus.start(columns),
+    scale: focus.scale,
+    station_rows: viewport.station_rows(stations, rows, focus.station),
+  }
+
+  var dots = Dots.new(columns, rows)
+  for train, journey in day.journeys {
+    if train != focus.train {
+      trace_train(edit dots, view, journey.value, Style { color: train_color(train) })
+    }
+  }
+
+  if day.journeys.get(focus.train) is some(journey) {
+    trace_train(
+      edit dots,
+      view,
+      journey.value,
+      Style { color: train_color(focus.train), bold: true },
+      is_thick: true,
+    )
+  }
+
+  var plot = Frame.new((columns, rows))
+  draw_grid(edit plot, view)
+  dots.paint(edit plot)
+  draw_names(edit plot, view, dots, day, focus.train)
+
+  // Conflicts come last, so that nothing can cover them.
+  draw_conflicts(edit plot, view, dots, day)
+
+  draw_times(edit frame, view, left)
+  draw_stations(edit frame, view, left, stations, focus.station)
+  frame.put_frame(left, 1, plot)
+}
+
+// The columns that have a time written above them, which are far enough apart to read.
+fn ticks(view: Viewport) -> List<(Int, Minute)> {
+  step = [15, 30, 60, 120, 180, 360].first_where(each => each >= 9 * view.scale) else 720
+  var found = List<(Int, Minute)>(), minute = view.start.round_up(step)
+  while view.column(minute) < view.columns {
+    found.push((view.column(minute), minute))
+    minute += step
+  }
+
+  found
+}
+
+fn draw_times(edit frame: Frame, view: Viewport, left: Size) {
+  for (column, minute) in ticks(view) {
+    label = words.clock(minute)
+    if column + label.size <= view.columns {
+      frame.put(left + column, 0, label, Style { dim: true })
+    }
+  }
+}
+
+fn draw_grid(edit plot: Frame, view: Viewport) {
+  for (column, _) in ticks(view) {
+    for row in 0..view.rows { plot.put(column, row, "┊", grid) }
+  }
+
+  rule = "┈".repeat(view.columns)
+  for row in view.station_rows { plot.put(0, row, rule, grid) }
+}
+
+fn draw_stations(
+  edit frame: Frame,
+  view: Viewport,
+  left: Size,
+  stations: [Station],
+  selected: Size,
+) {
+  for at, station in stations {
+    row = view.station_rows[at]
+    if row < 0 { continue }
+    is_selected = at == selected
+    name = tui.truncate(station.name, max(left - 8, 1))
+    frame.put(0, row + 1, if is_selected { "▸{name}" } else { " {name}" }, Style {
+      bold: is_selected,
+    })
+
+    if left > 8 {
+      room = if station.loop_length == 0 { "-" } else { "{station.loop_length}m" }
+      frame.put(left - 1 - room.size, row + 1, room, Style { dim: true })
+    }
+  }
+}
+
+// The dot for a station at some time.
+fn dot(view: Viewport, station: Size, minute: Minute) -> (Int, Int) {
+  ((2 * (minute - view.start)).floor_div(view.scale), 4 * view.station_rows[station] + 1)
+}
+
+fn trace_train(
+  edit dots: Dots,
+  view: Viewport,
+  journey: Journey,
+  style: Style,
+  is_thick: Bool = false,
+) {
+  if view.column(journey.span.last) < 0 or view.column(journey.span.first) >= view.columns {
+    return
+  }
+
+  for station in 0..journey.visits.size {
+    visit = journey.visit(station) else continue
+    (arrival, departure) = (dot(view, station, visit.arrival), dot(view, station, visit.departure))
+    dots.line(arrival, departure, style)
+
+    // A stay in the loop is a second line, beside the main one.
+    if visit.in_loop {
+      dots.line((arrival.0, arrival.1 + 2), (departure.0, departure.1 + 2), style)
+    }
+
+    next = if journey.runs_down { station + 1 } else { station - 1 }
+    next_visit = journey.visit(next) else continue
+    onward = dot(view, next, next_visit.arrival)
+    dots.line(departure, onward, style)
+    if is_thick {
+      dots.line((departure.0 + 1, departure.1), (onward.0 + 1, onward.1), style)
+    }
+  }
+}
+
+// Writes each train's name beside its line, where there's room. The selected train goes first, and
+// is named even if that covers other lines.
+fn draw_names(edit plot: Frame, view: Viewport, dots: Dots, day: Schedule, selected: Size) {
+  var taken = Set<(Int, Int)>()
+  order = List.filled_by(day.journeys.size, at => at).sorted_by(train => train != selected)
+  for train in order {
+    name = day.plan.trains[train].name
+    width = tui.display_width(name)
+    places = name_places(view, day.journeys[train].value, width)
+    free = places.first_where(((column, row)) => {
+      (List.filled_by(width, at => column + at)).all(
+        each => dots.is_blank(each, row) and not taken.has((each, row))
+      )
+    })
+
+    (column, row) = free
+      else if train == selected { places.first() else continue } else { continue }
+    for each in column - 1..column + width + 1 { taken.add((each, row)) }
+    plot.put(column, row, name, Style { color: train_color(train), reverse: train == selected })
+  }
+}
+
+// Where a name could begin, on either side of the line in each stretch, starting from the origin.
+fn name_places(view: Viewport, journey: Journey, width: Size) -> List<(Int, Int)> {
+  var places = List<(Int, Int)>()
+  for step in 1..journey.visits.size {
+    (from, to) = if journey.runs_down {
+      (step - 1, step)
+    } else {
+      (journey.visits.size - step, journey.visits.size - step - 1)
+    }
+
+    leaves = view.column((journey.visit(from) else continue).departure)
+    arrives = view.column((journey.visit(to) else continue).arrival)
+    (top, bottom) = (view.station_rows[from], view.station_rows[to])
+    row = top + (bottom - top).sign()
+    column = leaves + (arrives - leaves) / (bottom - top).abs()
+    places.extend([
+      (column + 2, row),
+      (column + 3, row),
+      (column - 1 - width, row),
+      (column - 2 - width, row),
+    ])
+  }
+
+  places.filter(((column, row)) => 0 <= column <= view.columns - width and 0 <= row < view.rows)
+}
+
+table arrow(direction: Direction) -> Str {
+  :earlier => "◀"
+  :later   => "▶"
+  :above   => "▲"
+  :below   => "▼"
+}
+
+// Each conflict tints the cells that it covers, and also gets a sign, which shows without color.
+fn draw_conflicts(edit plot: Frame, view: Viewport, dots: Dots, day: Schedule) {
+  var tinted = Set<viewport.Area>(), signs = Map<(Int, Int), Direction?>()
+  for conflict in day.conflicts {
+    marker = view.marker(conflict.track, conflict.span)
+    area = marker.area
+    cell = ((area.left + area.right) / 2, (area.top + area.bottom) / 2)
+    if marker.beyond is none { tinted.add(area) }
+
+    // A conflict that's in sight keeps its cell from one that's beyond the edge.
+    if marker.beyond is none or not signs.has(cell) { signs[cell] = marker.beyond }
+  }
+
+  for area in tinted { tint(edit plot, dots, area, :numbered(52)) }
+  for (column, row), beyond in signs {
+    plot.put(column, row, if beyond is some(direction) { arrow(direction) } else { "X" }, alarm)
+  }
+}
+
+fn tint(edit plot: Frame, dots: Dots, area: viewport.Area, color: Color) {
+  for row in area.top..=area.bottom {
+    for column in area.left..=area.right { dots.paint_cell(edit plot, column, row, color) }
+  }
+}
