@@ -1,10 +1,120 @@
 // The state of the interface, and what the planner can do to it. There are no ports here.
 import ./chart { Focus }
-import ./plan { Plan }
+import ./journey { Minute }
+import ./plan { Plan, Train }
 import ./schedule { Schedule }
+import ./viewport { Scale }
 
-pub data App { day: Frozen<Schedule>, focus: Focus }
+const scales: [Scale] = [1, 2, 3, 5, 10, 15, 20, 30, 60]
 
-pub fn App.new(plan: Plan) -> App {
-  App { day: Frozen.of(Schedule.of(plan)), focus: Focus { middle: 10 * 60, scale: 3 } }
+pub type Mode = charting | help
+
+// A line for the planner, which stays until the next key.
+pub type Notice = news(Text) | problem(Text)
+
+pub data App {
+  schedule: Frozen<Schedule>,
+  focus: Focus,
+  // The width of the chart as it was last drawn.
+  columns: Size = 60,
+  // The conflict that the planner has stepped to.
+  conflict: Size? = none,
+  mode: Mode = :charting,
+  notice: Notice? = none,
 }
+
+// Begins at the first conflict, if there is one, and otherwise at the first train.
+pub fn App.new(plan: Plan) -> App {
+  var app = App {
+    schedule: Frozen.of(Schedule.of(plan)),
+    focus: Focus { middle: 8 * 60, scale: 3 },
+  }
+
+  if app.day().conflicts.is_empty() { app.select_train(0) } else { app.next_conflict() }
+  app
+}
+
+pub fn App.day(self) -> read Schedule { @schedule.value }
+
+// This is none only if the plan has no trains.
+pub fn App.train(self) -> Train? {
+  @day().plan.trains.get(@focus.train).map(train => train.value)
+}
+
+// Selects the train that starts next, or with a step of -1, the one before.
+pub fn App.step_train(edit self, step: Int) {
+  trains = @day().plan.trains
+  order = List.filled_by(trains.size, at => at).sorted_by(at => trains[at].start)
+  place = order.find(@focus.train) else return
+  @select_train(order[(place + step).floor_mod(order.size)])
+}
+
+fn App.select_train(edit self, train: Size) {
+  @focus.train = train
+  @conflict = none
+  @follow_train()
+}
+
+pub fn App.step_station(edit self, step: Int) {
+  @focus.station = (@focus.station + step).clamp(0, @day().plan.stations.size - 1)
+  @follow_train()
+}
+
+// Scrolls, if need be, to where the selected train is at the selected station.
+fn App.follow_train(edit self) {
+  journey = @day().journeys.get(@focus.train) else return
+  minute = journey.visit(@focus.station)?.departure else journey.span.first
+  start = @focus.start(@columns)
+  if not start <= minute < start + @columns * @focus.scale { @focus.middle = minute }
+}
+
+// Goes to the next conflict, and selects the train that would usually give way.
+pub fn App.next_conflict(edit self) {
+  count = @day().conflicts.size
+  if count == 0 { return @tell("There are no conflicts.") }
+  at = if @conflict is some(current) { (current + 1) % count } else { 0 }
+  conflict = @day().conflicts[at]
+  trains = @day().plan.trains
+  is_lesser = trains[conflict.train].priority > trains[conflict.other].priority
+  @focus = Focus {
+    train: if is_lesser { conflict.train } else { conflict.other },
+    station: conflict.track.station(),
+    middle: conflict.span.first,
+    scale: @focus.scale,
+  }
+
+  @conflict = at
+}
+
+// A step of -1 zooms in, on the selected train if that's in sight, and 1 zooms out.
+pub fn App.zoom(edit self, step: Int) {
+  at = scales.find(@focus.scale) else panic("the scale is always one of the list")
+  start = @focus.start(@columns)
+  if @day().journeys.get(@focus.train)?.visit(@focus.station) is some(visit)
+      and step < 0
+      and start <= visit.departure < start + @columns * @focus.scale {
+    @focus.middle = visit.departure
+  }
+
+  @focus.scale = scales[(at + step).clamp(0, scales.size - 1)]
+}
+
+// Scrolls by a quarter of the chart for each step.
+pub fn App.scroll(edit self, step: Int) {
+  half = @columns / 2 * @focus.scale
+  middle = @focus.start(@columns) + half + step * max(@columns / 4, 1) * @focus.scale
+  @focus.middle = middle.clamp(0, max(@last_minute(), 24 * 60))
+}
+
+pub fn App.show_whole_day(edit self) {
+  first = @day().journeys.map(journey => journey.span.first).min() else 0
+  last = @last_minute()
+  @focus.scale = scales.first_where(scale => (@columns - 2) * scale > last - first) else 60
+  @focus.middle = (first + last) / 2
+}
+
+fn App.last_minute(self) -> Minute {
+  @day().journeys.map(journey => journey.span.last).max() else (24 * 60)
+}
+
+fn App.tell(edit self, text: Str) { @notice = :news(text) }

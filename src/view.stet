@@ -1,11 +1,84 @@
 // What the screen shows, and what each key does.
 import extra/term_ui as ui
+import extra/tui { Style }
 import ./app { App }
 import ./chart
+import ./status
+
+const chart_hints: [(Str, Str)] = [
+  ("?", "help"),
+  ("Tab", "train"),
+  ("↑↓", "station"),
+  ("z x", "zoom"),
+  ("q", "quit"),
+]
+
+const help_lines: [(Str, Str)] = [
+  ("Tab n, N", "select the next train, or the one before"),
+  ("↑ ↓", "select a station"),
+  ("c", "go to the next conflict"),
+  ("z x, f", "zoom in or out, or fit the whole day"),
+  ("[ ]", "scroll earlier or later"),
+  ("q", "quit"),
+]
 
 // This runs again after every key, so the state changes only inside a handler.
 pub fn show(edit app: App) {
-  ui.canvas((edit frame) => chart.draw(edit frame, app.day.value, app.focus))
-  if ui.is_pressed(:char('q'), help: "quit") { ui.quit() }
-  ui.key_help()
+  ui.intercept_keys(_ => {
+    app.notice = none
+    false
+  })
+
+  ui.with_size((columns, rows) => {
+    app.columns = columns - chart.margin(app.day().plan.stations, columns)
+    status.heading(app)
+    ui.canvas((edit frame) => chart.draw(edit frame, app.day(), app.focus))
+    status.selected_train(app)
+    status.selected_station(app)
+    status.conflicts(app, (rows / 10).clamp(0, 5))
+    status.footer(app, chart_hints)
+  })
+
+  match app.mode {
+    :charting => chart_keys(edit app)
+    :help => help_dialog(edit app)
+  }
+}
+
+fn is_typed(char: Char) -> Bool { ui.is_pressed(:char(char)) }
+
+fn chart_keys(edit app: App) {
+  looking_keys(edit app)
+  if ui.is_pressed(:tab) or is_typed('n') { app.step_train(1) }
+  if ui.is_pressed(:tab, mods: :shift) or is_typed('N') { app.step_train(-1) }
+  if is_typed('c') { app.next_conflict() }
+  if is_typed('?') { app.mode = :help }
+  if is_typed('q') { ui.quit() }
+}
+
+fn looking_keys(edit app: App) {
+  if ui.is_pressed(:up) { app.step_station(-1) }
+  if ui.is_pressed(:down) { app.step_station(1) }
+  if is_typed('z') { app.zoom(-1) }
+  if is_typed('x') { app.zoom(1) }
+  if is_typed('f') { app.show_whole_day() }
+  if is_typed('[') { app.scroll(-1) }
+  if is_typed(']') { app.scroll(1) }
+}
+
+fn help_dialog(edit app: App) {
+  ui.dialog("help", "Keys (Esc closes this)", width: :fixed(72), () => {
+    for (keys, action) in help_lines {
+      ui.row(() => {
+        ui.label(keys, style: Style { bold: true }, width: :fixed(12))
+        ui.label(action)
+      })
+    }
+
+    ui.label("X marks a conflict, and ◀ ▶ ▲ ▼ point to those out of sight.", style: Style {
+      dim: true,
+    })
+
+    if ui.is_pressed(:escape) or is_typed('?') or is_typed('q') { app.mode = :charting }
+  })
 }

@@ -1,8 +1,86 @@
 // A Session runs the view with no terminal.
+import ./fixtures { railway, service }
+import ./plan { Plan }
 import ./sample
 
-test "the screen lists the stations" {
-  var app = App.new(sample.railway()), session = ui.Session.new((80, 24))
-  frame = session.render((edit provider) => with ui.View = edit provider { show(edit app) })
-  expect frame.text().contains("Port Ellery") and frame.text().contains("Highmoor")
+const up = "\x1b[A"
+const down = "\x1b[B"
+const escape = "\x1b"
+
+type Desk { app: App, session: ui.Session }
+
+fn Desk.new(plan: Plan, size: (Int, Int) = (80, 24)) -> Desk {
+  var desk = Desk { app: App.new(plan), session: ui.Session.new(size) }
+  _ = desk.press("")
+  desk
+}
+
+// Types the keys, and returns the text on the screen.
+fn Desk.press(edit self, keys: Str) -> Text {
+  @session.send_keys(keys)
+  @session.render((edit provider) => with ui.View = edit provider { show(edit @app) }).text()
+}
+
+// West and East meet head on between B and C.
+fn meeting() -> Plan {
+  railway([500, 500, 500], [service("West", 0, 2, 600), service("East", 2, 0, 604)])
+}
+
+test "it opens on the freight that has to be fitted in" {
+  var desk = Desk(sample.railway())
+  expect desk.press("").contains(each("3 conflicts", "Stone 77  Port Ellery 09:20 → Highmoor"))
+}
+
+test "a conflict is described below the chart" {
+  var desk = Desk(meeting())
+  expect desk.press("").contains("10:10-10:14 West and East between B and C")
+}
+
+test "Tab goes through the trains in order of time, and brings each into sight" {
+  var desk = Desk(
+    railway(
+      [0, 0],
+      [service("Noon", 0, 1, 720), service("Late", 0, 1, 1400), service("Early", 0, 1, 5)],
+    )
+  )
+  expect desk.press("\t").count("Late") == 2
+  expect desk.press("\t").count("Early") == 2
+  expect desk.press("\x1b[Z").count("Late") == 2
+}
+
+test "the arrows select a station, and stop at the ends of the line" {
+  var desk = Desk(meeting())
+  expect desk.press(up.repeat(5)).contains("▸A 10:24, no stop")
+  expect desk.press(down.repeat(5)).contains("▸C 10:04, no stop")
+}
+
+test "c steps through the conflicts, and comes round again" {
+  var desk = Desk(sample.railway())
+  _ = desk.press("cc")
+  expect desk.app.conflict == 2
+  _ = desk.press("c")
+  expect desk.app.conflict == 0
+}
+
+test "zooming and scrolling never hide a conflict" {
+  var desk = Desk(meeting())
+  expect desk.press("z".repeat(20)).contains("1 min per column")
+  expect desk.press("]]]").contains("◀")
+  expect desk.press("[".repeat(99)).contains("▶")
+  expect desk.press("x".repeat(20)).count("X") == 2
+}
+
+test "f fits the whole day" {
+  var desk = Desk(sample.railway())
+  expect desk.press("f").contains(each("06:00", "18:00"))
+}
+
+test "? shows the keys" {
+  var desk = Desk(meeting())
+  expect desk.press("?").contains("next conflict")
+  expect not desk.press(escape).contains("next conflict")
+}
+
+test "a screen of any size can be drawn" (columns: u8, rows: u8) {
+  _ = Desk(sample.railway(), (columns, rows % 64))
 }

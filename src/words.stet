@@ -13,3 +13,13 @@ pub fn clock(minute: Minute) -> Text {
 }
 
 expect clock(545) == "09:05" and clock(1439) == "23:59" and clock(1470) == "00:30+1"
+
+pub fn period(first: Minute, last: Minute) -> Text {
+  if first == last { clock(first) } else { "{clock(first)}-{clock(last)}" }
+}
+
+type Kilometers = Decimal(3)
+
+pub fn kilometers(meters: Int) -> Text { Kilometers.units(meters).text().without_trailing_zeros() }
+
+expect kilometers(27_500) == "27.5" and kilometers(10_000) == "10" and kilometers(0) == "0"

@@ -1,0 +1,107 @@
+// The lines of text above and below the chart.
+import extra/term_ui as ui
+import extra/tui { Run, Style }
+import ./app { App }
+import ./chart
+import ./plan { Plan }
+import ./schedule { Conflict }
+import ./words
+
+const muted = Style { dim: true }
+const good = Style { color: :green, bold: true }
+const bad = Style { color: :numbered(203), bold: true }
+
+fn line(take runs: List<Run>) { ui.styled_text(runs, wraps: false) }
+
+// The count comes first, so that a narrow screen still shows it.
+pub fn heading(app: App) {
+  count = app.day().conflicts.size
+  line([
+    if count == 0 {
+      Run { text: " No conflicts ", style: good }
+    } else {
+      Run { text: " {count.with_noun("conflict", "conflicts")} ", style: chart.alarm }
+    },
+    Run { text: " {app.day().plan.trains.size.with_noun("train", "trains")}", style: muted },
+    Run { text: " · {app.focus.scale} min per column", style: muted },
+  ])
+}
+
+pub fn selected_train(app: App) {
+  train = app.train() else return ui.label("There are no trains yet.", style: muted)
+  stations = app.day().plan.stations
+  journey = app.day().journeys[app.focus.train]
+  leaves = journey.visit(train.origin) else panic("a train visits its origin")
+  arrives = journey.visit(train.destination) else panic("a train visits its destination")
+  line([
+    Run {
+      text: " {train.name} ",
+      style: Style { color: chart.train_color(app.focus.train), reverse: true },
+    },
+    Run { text: " {stations[train.origin].name} {words.clock(leaves.departure)}" },
+    Run { text: " → {stations[train.destination].name} {words.clock(arrives.arrival)}" },
+    Run { text: "  {train.length} m, {train.speed} km/h, priority {train.priority}", style: muted },
+  ])
+}
+
+pub fn selected_station(app: App) {
+  station = app.day().plan.stations[app.focus.station]
+  room = if station.loop_length == 0 { "no loop" } else { "loop {station.loop_length} m" }
+  is_too_long = app.train() is some(train)
+    and train.reaches(app.focus.station)
+    and 0 < station.loop_length < train.length
+  line([
+    Run { text: "▸{station.name} ", style: Style { bold: true } },
+    Run { text: call_text(app) },
+    Run { text: "  km {words.kilometers(station.position)}, {room}", style: muted },
+    Run { text: if is_too_long { " (too short)" } else { "" }, style: bad },
+  ])
+}
+
+fn call_text(app: App) -> Text {
+  journey = app.day().journeys.get(app.focus.train) else return ""
+  visit = journey.visit(app.focus.station) else return "isn't on this train's run"
+  track = if visit.in_loop { "in the loop" } else { "on the main line" }
+  if visit.arrival == visit.departure { return "{words.clock(visit.arrival)}, no stop, {track}" }
+  "{words.period(visit.arrival, visit.departure)}, {visit.departure - visit.arrival} min {track}"
+}
+
+// Lists conflicts from the one that the planner has stepped to, or else the selected train's first.
+pub fn conflicts(app: App, rows: Size) {
+  all = app.day().conflicts
+  listed = if app.conflict is some(at) {
+    all[at..].first_items(rows) + all[..at].first_items(rows)
+  } else {
+    all.filter(each => each.involves(app.focus.train)).first_items(rows)
+      + all.filter(each => not each.involves(app.focus.train)).first_items(rows)
+  }
+
+  ui.column(height: :fixed(rows), () => {
+    for conflict in listed.first_items(rows) {
+      line([Run { text: " X ", style: bad }, Run { text: conflict_text(app.day().plan, conflict) }])
+    }
+  })
+}
+
+fn conflict_text(plan: Plan, conflict: Conflict) -> Text {
+  place = match conflict.track {
+    :stretch(at) => "between {plan.stations[at].name} and {plan.stations[at + 1].name}"
+    :main_line(at) => "on the main line at {plan.stations[at].name}"
+    :passing_loop(at) => "in the loop at {plan.stations[at].name}"
+  }
+
+  trains = "{plan.trains[conflict.train].name} and {plan.trains[conflict.other].name}"
+  "{words.period(conflict.span.first, conflict.span.last)} {trains} {place}"
+}
+
+// Shows the notice, or if there's none, these keys and what they do.
+pub fn footer(app: App, hints: [(Str, Str)]) {
+  match app.notice {
+    some(:news(text)) => ui.text(text, style: good)
+    some(:problem(text)) => ui.text(text, style: bad)
+    none => line(hints.flat_map(((keys, action)) => [
+      Run { text: keys, style: Style { bold: true } },
+      Run { text: " {action}  ", style: muted },
+    ]))
+  }
+}
