@@ -1,9 +1,11 @@
 // The state of the interface, and what the planner can do to it. There are no ports here.
 import ./chart { Focus }
+import ./history { History }
 import ./journey { Minute }
-import ./plan { Plan, Train }
+import ./plan { Call, Plan, StopMinutes, TimeOfDay, Train }
 import ./schedule { Schedule }
 import ./viewport { Scale }
+import ./words
 
 const scales: [Scale] = [1, 2, 3, 5, 10, 15, 20, 30, 60]
 
@@ -13,7 +15,7 @@ pub type Mode = charting | help
 pub type Notice = news(Text) | problem(Text)
 
 pub data App {
-  schedule: Frozen<Schedule>,
+  history: History,
   focus: Focus,
   // The width of the chart as it was last drawn.
   columns: Size = 60,
@@ -25,16 +27,13 @@ pub data App {
 
 // Begins at the first conflict, if there is one, and otherwise at the first train.
 pub fn App.new(plan: Plan) -> App {
-  var app = App {
-    schedule: Frozen.of(Schedule.of(plan)),
-    focus: Focus { middle: 8 * 60, scale: 3 },
-  }
+  var app = App { history: History.new(plan), focus: Focus { middle: 8 * 60, scale: 3 } }
 
   if app.day().conflicts.is_empty() { app.select_train(0) } else { app.next_conflict() }
   app
 }
 
-pub fn App.day(self) -> read Schedule { @schedule.value }
+pub fn App.day(self) -> read Schedule { @history.present.value }
 
 // This is none only if the plan has no trains.
 pub fn App.train(self) -> Train? {
@@ -116,5 +115,78 @@ pub fn App.show_whole_day(edit self) {
 fn App.last_minute(self) -> Minute {
   @day().journeys.map(journey => journey.span.last).max() else (24 * 60)
 }
+
+// Moves the selected train's whole journey.
+pub fn App.nudge(edit self, minutes: Int) {
+  train = @train() else return
+  start = TimeOfDay.of(train.start + minutes)
+    else return @warn("A train must start between 00:00 and 23:59.")
+  @change_train(Train { ..train, start }, "start {train.name} at {words.clock(start)}")
+}
+
+pub fn App.lengthen_stop(edit self, extra: Int) {
+  call = @selected_call() else return
+  minutes = StopMinutes.of(call.minutes + extra) else return @warn(
+    if extra < 0 { "It doesn't stop here." } else { "A stop can't last over a day." }
+  )
+
+  @change_call(Call { ..call, minutes }, "stop {minutes} min")
+}
+
+// Moves the selected train between the main line and the loop.
+pub fn App.switch_track(edit self) {
+  call = @selected_call() else return
+  station = @day().plan.stations[@focus.station]
+  if station.loop_length == 0 { return @warn("{station.name} has no loop.") }
+  @change_call(
+    Call { ..call, in_loop: not call.in_loop },
+    if call.in_loop { "take the main line" } else { "take the loop" },
+  )
+}
+
+// Warns the planner if the selected train doesn't go to the selected station.
+fn App.selected_call(edit self) -> Call? {
+  train = try @train()
+  if train.reaches(@focus.station) { return train.calls[@focus.station] }
+  @warn("{train.name} doesn't go to {@day().plan.stations[@focus.station].name}.")
+  none
+}
+
+fn App.change_call(edit self, call: Call, action: Str) {
+  var train = @train() else panic("a call belongs to a train")
+  train.calls[@focus.station] = call
+  label = "make {train.name} {action} at {@day().plan.stations[@focus.station].name}"
+  @change_train(train, label)
+}
+
+fn App.change_train(edit self, train: Train, label: Str) {
+  changed = @day().plan.with_train(@focus.train, train) catch e { return @warn(e.reason) }
+  @change(changed, label)
+}
+
+fn App.change(edit self, plan: Plan, label: Str) {
+  if plan != @day().plan { @history.change(plan, label) }
+  @refocus()
+}
+
+pub fn App.undo(edit self) {
+  label = @history.undo() else return @warn("There's nothing to undo.")
+  @refocus()
+  @tell("Undone: {label}.")
+}
+
+pub fn App.redo(edit self) {
+  label = @history.redo() else return @warn("There's nothing to redo.")
+  @refocus()
+  @tell("Redone: {label}.")
+}
+
+// Keeps the selection on something that exists, after the plan has changed.
+fn App.refocus(edit self) {
+  @focus.station = min(@focus.station, @day().plan.stations.size - 1)
+  @select_train(min(@focus.train, max(@day().plan.trains.size - 1, 0)))
+}
+
+fn App.warn(edit self, text: Str) { @notice = :problem(text) }
 
 fn App.tell(edit self, text: Str) { @notice = :news(text) }

@@ -58,6 +58,12 @@ pub fn Plan.new(take stations: List<Station>, take trains: List<Frozen<Train>>) 
   Plan { stations, trains }
 }
 
+pub fn Plan.with_train(self, at: Size, train: Train) -> Plan {
+  var trains = copy @trains
+  trains[at] = Frozen.of(train)
+  Plan.new(@stations, trains)
+}
+
 fn check_route(stations: [Station]) {
   if stations.size < 2 { fail refusal("A route needs at least two stations.") }
   check_unique("stations", stations.map(station => "{station.name}"))

@@ -9,6 +9,8 @@ const chart_hints: [(Str, Str)] = [
   ("?", "help"),
   ("Tab", "train"),
   ("↑↓", "station"),
+  ("←→", "move"),
+  ("+-", "stop"),
   ("z x", "zoom"),
   ("q", "quit"),
 ]
@@ -16,6 +18,10 @@ const chart_hints: [(Str, Str)] = [
 const help_lines: [(Str, Str)] = [
   ("Tab n, N", "select the next train, or the one before"),
   ("↑ ↓", "select a station"),
+  ("← →, < >", "move the train's departure by 1 minute, or by 10"),
+  ("+ -", "lengthen or shorten its stop at the station"),
+  ("l", "put it in the station's loop, or back on the main line"),
+  ("u r", "undo or redo"),
   ("c", "go to the next conflict"),
   ("z x, f", "zoom in or out, or fit the whole day"),
   ("[ ]", "scroll earlier or later"),
@@ -51,6 +57,15 @@ fn chart_keys(edit app: App) {
   looking_keys(edit app)
   if ui.is_pressed(:tab) or is_typed('n') { app.step_train(1) }
   if ui.is_pressed(:tab, mods: :shift) or is_typed('N') { app.step_train(-1) }
+  if ui.is_pressed(:left) { app.nudge(-1) }
+  if ui.is_pressed(:right) { app.nudge(1) }
+  if is_typed('<') { app.nudge(-10) }
+  if is_typed('>') { app.nudge(10) }
+  if is_typed('+') or is_typed('=') { app.lengthen_stop(1) }
+  if is_typed('-') { app.lengthen_stop(-1) }
+  if is_typed('l') { app.switch_track() }
+  if is_typed('u') { app.undo() }
+  if is_typed('r') { app.redo() }
   if is_typed('c') { app.next_conflict() }
   if is_typed('?') { app.mode = :help }
   if is_typed('q') { ui.quit() }

@@ -5,6 +5,8 @@ import ./sample
 
 const up = "\x1b[A"
 const down = "\x1b[B"
+const right = "\x1b[C"
+const left = "\x1b[D"
 const escape = "\x1b"
 
 type Desk { app: App, session: ui.Session }
@@ -83,4 +85,35 @@ test "? shows the keys" {
 
 test "a screen of any size can be drawn" (columns: u8, rows: u8) {
   _ = Desk(sample.railway(), (columns, rows % 64))
+}
+
+test "a conflict goes out as a train is moved clear, and lights up as it's moved back" {
+  var desk = Desk(meeting())
+  expect desk.press(">" + right.repeat(6)).contains("2 conflicts")
+  expect desk.press(right).contains("No conflicts")
+  expect desk.press(left + "<").contains("1 conflict")
+}
+
+test "a crossing can be made by hand, with a stop in the loop" {
+  var desk = Desk(meeting())
+  expect desk.press("\t+++++").contains("10:14 West and East on the main line at B")
+  expect desk.press("l").contains(each("No conflicts", "10:10-10:15, 5 min in the loop"))
+}
+
+test "a change that can't be made says why, and leaves nothing to undo" {
+  var desk = Desk(railway([0, 500, 500], [service("X", 0, 1, 5)]))
+  expect desk.press("<").contains("must start between 00:00 and 23:59")
+  expect desk.press("-").contains("It doesn't stop here.")
+  expect desk.press("l").contains("A has no loop.")
+  expect desk.press(down + down + "+").contains("X doesn't go to C.")
+  expect desk.press("u").contains("nothing to undo")
+}
+
+test "undo and redo say what they did, and a new change ends the redoing" {
+  var desk = Desk(meeting())
+  expect desk.press(">+u").contains("Undone: make East stop 1 min at B.")
+  expect desk.press("u").contains("Undone: start East at 10:14.")
+    and desk.app.day().plan == meeting()
+  expect desk.press("r").contains("Redone: start East at 10:14.")
+  expect desk.press("lr").contains("nothing to redo")
 }
