@@ -1,0 +1,138 @@
+// What makes a set of waits safe to offer. The search may try anything, since nothing reaches the
+// planner without passing `Proposal.checked`.
+import ./journey { Minute, Span }
+import ./plan { Call, Plan, StopMinutes, Train }
+import ./schedule { Schedule, holds }
+
+// A train stands in a station's loop, for `extra` minutes more than it would have stopped there.
+pub data Wait { train: Size, station: Size, extra: StopMinutes }
+
+pub type Proposal { pub readonly waits: List<Wait>, pub readonly after: Schedule }
+
+// Returns none unless the waits are safe, and clear at least one conflict.
+pub fn Proposal.checked(before: Schedule, waits: [Wait]) -> Proposal? {
+  claim if result is some(proposal) {
+    proposal.waits == waits and changes_only(before.plan, proposal.after.plan, waits)
+  }
+
+  claim if result is some(proposal) {
+    every wait in waits {
+      fits(proposal.after.plan, wait) and has_loop_to_itself(proposal.after, wait)
+    }
+  }
+
+  claim if result is some(proposal) {
+    proposal.after.conflicts.size < before.conflicts.size
+      and every conflict in proposal.after.conflicts { before.conflicts.has(conflict) }
+  }
+
+  after = Schedule.of(with_waits(before.plan, waits))
+  known = Set.of(before.conflicts)
+  if after.conflicts.size >= before.conflicts.size { return none }
+  if not after.conflicts.all(conflict => known.has(conflict)) { return none }
+  for wait in waits {
+    if not is_usable(after, wait) { return none }
+  }
+
+  Proposal { waits, after }
+}
+
+fn is_usable(after: Schedule, wait: Wait) -> Bool {
+  claim if result { fits(after.plan, wait) and has_loop_to_itself(after, wait) }
+
+  if after.plan.trains[wait.train].length > after.plan.stations[wait.station].loop_length {
+    return false
+  }
+
+  stay = after.journeys[wait.train].hold(:passing_loop(wait.station)) else return false
+  for other, journey in after.journeys {
+    if other != wait.train
+        and journey.hold(:passing_loop(wait.station)) is some(span)
+        and span.overlap(stay) is not none {
+      return false
+    }
+  }
+
+  true
+}
+
+fn with_waits(plan: Plan, waits: [Wait]) -> Plan {
+  claim if succeeds { changes_only(plan, result, waits) }
+
+  var trains = copy plan.trains
+  for wait in waits {
+    invariant trains.size == plan.trains.size
+    invariant every at in 0..trains.size {
+      differs_only(plan.trains[at].value, trains[at].value, at, waits)
+    }
+
+    var train = copy trains[wait.train].value
+    train.calls[wait.station] = Call {
+      minutes: train.calls[wait.station].minutes + wait.extra,
+      in_loop: true,
+    }
+
+    trains[wait.train] = Frozen.of(train)
+  }
+
+  Plan.new(plan.stations, trains) catch _ { panic("longer stops leave a plan valid") }
+}
+
+pub spec fn fits(plan: Plan, wait: Wait) -> Bool {
+  wait.train < plan.trains.size
+    and wait.station < plan.stations.size
+    and plan.trains[wait.train].length <= plan.stations[wait.station].loop_length
+}
+
+// The train is in the loop, and no other train is there in any of the same minutes.
+pub spec fn has_loop_to_itself(day: Schedule, wait: Wait) -> Bool {
+  wait.train < day.journeys.size
+    and day.journeys[wait.train].hold(:passing_loop(wait.station)) is some(stay)
+    and every other in 0..day.journeys.size {
+      every minute: Minute {
+        if other != wait.train and stay.first <= minute <= stay.last {
+          not holds(day.journeys[other].value, :passing_loop(wait.station), minute)
+        }
+      }
+    }
+}
+
+pub spec fn changes_only(before: Plan, after: Plan, waits: [Wait]) -> Bool {
+  after.stations == before.stations
+    and after.trains.size == before.trains.size
+    and every at in 0..before.trains.size {
+      differs_only(before.trains[at].value, after.trains[at].value, at, waits)
+    }
+}
+
+// No stop is cut short, and all but the listed calls are as they were.
+pub spec fn differs_only(before: Train, after: Train, train: Int, waits: [Wait]) -> Bool {
+  Train { ..after, calls: before.calls } == before
+    and after.calls.size == before.calls.size
+    and every station in 0..before.calls.size {
+      after.calls[station].minutes >= before.calls[station].minutes
+        and (after.calls[station] == before.calls[station]
+          or any wait in waits { wait.train == train and wait.station == station })
+    }
+}
+
+// The harm to rule out, stated without the lists of conflicts: a proposal never brings two trains
+// together on a track in a minute when they weren't already.
+pub proof fn brings_no_trains_together(
+  before: Schedule,
+  waits: [Wait],
+  train: Size,
+  other: Size,
+  track: journey.Track,
+  minute: Minute,
+) {
+  claim if Proposal.checked(before, waits) is some(proposal)
+      and train < other < proposal.after.journeys.size
+      and track.station() < before.plan.stations.size
+      and holds(proposal.after.journeys[train].value, track, minute)
+      and holds(proposal.after.journeys[other].value, track, minute) {
+    other < before.journeys.size
+      and holds(before.journeys[train].value, track, minute)
+      and holds(before.journeys[other].value, track, minute)
+  }
+}

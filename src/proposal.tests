@@ -1,0 +1,45 @@
+import ./fixtures { railway, service, stopping }
+import ./plan { LoopLength }
+
+// West reaches B at 10, and East at 14.
+fn meeting(loop_length: LoopLength, others: [Train] = []) -> Schedule {
+  Schedule.of(
+    railway([500, loop_length, 500], [service("West", 0, 2, 0), service("East", 2, 0, 4)] + others)
+  )
+}
+
+fn west_waits(extra: StopMinutes) -> List<Wait> { [Wait { train: 0, station: 1, extra }] }
+
+test "a wait that clears the conflict passes" {
+  proposal = Proposal.checked(meeting(200), west_waits(5)) else panic("it's safe")
+  expect proposal.after.conflicts.is_empty()
+  expect proposal.after.plan.trains[0].calls[1] == Call { minutes: 5, in_loop: true }
+}
+
+test "waits that don't clear a conflict are rejected" {
+  expect Proposal.checked(meeting(200), each(List<Wait>(), west_waits(4))) is none
+}
+
+test "a loop that's missing or too short is rejected" {
+  expect Proposal.checked(meeting(each(0, 199)), west_waits(5)) is none
+}
+
+test "a short loop is rejected even where the tail would block nobody" {
+  day = Schedule.of(railway([199, 500], [service("West", 0, 1, 0), service("East", 1, 0, 0)]))
+  expect Proposal.checked(day, [Wait { train: 0, station: 0, extra: 11 }]) is none
+}
+
+test "a loop that's taken is rejected, even if the two trains already shared it" {
+  trains = [
+    stopping(service("West", 1, 2, 0), 1, 5, true),
+    stopping(service("Parked", 1, 0, 0), 1, 2, true),
+    service("East", 2, 1, 0),
+  ]
+  day = Schedule.of(railway([500, 500, 500], trains))
+  expect Proposal.checked(day, west_waits(6)) is none
+}
+
+test "a wait that puts its train in another's way is rejected" {
+  expect Proposal.checked(meeting(200, [service("Next", 2, 1, 25)]), west_waits(5)) is none
+  expect Proposal.checked(meeting(200, [service("Next", 2, 1, 26)]), west_waits(5)) is not none
+}
