@@ -57,7 +57,12 @@ pub fn conflicts_between(
   found
 }
 
-fn conflict_on(journeys: [Frozen<Journey>], train: Size, other: Size, track: Track) -> Conflict? {
+pub fn conflict_on(
+  journeys: [Frozen<Journey>],
+  train: Size,
+  other: Size,
+  track: Track,
+) -> Conflict? {
   span = try (try journeys[train].hold(track)).overlap(try journeys[other].hold(track))
   Conflict { train, other, track, span }
 }

@@ -1,0 +1,274 @@
+// Looks for waits at passing loops that clear conflicts with little delay.
+//
+// It takes one pair of conflicting trains at a time. Either can give way, by waiting at its last
+// loop before the conflict. That may put it in a third train's way, which is settled in the same
+// manner, and so on until nothing new is left. A beam search keeps the cheapest few of those
+// choices at each step. A pair that can't be parted is left just as it was.
+import ./journey { Journey }
+import ./plan { Call, Plan, Priority, StopMinutes, Train }
+import ./proposal { Proposal, Wait }
+import ./schedule { Conflict, Schedule }
+
+// Work is counted and not timed, so the same plan always gets the same answer. This much takes
+// about a second.
+const usual_effort = 30_000_000
+const beam_widths = [1, 4, 16, 64]
+
+// The plan with some waits added.
+type Attempt {
+  trains: List<Frozen<Train>>,
+  journeys: List<Frozen<Journey>>,
+  // The conflicts that have to be settled before these waits are of any use.
+  open: List<Conflict>,
+  cost: Int,
+}
+
+type Search {
+  plan: Plan,
+  // The plan's own conflicts that are still there, and that an attempt may leave alone.
+  tolerated: Set<Conflict>,
+  effort_left: Int,
+}
+
+// The conflicts of train `first` are tried first, so they never lose out on a crowded day.
+pub fn propose(day: Schedule, first: Size, effort: Int = usual_effort) -> Proposal? {
+  var search = Search { plan: day.plan, tolerated: Set.of(day.conflicts), effort_left: effort }
+  var best = Attempt { trains: day.plan.trains, journeys: day.journeys, open: [], cost: 0 }
+  urgent_first = day.conflicts.sorted_by(conflict => not conflict.involves(first))
+  for (train, other) in Set.of(urgent_first.map(conflict => (conflict.train, conflict.other))) {
+    if search.effort_left <= 0 { break }
+    if search.part(best, train, other) is some(better) { best = better }
+  }
+
+  if search.tolerated.size == day.conflicts.size { return none }
+  Proposal.checked(day, search.waits(search.without_needless_waits(best)))
+    else panic("the search only keeps waits that are safe")
+}
+
+// Adds to `base` so that the two trains no longer conflict, and nothing new does. One meeting can
+// make several conflicts, and settling them separately could use up the loop that the rest need.
+fn Search.part(edit self, base: Attempt, train: Size, other: Size) -> Attempt? {
+  targets = schedule.conflicts_between(base.journeys, train, other, @plan.stations.size)
+  if targets.is_empty() { return none }
+  for target in targets { _ = @tolerated.swap_remove(target) }
+  start = Attempt { ..base, open: targets }
+
+  // A hopeless conflict mustn't use up the effort that the others need.
+  reserve = @effort_left / 4 * 3
+  var best: Attempt? = none
+  for width in beam_widths {
+    was_complete = @beam_search(start, width, reserve, edit best)
+    if was_complete { break }
+  }
+
+  found = best else {
+    @tolerated.extend(targets)
+    return none
+  }
+
+  @effort_left -= @tolerated.size
+  @tolerated.retain(
+    each => schedule.conflict_on(found.journeys, each.train, each.other, each.track) == each
+  )
+  found
+}
+
+// Improves on `best` if it can. Returns true if a wider beam would have nothing more to try.
+fn Search.beam_search(
+  edit self,
+  start: Attempt,
+  width: Size,
+  reserve: Int,
+  edit best: Attempt?,
+) -> Bool {
+  var beam: List<Attempt> = [start], is_complete = true
+  while not beam.is_empty() {
+    if @effort_left <= reserve { return false }
+    var next = beam.flat_map(attempt => @choices(attempt))
+    for attempt in next {
+      if attempt.open.is_empty() and is_cheaper(attempt, best) { best = copy attempt }
+    }
+
+    next.retain(attempt => is_cheaper(attempt, best))
+    next.sort_by_int(attempt => attempt.cost + open_conflict_cost * attempt.open.size)
+    if next.size > width { is_complete = false }
+    next.truncate(width)
+    beam = next
+  }
+
+  is_complete
+}
+
+// A guess at what it will cost to settle one more conflict.
+const open_conflict_cost = 20
+
+fn is_cheaper(attempt: Attempt, best: Attempt?) -> Bool {
+  if best is some(known) { attempt.cost < known.cost } else { true }
+}
+
+// The ways to settle the earliest open conflict.
+fn Search.choices(edit self, attempt: Attempt) -> List<Attempt> {
+  conflict =
+    attempt.open.min_by(each => each.span.first) else panic("a settled attempt leaves the beam")
+  var found = List<Attempt>()
+  for (train, other) in [(conflict.train, conflict.other), (conflict.other, conflict.train)] {
+    if conflict.track is :main_line(station) and @can_wait(train, station) {
+      // It only has to step aside, and to stop if it wasn't going to.
+      minutes = if attempt.trains[train].calls[station].minutes == 0 { 1 } else { 0 }
+      if @with_wait(attempt, train, station, minutes) is some(next) { found.push(next) }
+    }
+
+    if @giving_way(attempt, train, other, conflict.track) is some(next) { found.push(next) }
+  }
+
+  found
+}
+
+// Holds `train` at its last loop before the track, until `other` has left that track.
+fn Search.giving_way(
+  edit self,
+  attempt: Attempt,
+  train: Size,
+  other: Size,
+  track: journey.Track,
+) -> Attempt? {
+  booked = @plan.trains[train]
+  back = if booked.runs_down() { -1 } else { 1 }
+  var station = if track is :stretch(upper) and booked.runs_down() {
+    Int(upper)
+  } else {
+    track.station() + back
+  }
+
+  while booked.reaches(station) and not @can_wait(train, station) { station += back }
+  if not booked.reaches(station) { return none }
+
+  wanted = attempt.journeys[train].hold(track) else panic("both trains hold a conflict's track")
+  taken = attempt.journeys[other].hold(track) else panic("both trains hold a conflict's track")
+  @with_wait(attempt, train, station, taken.last + 1 - wanted.first)
+}
+
+fn Search.can_wait(self, train: Size, station: Size) -> Bool {
+  @plan.trains[train].length <= @plan.stations[station].loop_length
+}
+
+fn Search.with_wait(
+  edit self,
+  attempt: Attempt,
+  train: Size,
+  station: Size,
+  minutes: Int,
+) -> Attempt? {
+  booked = @plan.trains[train].value
+  var changed = copy attempt.trains[train].value
+  changed.calls[station] = Call {
+    minutes: try StopMinutes.of(changed.calls[station].minutes + minutes),
+    in_loop: true,
+  }
+
+  // The train now reaches its later waits that much later, so they can be that much shorter.
+  var surplus = minutes, at = Int(station)
+  while surplus > 0 and at != booked.destination {
+    at += if booked.runs_down() { 1 } else { -1 }
+    extra = changed.calls[at].minutes - booked.calls[at].minutes
+    if surplus >= extra {
+      changed.calls[at] = booked.calls[at]
+    } else {
+      changed.calls[at].minutes -= surplus
+    }
+
+    surplus -= min(surplus, extra)
+  }
+
+  @with_train(attempt, train, changed)
+}
+
+// Puts another version of a train in the attempt, and works out its conflicts again.
+fn Search.with_train(edit self, attempt: Attempt, train: Size, changed: Train) -> Attempt {
+  booked = @plan.trains[train].value
+  var next = copy attempt
+  next.cost += cost_of(booked, changed) - cost_of(booked, attempt.trains[train].value)
+  next.trains[train] = Frozen.of(changed)
+  next.journeys[train] = Frozen.of(Journey.of(@plan.stations, changed))
+  next.open.retain(conflict => not conflict.involves(train))
+
+  station_count = @plan.stations.size
+  @effort_left -= next.trains.size + attempt.open.size + 10 * station_count
+  for other, journey in next.journeys {
+    if other == train or journey.span.overlap(next.journeys[train].span) is none { continue }
+    @effort_left -= station_count
+    for conflict in schedule.conflicts_between(
+      next.journeys,
+      min(train, other),
+      max(train, other),
+      station_count,
+    ) {
+      if not @can_leave(next, conflict) { next.open.push(conflict) }
+    }
+  }
+
+  next
+}
+
+// A conflict that the plan already had can stay, unless it's in a loop that a wait needs.
+fn Search.can_leave(self, attempt: Attempt, conflict: Conflict) -> Bool {
+  if conflict.track is :passing_loop(station)
+      and (@is_waiting(attempt, conflict.train, station)
+        or @is_waiting(attempt, conflict.other, station)) {
+    return false
+  }
+
+  @tolerated.has(conflict)
+}
+
+fn Search.is_waiting(self, attempt: Attempt, train: Size, station: Size) -> Bool {
+  attempt.trains[train].calls[station] != @plan.trains[train].calls[station]
+}
+
+// Each step up in priority doubles what a minute costs. Of two equal delays, fewer waits win.
+fn cost_of(booked: Train, changed: Train) -> Int {
+  var cost = 0
+  for at, call in changed.calls {
+    if call != booked.calls[at] {
+      cost += 1 + (call.minutes - booked.calls[at].minutes) * weight(booked.priority)
+    }
+  }
+
+  cost
+}
+
+fn weight(priority: Priority) -> Int { 2 << (5 - priority) }
+
+// A wait may have been for a train that has since been held somewhere else.
+fn Search.without_needless_waits(edit self, attempt: Attempt) -> Attempt {
+  var best = copy attempt
+  for wait in @waits(attempt) {
+    var train = copy best.trains[wait.train].value
+    train.calls[wait.station] = @plan.trains[wait.train].calls[wait.station]
+    simpler = @with_train(best, wait.train, train)
+    if simpler.open.is_empty() { best = simpler }
+  }
+
+  best
+}
+
+// In order of time.
+fn Search.waits(self, attempt: Attempt) -> List<Wait> {
+  var found = List<Wait>()
+  for train, changed in attempt.trains {
+    for station, call in changed.calls {
+      if @is_waiting(attempt, train, station) {
+        found.push(Wait {
+          train,
+          station,
+          extra: call.minutes - @plan.trains[train].calls[station].minutes,
+        })
+      }
+    }
+  }
+
+  found.sorted_by(
+    wait => attempt.journeys[wait.train].visit(wait.station)?.arrival
+      else panic("a train waits on its own run")
+  )
+}
