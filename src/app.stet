@@ -3,13 +3,18 @@ import ./chart { Focus }
 import ./history { History }
 import ./journey { Minute }
 import ./plan { Call, Plan, StopMinutes, TimeOfDay, Train }
+import ./proposal { Proposal, Wait }
 import ./schedule { Schedule }
+import ./search
 import ./viewport { Scale }
 import ./words
 
 const scales: [Scale] = [1, 2, 3, 5, 10, 15, 20, 30, 60]
 
-pub type Mode = charting | help
+// A proposal that's on show, and which of its waits is selected. The plan hasn't changed yet.
+pub data Preview { proposal: Frozen<Proposal>, wait: Size = 0 }
+
+pub type Mode = charting | help | previewing(Preview)
 
 // A line for the planner, which stays until the next key.
 pub type Notice = news(Text) | problem(Text)
@@ -33,7 +38,10 @@ pub fn App.new(plan: Plan) -> App {
   app
 }
 
-pub fn App.day(self) -> read Schedule { @history.present.value }
+// The day that's on show, which during a preview is the proposed one.
+pub fn App.day(self) -> read Schedule {
+  if @mode is :previewing(preview) { preview.proposal.after } else { @history.present.value }
+}
 
 // This is none only if the plan has no trains.
 pub fn App.train(self) -> Train? {
@@ -167,6 +175,35 @@ fn App.change_train(edit self, train: Train, label: Str) {
 fn App.change(edit self, plan: Plan, label: Str) {
   if plan != @day().plan { @history.change(plan, label) }
   @refocus()
+}
+
+pub fn App.propose(edit self) {
+  if @day().conflicts.is_empty() {
+    return @tell("There are no conflicts, so no waits are needed.")
+  }
+
+  found = search.propose(@day(), @focus.train) else return @warn(
+    "The search found no waits that clear a conflict without causing another. Try moving a train, or a longer loop."
+  )
+
+  @mode = :previewing(Preview { proposal: Frozen.of(found) })
+  @step_wait(0)
+}
+
+// Selects another of the previewed waits, and brings it into sight.
+pub fn App.step_wait(edit self, step: Int) {
+  :previewing(preview) = edit @mode else return
+  preview.wait = (preview.wait + step).floor_mod(preview.proposal.waits.size)
+  Wait { train, station, .. } = preview.proposal.waits[preview.wait]
+  @focus.station = station
+  @select_train(train)
+}
+
+pub fn App.accept_proposal(edit self) {
+  :previewing(preview) = replace(edit @mode, :charting) else return
+  waits = preview.proposal.waits.size.with_noun("proposed wait", "proposed waits")
+  @change(preview.proposal.after.plan, "accept {waits}")
+  @tell("Accepted {waits}. Press u to undo.")
 }
 
 pub fn App.undo(edit self) {

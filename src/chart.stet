@@ -3,6 +3,7 @@ import extra/tui { Color, Frame, Style }
 import ./dots { Dots }
 import ./journey { Journey, Minute }
 import ./plan { Station }
+import ./proposal { Proposal }
 import ./schedule { Schedule }
 import ./viewport { Direction, Scale, Viewport }
 import ./words
@@ -21,6 +22,8 @@ const train_colors: [u8] = [39, 77, 177, 44, 215, 105, 149, 212, 73, 180]
 pub fn train_color(train: Size) -> Color { :numbered(train_colors[train % train_colors.size]) }
 
 pub const alarm = Style { color: :numbered(231), background: :numbered(160), bold: true }
+pub const waiting = Style { color: :numbered(16), background: :numbered(220) }
+const shadow = Style { color: :numbered(243), dim: true }
 const grid = Style { color: :numbered(239) }
 
 // The columns on the left that hold the stations' names and loops.
@@ -29,7 +32,9 @@ pub fn margin(stations: [Station], columns: Size) -> Size {
   min(longest + 8, columns / 3)
 }
 
-pub fn draw(edit frame: Frame, day: Schedule, focus: Focus) {
+// With a proposal, it draws the proposed day, over a shadow of where the delayed trains were.
+pub fn draw(edit frame: Frame, booked: Schedule, focus: Focus, proposed: Frozen<Proposal>? = none) {
+  day = if proposed is some(proposal) { proposal.after } else { booked }
   stations = day.plan.stations
   left = margin(stations, frame.columns)
   columns = viewport.Extent.of(frame.columns - left) else return
@@ -43,6 +48,12 @@ pub fn draw(edit frame: Frame, day: Schedule, focus: Focus) {
   }
 
   var dots = Dots.new(columns, rows)
+  if proposed is some(proposal) {
+    for (train, _) in proposal.delays() {
+      trace_train(edit dots, view, booked.journeys[train].value, shadow)
+    }
+  }
+
   for train, journey in day.journeys {
     if train != focus.train {
       trace_train(edit dots, view, journey.value, Style { color: train_color(train) })
@@ -63,6 +74,8 @@ pub fn draw(edit frame: Frame, day: Schedule, focus: Focus) {
   draw_grid(edit plot, view)
   dots.paint(edit plot)
   draw_names(edit plot, view, dots, day, focus.train)
+
+  if proposed is some(proposal) { draw_waits(edit plot, view, dots, proposal.value) }
 
   // Conflicts come last, so that nothing can cover them.
   draw_conflicts(edit plot, view, dots, day)
@@ -207,6 +220,16 @@ fn name_places(view: Viewport, journey: Journey, width: Size) -> List<(Int, Int)
   }
 
   places.filter(((column, row)) => 0 <= column <= view.columns - width and 0 <= row < view.rows)
+}
+
+// Each wait lights up its stay in the loop, and has its extra minutes written after it.
+fn draw_waits(edit plot: Frame, view: Viewport, dots: Dots, proposal: Proposal) {
+  for wait in proposal.waits {
+    marker = view.marker(:passing_loop(wait.station), proposal.stay(wait))
+    if marker.beyond is not none { continue }
+    tint(edit plot, dots, marker.area, :numbered(58))
+    plot.put(marker.area.right + 1, marker.area.top, "+{wait.extra}", waiting)
+  }
 }
 
 table arrow(direction: Direction) -> Str {

@@ -37,6 +37,21 @@ pub fn Proposal.checked(before: Schedule, waits: [Wait]) -> Proposal? {
   Proposal { waits, after }
 }
 
+// How many minutes later each delayed train finishes, with the longest delay first.
+pub fn Proposal.delays(self) -> List<(Size, Int)> {
+  var by_train = Map<Size, Int>()
+  for wait in @waits { by_train.get_or_insert(wait.train, 0) += wait.extra }
+  by_train
+    .map((train, minutes) => (train, minutes))
+    .filter(each => each.1 > 0)
+    .sorted_by(each => -each.1)
+}
+
+// When the train is in the loop, including any stop that it already had there.
+pub fn Proposal.stay(self, wait: Wait) -> Span {
+  @after.journeys[wait.train].hold(:passing_loop(wait.station)) else panic("a wait is in the loop")
+}
+
 fn is_usable(after: Schedule, wait: Wait) -> Bool {
   claim if result { fits(after.plan, wait) and has_loop_to_itself(after, wait) }
 

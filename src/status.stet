@@ -1,7 +1,7 @@
 // The lines of text above and below the chart.
 import extra/term_ui as ui
 import extra/tui { Run, Style }
-import ./app { App }
+import ./app { App, Preview }
 import ./chart
 import ./plan { Plan }
 import ./schedule { Conflict }
@@ -21,6 +21,14 @@ pub fn heading(app: App) {
       Run { text: " No conflicts ", style: good }
     } else {
       Run { text: " {count.with_noun("conflict", "conflicts")} ", style: chart.alarm }
+    },
+    Run {
+      text: if app.mode is :previewing(_) {
+        " if accepted, down from {app.history.present.conflicts.size} "
+      } else {
+        ""
+      },
+      style: chart.waiting,
     },
     Run { text: " {app.day().plan.trains.size.with_noun("train", "trains")}", style: muted },
     Run { text: " · {app.focus.scale} min per column", style: muted },
@@ -92,6 +100,47 @@ fn conflict_text(plan: Plan, conflict: Conflict) -> Text {
 
   trains = "{plan.trains[conflict.train].name} and {plan.trains[conflict.other].name}"
   "{words.period(conflict.span.first, conflict.span.last)} {trains} {place}"
+}
+
+// Says how the delay spreads, and lists the waits from the selected one.
+pub fn proposed_waits(preview: Preview, rows: Size) {
+  proposal = preview.proposal
+  plan = proposal.after.plan
+  delays = proposal.delays()
+  var spread: List<Run> = [
+    Run { text: " Delay {delays.sum(each => each.1)} min ", style: chart.waiting },
+  ]
+  for (train, minutes) in delays {
+    spread.push(Run {
+      text: " {plan.trains[train].name} +{minutes} ",
+      style: Style { color: chart.train_color(train) },
+    })
+  }
+
+  line(spread)
+  first = min(preview.wait, max(proposal.waits.size - rows, 0))
+  for at in first..first + rows {
+    // The blank rows keep the chart the same height as it is outside the preview.
+    if at >= proposal.waits.size {
+      ui.label("")
+      continue
+    }
+
+    wait = proposal.waits[at]
+    stay = proposal.stay(wait)
+    late = delays.first_where(each => each.0 == wait.train)?.1 else 0
+    line([
+      Run {
+        text: "{if at == preview.wait { "▸" } else { " " }}{at + 1}/{proposal.waits.size} {words.period(stay.first, stay.last)} ",
+      },
+      Run {
+        text: plan.trains[wait.train].name,
+        style: Style { color: chart.train_color(wait.train) },
+      },
+      Run { text: " waits in {plan.stations[wait.station].name} loop, +{wait.extra} min" },
+      Run { text: ", ends {late} min late", style: muted },
+    ])
+  }
 }
 
 // Shows the notice, or if there's none, these keys and what they do.

@@ -11,8 +11,17 @@ const chart_hints: [(Str, Str)] = [
   ("↑↓", "station"),
   ("←→", "move"),
   ("+-", "stop"),
+  ("p", "propose"),
   ("z x", "zoom"),
   ("q", "quit"),
+]
+
+const preview_hints: [(Str, Str)] = [
+  ("Enter", "accept"),
+  ("Esc", "discard"),
+  ("Tab", "next wait"),
+  ("z x", "zoom"),
+  ("[ ]", "scroll"),
 ]
 
 const help_lines: [(Str, Str)] = [
@@ -21,6 +30,7 @@ const help_lines: [(Str, Str)] = [
   ("← →, < >", "move the train's departure by 1 minute, or by 10"),
   ("+ -", "lengthen or shorten its stop at the station"),
   ("l", "put it in the station's loop, or back on the main line"),
+  ("p", "propose waits at passing loops, and preview them"),
   ("u r", "undo or redo"),
   ("c", "go to the next conflict"),
   ("z x, f", "zoom in or out, or fit the whole day"),
@@ -38,15 +48,25 @@ pub fn show(edit app: App) {
   ui.with_size((columns, rows) => {
     app.columns = columns - chart.margin(app.day().plan.stations, columns)
     status.heading(app)
-    ui.canvas((edit frame) => chart.draw(edit frame, app.day(), app.focus))
-    status.selected_train(app)
-    status.selected_station(app)
-    status.conflicts(app, (rows / 10).clamp(0, 5))
-    status.footer(app, chart_hints)
+    proposed = if app.mode is :previewing(preview) { some(preview.proposal) } else { none }
+    ui.canvas(
+      (edit frame) => chart.draw(edit frame, app.history.present.value, app.focus, proposed)
+    )
+    list_rows = (rows / 8).clamp(1, 5)
+    if app.mode is :previewing(preview) {
+      status.proposed_waits(preview, list_rows + 1)
+      status.footer(app, preview_hints)
+    } else {
+      status.selected_train(app)
+      status.selected_station(app)
+      status.conflicts(app, list_rows)
+      status.footer(app, chart_hints)
+    }
   })
 
   match app.mode {
     :charting => chart_keys(edit app)
+    :previewing(_) => preview_keys(edit app)
     :help => help_dialog(edit app)
   }
 }
@@ -64,11 +84,20 @@ fn chart_keys(edit app: App) {
   if is_typed('+') or is_typed('=') { app.lengthen_stop(1) }
   if is_typed('-') { app.lengthen_stop(-1) }
   if is_typed('l') { app.switch_track() }
+  if is_typed('p') { app.propose() }
   if is_typed('u') { app.undo() }
   if is_typed('r') { app.redo() }
   if is_typed('c') { app.next_conflict() }
   if is_typed('?') { app.mode = :help }
   if is_typed('q') { ui.quit() }
+}
+
+fn preview_keys(edit app: App) {
+  looking_keys(edit app)
+  if ui.is_pressed(:tab) or is_typed('n') { app.step_wait(1) }
+  if ui.is_pressed(:tab, mods: :shift) or is_typed('N') { app.step_wait(-1) }
+  if ui.is_pressed(:enter) { app.accept_proposal() }
+  if ui.is_pressed(:escape) or is_typed('q') { app.mode = :charting }
 }
 
 fn looking_keys(edit app: App) {

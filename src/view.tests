@@ -117,3 +117,43 @@ test "undo and redo say what they did, and a new change ends the redoing" {
   expect desk.press("r").contains("Redone: start East at 10:14.")
   expect desk.press("lr").contains("nothing to redo")
 }
+
+// West's wait for East makes Next wait for West.
+fn knock_on() -> Plan {
+  railway(
+    [0, 500, 500],
+    [service("West", 0, 2, 600), service("East", 2, 0, 604), service("Next", 2, 1, 622)],
+  )
+}
+
+test "p previews how the delay spreads, and changes nothing yet" {
+  var desk = Desk(knock_on())
+  expect desk.press("p").contains(
+    each(
+      "No conflicts  if accepted, down from 1",
+      "Delay 9 min  West +5  Next +4",
+      "▸1/2 10:10-10:15 West waits in B loop, +5 min",
+    )
+  )
+  expect desk.press("\t").contains("▸2/2 10:22-10:26 Next waits in C loop, +4 min")
+
+  // The keys that change the plan do nothing during a preview.
+  _ = desk.press(">+lu")
+  expect desk.press(escape).contains(" 1 conflict ") and desk.app.day().plan == knock_on()
+  expect desk.press("u").contains("nothing to undo")
+}
+
+test "an accepted proposal is what was previewed, and is undone in one step" {
+  var desk = Desk(knock_on())
+  _ = desk.press("p")
+  previewed = desk.app.day().plan
+  expect desk.press("\r").contains("No conflicts") and desk.app.day().plan == previewed
+  expect desk.press("u").contains("Undone: accept 2 proposed waits.")
+  expect desk.app.day().plan == knock_on()
+  expect desk.press("rp").contains("no waits are needed")
+}
+
+test "it says so if the search finds nothing" {
+  var desk = Desk(railway([0, 0], [service("West", 0, 1, 0), service("East", 1, 0, 0)]))
+  expect desk.press("p").contains("The search found no waits") and desk.app.mode is :charting
+}
