@@ -1,5 +1,6 @@
 // The state of the interface, and what the planner can do to it. There are no ports here.
 import ./chart { Focus }
+import ./form { Form }
 import ./history { History }
 import ./journey { Minute }
 import ./plan { Call, Plan, StopMinutes, TimeOfDay, Train }
@@ -14,7 +15,7 @@ const scales: [Scale] = [1, 2, 3, 5, 10, 15, 20, 30, 60]
 // A proposal that's on show, and which of its waits is selected. The plan hasn't changed yet.
 pub data Preview { proposal: Frozen<Proposal>, wait: Size = 0 }
 
-pub type Mode = charting | help | previewing(Preview)
+pub type Mode = charting | help | previewing(Preview) | editing(Form)
 
 // A line for the planner, which stays until the next key.
 pub type Notice = news(Text) | problem(Text)
@@ -175,6 +176,39 @@ fn App.change_train(edit self, train: Train, label: Str) {
 fn App.change(edit self, plan: Plan, label: Str) {
   if plan != @day().plan { @history.change(plan, label) }
   @refocus()
+}
+
+pub fn App.edit_train(edit self) {
+  if @train() is not none { @mode = :editing(form.for_train(@day().plan, @focus.train)) }
+}
+
+// A new train starts at the time in the middle of the chart.
+pub fn App.add_train(edit self) {
+  @mode = :editing(form.for_new_train(@day().plan, @focus.middle.clamp(0, 24 * 60 - 1)))
+}
+
+// It doesn't ask first, since this can be undone.
+pub fn App.delete_train(edit self) {
+  train = @train() else return
+  changed = @day().plan.without_train(@focus.train) catch e { return @warn(e.reason) }
+  @change(changed, "delete {train.name}")
+  @tell("Deleted {train.name}. Press u to undo.")
+}
+
+// A form that's refused stays open, to be corrected.
+pub fn App.submit_form(edit self) {
+  :editing(typed) = edit @mode else return
+  outcome = typed.apply(@history.present.plan) catch e {
+    typed.problem = e.reason
+    return
+  }
+
+  match typed.subject {
+    :train(_) => @focus.train = outcome.index
+  }
+
+  @mode = :charting
+  @change(outcome.plan, outcome.label)
 }
 
 pub fn App.propose(edit self) {

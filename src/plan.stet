@@ -3,12 +3,16 @@
 import unicode
 
 // The ranges are far beyond any real railway's. They're here to catch a slip of the finger.
-pub type Position = Int where 0 <= it <= 10_000_000  // meters along the line
-pub type LoopLength = Int where 0 <= it <= 10_000    // meters, or 0 for a station with no loop
-pub type TrainLength = Int where 1 <= it <= 10_000   // meters
-pub type Speed = Int where 1 <= it <= 600            // km/h
-pub type Priority = Int where 1 <= it <= 5           // 1 is the most important
-pub type TimeOfDay = Int where 0 <= it < 24 * 60     // minutes after midnight
+pub const max_length = 10_000
+pub const max_speed = 600
+pub const lowest_priority = 5
+
+pub type Position = Int where 0 <= it <= 10_000_000       // meters along the line
+pub type LoopLength = Int where 0 <= it <= max_length     // meters, or 0 for a station with no loop
+pub type TrainLength = Int where 1 <= it <= max_length    // meters
+pub type Speed = Int where 1 <= it <= max_speed           // km/h
+pub type Priority = Int where 1 <= it <= lowest_priority  // 1 is the most important
+pub type TimeOfDay = Int where 0 <= it < 24 * 60          // minutes after midnight
 pub type StopMinutes = Int where 0 <= it <= 24 * 60
 
 pub type Name = Text where is_name(it), "must be printable text that isn't blank"
@@ -62,6 +66,14 @@ pub fn Plan.with_train(self, at: Size, train: Train) -> Plan {
   var trains = copy @trains
   trains[at] = Frozen.of(train)
   Plan.new(@stations, trains)
+}
+
+pub fn Plan.adding_train(self, train: Train) -> Plan {
+  Plan.new(@stations, @trains + [Frozen.of(train)])
+}
+
+pub fn Plan.without_train(self, at: Size) -> Plan {
+  Plan.new(@stations, @trains[..at] + @trains[at + 1..])
 }
 
 fn check_route(stations: [Station]) {

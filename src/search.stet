@@ -237,7 +237,7 @@ fn cost_of(booked: Train, changed: Train) -> Int {
   cost
 }
 
-fn weight(priority: Priority) -> Int { 2 << (5 - priority) }
+fn weight(priority: Priority) -> Int { 2 << (plan.lowest_priority - priority) }
 
 // A wait may have been for a train that has since been held somewhere else.
 fn Search.without_needless_waits(edit self, attempt: Attempt) -> Attempt {

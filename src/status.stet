@@ -9,7 +9,7 @@ import ./words
 
 const muted = Style { dim: true }
 const good = Style { color: :green, bold: true }
-const bad = Style { color: :numbered(203), bold: true }
+pub const bad = Style { color: :numbered(203), bold: true }
 
 fn line(take runs: List<Run>) { ui.styled_text(runs, wraps: false) }
 
@@ -36,7 +36,8 @@ pub fn heading(app: App) {
 }
 
 pub fn selected_train(app: App) {
-  train = app.train() else return ui.label("There are no trains yet.", style: muted)
+  train =
+    app.train() else return ui.label("There are no trains yet. Press a to add one.", style: muted)
   stations = app.day().plan.stations
   journey = app.day().journeys[app.focus.train]
   leaves = journey.visit(train.origin) else panic("a train visits its origin")

@@ -31,6 +31,7 @@ const help_lines: [(Str, Str)] = [
   ("+ -", "lengthen or shorten its stop at the station"),
   ("l", "put it in the station's loop, or back on the main line"),
   ("p", "propose waits at passing loops, and preview them"),
+  ("e a d", "edit, add or delete a train"),
   ("u r", "undo or redo"),
   ("c", "go to the next conflict"),
   ("z x, f", "zoom in or out, or fit the whole day"),
@@ -67,6 +68,7 @@ pub fn show(edit app: App) {
   match app.mode {
     :charting => chart_keys(edit app)
     :previewing(_) => preview_keys(edit app)
+    :editing(_) => form_dialog(edit app)
     :help => help_dialog(edit app)
   }
 }
@@ -85,6 +87,9 @@ fn chart_keys(edit app: App) {
   if is_typed('-') { app.lengthen_stop(-1) }
   if is_typed('l') { app.switch_track() }
   if is_typed('p') { app.propose() }
+  if is_typed('e') { app.edit_train() }
+  if is_typed('a') { app.add_train() }
+  if is_typed('d') { app.delete_train() }
   if is_typed('u') { app.undo() }
   if is_typed('r') { app.redo() }
   if is_typed('c') { app.next_conflict() }
@@ -108,6 +113,26 @@ fn looking_keys(edit app: App) {
   if is_typed('f') { app.show_whole_day() }
   if is_typed('[') { app.scroll(-1) }
   if is_typed(']') { app.scroll(1) }
+}
+
+fn form_dialog(edit app: App) {
+  :editing(form) = edit app.mode else return
+  var is_submitted = false, is_canceled = false
+  ui.dialog("form", "{form.title}", width: :fixed(60), () => {
+    for edit field in form.fields {
+      ui.row(() => {
+        ui.label(field.label, style: Style { dim: true }, width: :fixed(21))
+        if ui.text_input("{field.label}", edit field.text) { is_submitted = true }
+      })
+    }
+
+    ui.text(form.problem, style: status.bad)
+    ui.label("↑↓ field  Ctrl-U clear  Enter apply  Esc cancel", style: Style { dim: true })
+    if ui.is_pressed(:escape) { is_canceled = true }
+  })
+
+  if is_submitted { app.submit_form() }
+  if is_canceled { app.mode = :charting }
 }
 
 fn help_dialog(edit app: App) {

@@ -7,6 +7,7 @@ const up = "\x1b[A"
 const down = "\x1b[B"
 const right = "\x1b[C"
 const left = "\x1b[D"
+const clear = "\x15"
 const escape = "\x1b"
 
 type Desk { app: App, session: ui.Session }
@@ -156,4 +157,25 @@ test "an accepted proposal is what was previewed, and is undone in one step" {
 test "it says so if the search finds nothing" {
   var desk = Desk(railway([0, 0], [service("West", 0, 1, 0), service("East", 1, 0, 0)]))
   expect desk.press("p").contains("The search found no waits") and desk.app.mode is :charting
+}
+
+test "a train's speed is edited in a form, which stays open until it's right" {
+  var desk = Desk(meeting())
+  expect desk.press("e" + down.repeat(5) + clear + "0\r").contains("must be a whole number")
+  expect desk.press(clear + "120\r").contains("C 10:04 → A 10:14  200 m, 120 km/h")
+  expect desk.press("u").contains("Undone: edit East.")
+}
+
+test "a form that's canceled or untouched changes nothing" {
+  var desk = Desk(meeting())
+  _ = desk.press(each("eqd" + escape, "e\r"))
+  expect desk.press("u").contains("nothing to undo") and not desk.session.has_quit()
+}
+
+test "trains can be added, and all of them deleted" {
+  var desk = Desk(meeting())
+  expect desk.press("a\r").contains("Freight 1  A 10:10 → C 10:30")
+  expect desk.press("ddd").contains("There are no trains yet.")
+  _ = desk.press("de>+l\tpcfz")
+  expect desk.press("uuu").contains("3 trains")
 }

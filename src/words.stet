@@ -1,5 +1,6 @@
 // How times and other quantities are written for the planner.
 import ./journey { Minute }
+import ./plan { TimeOfDay }
 
 const day = 24 * 60
 
@@ -13,6 +14,17 @@ pub fn clock(minute: Minute) -> Text {
 }
 
 expect clock(545) == "09:05" and clock(1439) == "23:59" and clock(1470) == "00:30+1"
+
+// Reads a time such as 9:05 or 09:05.
+pub fn read_time(text: Str) -> TimeOfDay? {
+  (hour_digits, some(minute_digits)) = text.cut(':') else return none
+  if hour_digits.size > 2 or minute_digits.size != 2 { return none }
+  (hours, minutes) = (try hour_digits.parse_digits(10), try minute_digits.parse_digits(10))
+  if minutes < 60 { TimeOfDay.of(Int(hours) * 60 + Int(minutes)) } else { none }
+}
+
+expect read_time(each("9:05", "09:05")) == 545
+expect read_time(each("", "9", "9:5", "9:60", "24:00", "-1:00", ":30")) is none
 
 pub fn period(first: Minute, last: Minute) -> Text {
   if first == last { clock(first) } else { "{clock(first)}-{clock(last)}" }

@@ -1,0 +1,103 @@
+// Turns a part of the plan into fields of text, and what the planner typed back into a plan.
+import unicode
+import ./plan { Call, Name, Plan, Station, TimeOfDay, Train, refusal }
+import ./words
+
+// What's being edited. A new one has no index yet.
+pub type Subject = train(Size?)
+
+pub data Field { label: Text, text: Text }
+pub data Form { title: Text, subject: Subject, fields: List<Field>, problem: Text = "" }
+
+// The plan as a form leaves it, and the index that its subject has there.
+pub data Outcome { plan: Plan, index: Size, label: Text }
+
+pub fn for_train(plan: Plan, at: Size) -> Form {
+  train = plan.trains[at].value
+  Form { title: "Edit {train.name}", subject: :train(at), fields: train_fields(plan, train) }
+}
+
+// A new train is a freight over the whole line, until the planner says otherwise.
+pub fn for_new_train(plan: Plan, start: TimeOfDay) -> Form {
+  var number = 1
+  while plan.trains.any(
+    train => unicode.name_key(train.name) == unicode.name_key("Freight {number}")
+  ) {
+    number += 1
+  }
+
+  train = Train {
+    name: "Freight {number}",
+    origin: 0,
+    destination: plan.stations.size - 1,
+    start,
+    length: 400,
+    speed: 60,
+    priority: 4,
+    calls: [],
+  }
+
+  Form { title: "Add a train", subject: :train(none), fields: train_fields(plan, train) }
+}
+
+fn train_fields(plan: Plan, train: Train) -> List<Field> {
+  [
+    Field { label: "Name", text: train.name },
+    Field { label: "From", text: plan.stations[train.origin].name },
+    Field { label: "To", text: plan.stations[train.destination].name },
+    Field { label: "Start", text: words.clock(train.start) },
+    Field { label: "Length (m)", text: "{train.length}" },
+    Field { label: "Speed (km/h)", text: "{train.speed}" },
+    Field { label: "Priority (1 is top)", text: "{train.priority}" },
+  ]
+}
+
+pub fn Form.apply(self, plan: Plan) -> Outcome {
+  match @subject {
+    :train(some(at)) => {
+      train = @train(plan.stations, plan.trains[at].calls)
+      Outcome { plan: plan.with_train(at, train), index: at, label: "edit {train.name}" }
+    }
+    :train(none) => {
+      train = @train(plan.stations, List.filled(plan.stations.size, Call {}))
+      Outcome { plan: plan.adding_train(train), index: plan.trains.size, label: "add {train.name}" }
+    }
+  }
+}
+
+fn Form.train(self, stations: [Station], calls: [Call]) -> Train {
+  [name, from, to, start, length, speed, priority] = @fields else panic("a train has seven fields")
+  Train {
+    name: name.name(),
+    origin: from.station(stations),
+    destination: to.station(stations),
+    start: words.read_time(start.text.trim())
+      else fail refusal("Start must be a time from 00:00 to 23:59."),
+    length: length.number(1, plan.max_length),
+    speed: speed.number(1, plan.max_speed),
+    priority: priority.number(1, plan.lowest_priority),
+    calls,
+  }
+}
+
+fn Field.name(self) -> Name {
+  Name.of(unicode.trim(@text)) else fail refusal("{@label} must be printable, and not blank.")
+}
+
+fn Field.number(self, low: Int, high: Int) -> Int {
+  if @text.trim().to_int() is some(number) and low <= number <= high { return number }
+  fail refusal("{@label} must be a whole number from {low} to {high.with_commas()}.")
+}
+
+// Takes a station's name, or as much of its beginning as tells it from the others.
+fn Field.station(self, stations: [Station]) -> Size {
+  typed = unicode.name_key(@text)
+  names = stations.map(station => unicode.name_key(station.name))
+  if names.find(typed) is some(at) { return at }
+  if names.count(name => name.starts_with(typed)) == 1
+      and names.find_where(name => name.starts_with(typed)) is some(at) {
+    return at
+  }
+
+  fail refusal("{@label} must name one station of the route.")
+}

@@ -1,0 +1,59 @@
+import ./sample
+
+fn filled(form: Form, texts: [(Size, Str)]) -> Form {
+  var typed = copy form
+  for (at, text) in texts { typed.fields[at].text = text }
+  typed
+}
+
+fn edited_train(texts: [(Size, Str)]) -> Train {
+  filled(for_train(sample.railway(), 2), texts).apply(sample.railway()).plan.trains[2].value
+}
+
+test "a train's form that isn't touched changes nothing" {
+  plan = sample.railway()
+  expect for_train(plan, each(0..plan.trains.size)).apply(plan).plan == plan
+}
+
+test "every field of a train can be changed, and its stops are kept" {
+  expect edited_train([
+    (0, " Milk "),
+    (1, "ott"),
+    (2, "TARN CROSS"),
+    (3, "7:05"),
+    (4, "310"),
+    (5, "45"),
+    (6, "5"),
+  ])
+    == Train {
+      name: "Milk",
+      origin: 2,
+      destination: 5,
+      start: 425,
+      length: 310,
+      speed: 45,
+      priority: 5,
+      calls: sample.railway().trains[2].calls,
+    }
+}
+
+test "a train's fields are checked" {
+  expect edited_train([(0, " ")]) fails refusal("Name must be printable, and not blank.")
+  expect edited_train([(0, "mail 51")]) fails refusal("Two trains can't both be called mail 51.")
+  expect edited_train([(1, each("", "Paris"))]) fails refusal(
+    "From must name one station of the route."
+  )
+  expect edited_train([(3, "24:00")]) fails refusal("Start must be a time from 00:00 to 23:59.")
+  expect edited_train([(5, each("0", "601", "fast"))]) fails refusal(
+    "Speed (km/h) must be a whole number from 1 to 600."
+  )
+}
+
+test "whatever is typed for a train is accepted or refused" (field: u8, text: Text) {
+  _ = edited_train([(field % 7, text)]) catch _ {}
+}
+
+test "a new train gets a name that's free" {
+  once = for_new_train(sample.railway(), 0).apply(sample.railway()).plan
+  expect for_new_train(once, 0).apply(once).label == "add Freight 2"
+}
