@@ -195,6 +195,21 @@ pub fn App.delete_train(edit self) {
   @tell("Deleted {train.name}. Press u to undo.")
 }
 
+pub fn App.edit_station(edit self) {
+  @mode = :editing(form.for_station(@day().plan, @focus.station))
+}
+
+pub fn App.add_station(edit self) {
+  @mode = :editing(form.for_new_station(@day().plan, @focus.station))
+}
+
+pub fn App.delete_station(edit self) {
+  name = @day().plan.stations[@focus.station].name
+  changed = @day().plan.without_station(@focus.station) catch e { return @warn(e.reason) }
+  @change(changed, "delete {name}")
+  @tell("Deleted {name}. Press u to undo.")
+}
+
 // A form that's refused stays open, to be corrected.
 pub fn App.submit_form(edit self) {
   :editing(typed) = edit @mode else return
@@ -205,6 +220,7 @@ pub fn App.submit_form(edit self) {
 
   match typed.subject {
     :train(_) => @focus.train = outcome.index
+    :station(_) => @focus.station = outcome.index
   }
 
   @mode = :charting

@@ -4,7 +4,7 @@ import ./plan { Call, Name, Plan, Station, TimeOfDay, Train, refusal }
 import ./words
 
 // What's being edited. A new one has no index yet.
-pub type Subject = train(Size?)
+pub type Subject = train(Size?) | station(Size?)
 
 pub data Field { label: Text, text: Text }
 pub data Form { title: Text, subject: Subject, fields: List<Field>, problem: Text = "" }
@@ -52,6 +52,39 @@ fn train_fields(plan: Plan, train: Train) -> List<Field> {
   ]
 }
 
+pub fn for_station(plan: Plan, at: Size) -> Form {
+  station = plan.stations[at]
+  Form {
+    title: "Edit {station.name}",
+    subject: :station(at),
+    fields: station_fields(station.name, station.position, station.loop_length),
+  }
+}
+
+// It suggests halfway from station `after` to the next, or 10 km past the end of the line.
+pub fn for_new_station(plan: Plan, after: Size) -> Form {
+  here = plan.stations[after].position
+  position = if plan.stations.get(after + 1) is some(next) {
+    (here + next.position) / 2
+  } else {
+    here + 10_000
+  }
+
+  Form {
+    title: "Add a station",
+    subject: :station(none),
+    fields: station_fields("", position, 500),
+  }
+}
+
+fn station_fields(name: Str, position: Int, loop_length: Int) -> List<Field> {
+  [
+    Field { label: "Name", text: name },
+    Field { label: "Position (km)", text: words.kilometers(position) },
+    Field { label: "Loop (m, 0 if none)", text: "{loop_length}" },
+  ]
+}
+
 pub fn Form.apply(self, plan: Plan) -> Outcome {
   match @subject {
     :train(some(at)) => {
@@ -61,6 +94,18 @@ pub fn Form.apply(self, plan: Plan) -> Outcome {
     :train(none) => {
       train = @train(plan.stations, List.filled(plan.stations.size, Call {}))
       Outcome { plan: plan.adding_train(train), index: plan.trains.size, label: "add {train.name}" }
+    }
+    :station(some(at)) => {
+      station = @station()
+      Outcome { plan: plan.with_station(at, station), index: at, label: "edit {station.name}" }
+    }
+    :station(none) => {
+      station = @station()
+      Outcome {
+        plan: plan.adding_station(station),
+        index: plan.place_for(station.position),
+        label: "add {station.name}",
+      }
     }
   }
 }
@@ -77,6 +122,16 @@ fn Form.train(self, stations: [Station], calls: [Call]) -> Train {
     speed: speed.number(1, plan.max_speed),
     priority: priority.number(1, plan.lowest_priority),
     calls,
+  }
+}
+
+fn Form.station(self) -> Station {
+  [name, position, loop_length] = @fields else panic("a station has three fields")
+  Station {
+    name: name.name(),
+    position: words.read_kilometers(position.text.trim())
+      else fail refusal("Position must be from -10000 to 10000 km, to the nearest meter."),
+    loop_length: loop_length.number(0, plan.max_length),
   }
 }
 

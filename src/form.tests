@@ -57,3 +57,18 @@ test "a new train gets a name that's free" {
   once = for_new_train(sample.railway(), 0).apply(sample.railway()).plan
   expect for_new_train(once, 0).apply(once).label == "add Freight 2"
 }
+
+fn edited_station(texts: [(Size, Str)]) -> Station {
+  filled(for_station(sample.railway(), 2), texts).apply(sample.railway()).plan.stations[2]
+}
+
+test "a station can be changed, but not moved past its neighbors" {
+  expect edited_station([]) == sample.railway().stations[2]
+  expect edited_station([(0, "Ås"), (1, "30.25"), (2, "0")])
+    == Station { name: "Ås", position: 30_250, loop_length: 0 }
+  expect edited_station([(1, "13")]) fails refusal("Otterby must be farther along than Marram.")
+}
+
+test "whatever is typed for a station is accepted or refused" (field: u8, text: Text) {
+  _ = edited_station([(field % 3, text)]) catch _ {}
+}

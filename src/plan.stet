@@ -7,12 +7,12 @@ pub const max_length = 10_000
 pub const max_speed = 600
 pub const lowest_priority = 5
 
-pub type Position = Int where 0 <= it <= 10_000_000       // meters along the line
-pub type LoopLength = Int where 0 <= it <= max_length     // meters, or 0 for a station with no loop
-pub type TrainLength = Int where 1 <= it <= max_length    // meters
-pub type Speed = Int where 1 <= it <= max_speed           // km/h
+pub type Position = Int where -10_000_000 <= it <= 10_000_000  // meters along the line
+pub type LoopLength = Int where 0 <= it <= max_length  // meters, or 0 for a station with no loop
+pub type TrainLength = Int where 1 <= it <= max_length  // meters
+pub type Speed = Int where 1 <= it <= max_speed  // km/h
 pub type Priority = Int where 1 <= it <= lowest_priority  // 1 is the most important
-pub type TimeOfDay = Int where 0 <= it < 24 * 60          // minutes after midnight
+pub type TimeOfDay = Int where 0 <= it < 24 * 60  // minutes after midnight
 pub type StopMinutes = Int where 0 <= it <= 24 * 60
 
 pub type Name = Text where is_name(it), "must be printable text that isn't blank"
@@ -74,6 +74,50 @@ pub fn Plan.adding_train(self, train: Train) -> Plan {
 
 pub fn Plan.without_train(self, at: Size) -> Plan {
   Plan.new(@stations, @trains[..at] + @trains[at + 1..])
+}
+
+pub fn Plan.with_station(self, at: Size, station: Station) -> Plan {
+  var stations = copy @stations
+  stations[at] = station
+  Plan.new(stations, @trains)
+}
+
+// The index that a new station at this position would have.
+pub fn Plan.place_for(self, position: Position) -> Size {
+  @stations.count(station => station.position < position)
+}
+
+// Trains keep their ends and their stops, and run through the new station.
+pub fn Plan.adding_station(self, station: Station) -> Plan {
+  at = @place_for(station.position)
+  if @stations.get(at) is some(existing) and existing.position == station.position {
+    fail refusal("{existing.name} is already there.")
+  }
+
+  trains = @trains.map(train => Frozen.of(Train {
+    ..train.value,
+    origin: if train.origin >= at { train.origin + 1 } else { train.origin },
+    destination: if train.destination >= at { train.destination + 1 } else { train.destination },
+    calls: train.calls[..at] + [Call {}] + train.calls[at..],
+  }))
+
+  Plan.new(@stations[..at] + [station] + @stations[at..], trains)
+}
+
+// Trains lose their stops there. It's refused if one would lose its origin or its destination.
+pub fn Plan.without_station(self, at: Size) -> Plan {
+  if @trains.first_where(train => train.origin == at or train.destination == at) is some(train) {
+    fail refusal("{train.name} starts or ends at {@stations[at].name}. Change that first.")
+  }
+
+  trains = @trains.map(train => Frozen.of(Train {
+    ..train.value,
+    origin: if train.origin > at { train.origin - 1 } else { train.origin },
+    destination: if train.destination > at { train.destination - 1 } else { train.destination },
+    calls: train.calls[..at] + train.calls[at + 1..],
+  }))
+
+  Plan.new(@stations[..at] + @stations[at + 1..], trains)
 }
 
 fn check_route(stations: [Station]) {

@@ -1,4 +1,4 @@
-import ./fixtures { railway, route, service }
+import ./fixtures { railway, route, service, stopping }
 
 test "a route needs two stations, in order" {
   expect railway([0], []) fails refusal("A route needs at least two stations.")
@@ -22,5 +22,36 @@ test "a train runs between two stations of the route" {
   )
   expect railway([0, 0], [service("X", 1, 1, 0)]) fails refusal(
     "X must end at a different station from where it starts."
+  )
+}
+
+fn both_ways() -> Plan {
+  railway([0, 0, 0], [stopping(service("Down", 0, 2, 0), 1, 5), service("Up", 2, 0, 0)])
+}
+
+test "a new station leaves each train's ends and stops where they were" {
+  position = each(-5000, 5000, 15_000, 25_000)
+  longer = both_ways().adding_station(Station { name: "New", position, loop_length: 0 })
+  (down, up) = (longer.trains[0], longer.trains[1])
+  names = longer.stations.map(station => "{station.name}")
+  expect names[down.origin] == "A" and names[down.destination] == "C"
+  expect names[up.origin] == "C" and names[up.destination] == "A"
+  expect down.calls.find_where(call => call.minutes == 5) == names.find("B")
+  expect longer.without_station(both_ways().place_for(position)) == both_ways()
+}
+
+test "two stations can't be in one place" {
+  expect both_ways()
+    .adding_station(Station { name: "New", position: 0, loop_length: 0 }) fails refusal(
+      "A is already there."
+    )
+}
+
+test "a station can't be deleted from under a train, or from the shortest route" {
+  expect both_ways().without_station(2) fails refusal(
+    "Down starts or ends at C. Change that first."
+  )
+  expect railway([0, 0], []).without_station(0) fails refusal(
+    "A route needs at least two stations."
   )
 }

@@ -32,6 +32,7 @@ const help_lines: [(Str, Str)] = [
   ("l", "put it in the station's loop, or back on the main line"),
   ("p", "propose waits at passing loops, and preview them"),
   ("e a d", "edit, add or delete a train"),
+  ("E A D", "edit, add or delete a station"),
   ("u r", "undo or redo"),
   ("c", "go to the next conflict"),
   ("z x, f", "zoom in or out, or fit the whole day"),
@@ -90,6 +91,9 @@ fn chart_keys(edit app: App) {
   if is_typed('e') { app.edit_train() }
   if is_typed('a') { app.add_train() }
   if is_typed('d') { app.delete_train() }
+  if is_typed('E') { app.edit_station() }
+  if is_typed('A') { app.add_station() }
+  if is_typed('D') { app.delete_station() }
   if is_typed('u') { app.undo() }
   if is_typed('r') { app.redo() }
   if is_typed('c') { app.next_conflict() }

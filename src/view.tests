@@ -179,3 +179,47 @@ test "trains can be added, and all of them deleted" {
   _ = desk.press("de>+l\tpcfz")
   expect desk.press("uuu").contains("3 trains")
 }
+
+test "a station can be added, edited and deleted" {
+  var desk = Desk(meeting())
+  expect desk.press("AMoor\r").contains("▸Moor 10:09, no stop, on the main line  km 15, loop 500 m")
+  expect desk.press("E" + down + down + clear + "150\r").contains("loop 150 m (too short)")
+  expect desk.press("D").contains("Deleted Moor.") and desk.app.day().plan == meeting()
+  expect desk.press("D").contains("West starts or ends at C.")
+}
+
+// Single keys, and a few whole edits that random keys would seldom spell.
+fn moves() -> List<List<Text>> {
+  singles = "\tN<>+-lczxf[]p\ruredED7?".char_list().map(char => "{char}")
+    + [up, down, left, right, escape].map(key => "{key}")
+  edits = ["p\r", "a\r", "AP\r", "AQ\r", "e2\r", "E2\r"]
+  singles.map(key => List.filled(1, key))
+    + edits.map(keys => keys.char_list().map(char => "{char}"))
+}
+
+test "whatever is pressed, undo goes back through every version, and redo forward again" (
+  choices: List<u8>,
+) {
+  var desk = Desk(knock_on(), (50, 16)), versions: List<Plan> = [knock_on()]
+  all = moves()
+  for choice in choices.first_items(40) {
+    for key in all[choice % all.size] {
+      is_undo = key == "u" and desk.app.mode is :charting
+      _ = desk.press(key)
+      plan = desk.app.history.present.plan
+      if plan == versions[versions.size - 1] { continue }
+      if is_undo { _ = versions.pop() } else { versions.push(plan) }
+      expect plan == versions[versions.size - 1]
+    }
+  }
+
+  _ = desk.press(escape)
+  for version in reverse versions[..versions.size - 1] {
+    _ = desk.press("u")
+    expect desk.app.day().plan == version
+  }
+
+  expect desk.press("u").contains("nothing to undo")
+  _ = desk.press("r".repeat(versions.size - 1))
+  expect desk.app.day().plan == versions[versions.size - 1]
+}

@@ -1,6 +1,6 @@
 // How times and other quantities are written for the planner.
 import ./journey { Minute }
-import ./plan { TimeOfDay }
+import ./plan { Position, TimeOfDay }
 
 const day = 24 * 60
 
@@ -35,3 +35,8 @@ type Kilometers = Decimal(3)
 pub fn kilometers(meters: Int) -> Text { Kilometers.units(meters).text().without_trailing_zeros() }
 
 expect kilometers(27_500) == "27.5" and kilometers(10_000) == "10" and kilometers(0) == "0"
+
+pub fn read_kilometers(text: Str) -> Position? { Position.of((try Kilometers.read(text)).units) }
+
+expect read_kilometers("27.5") == 27_500 and read_kilometers("-3") == -3000
+expect read_kilometers(each("", "0.0001", "10001", "far")) is none
