@@ -7,6 +7,7 @@ import ./plan { Call, Plan, StopMinutes, TimeOfDay, Train }
 import ./proposal { Proposal, Wait }
 import ./schedule { Schedule }
 import ./search
+import ./timetable
 import ./viewport { Scale }
 import ./words
 
@@ -15,7 +16,12 @@ const scales: [Scale] = [1, 2, 3, 5, 10, 15, 20, 30, 60]
 // A proposal that's on show, and which of its waits is selected. The plan hasn't changed yet.
 pub data Preview { proposal: Frozen<Proposal>, wait: Size = 0 }
 
-pub type Mode = charting | help | previewing(Preview) | editing(Form)
+pub type Mode =
+  | charting
+  | help
+  | previewing(Preview)
+  | editing(Form)
+  | reading(lines: Frozen<List<Text>>)
 
 // A line for the planner, which stays until the next key.
 pub type Notice = news(Text) | problem(Text)
@@ -176,6 +182,11 @@ fn App.change_train(edit self, train: Train, label: Str) {
 fn App.change(edit self, plan: Plan, label: Str) {
   if plan != @day().plan { @history.change(plan, label) }
   @refocus()
+}
+
+pub fn App.open_timetable(edit self) {
+  @mode =
+    :reading(Frozen.of(timetable.of_station(@day(), @focus.station).lines().map(line => "{line}")))
 }
 
 pub fn App.edit_train(edit self) {

@@ -35,6 +35,7 @@ const help_lines: [(Str, Str)] = [
   ("E A D", "edit, add or delete a station"),
   ("u r", "undo or redo"),
   ("c", "go to the next conflict"),
+  ("t", "read the station's timetable"),
   ("z x, f", "zoom in or out, or fit the whole day"),
   ("[ ]", "scroll earlier or later"),
   ("q", "quit"),
@@ -70,6 +71,7 @@ pub fn show(edit app: App) {
     :charting => chart_keys(edit app)
     :previewing(_) => preview_keys(edit app)
     :editing(_) => form_dialog(edit app)
+    :reading(lines) => timetable_dialog(edit app, lines.value)
     :help => help_dialog(edit app)
   }
 }
@@ -94,6 +96,7 @@ fn chart_keys(edit app: App) {
   if is_typed('E') { app.edit_station() }
   if is_typed('A') { app.add_station() }
   if is_typed('D') { app.delete_station() }
+  if is_typed('t') { app.open_timetable() }
   if is_typed('u') { app.undo() }
   if is_typed('r') { app.redo() }
   if is_typed('c') { app.next_conflict() }
@@ -137,6 +140,15 @@ fn form_dialog(edit app: App) {
 
   if is_submitted { app.submit_form() }
   if is_canceled { app.mode = :charting }
+}
+
+fn timetable_dialog(edit app: App, lines: [Text]) {
+  title = "{app.day().plan.stations[app.focus.station].name} (↑↓ scroll, Esc closes this)"
+  ui.dialog("timetable", title, width: :percent(96), height: :percent(85), () => {
+    ui.label(lines[0], style: Style { bold: true })
+    ui.scroll_list("rows", lines.size - 1, at => ui.label(lines[at + 1]))
+    if ui.is_pressed(:escape) or is_typed('t') or is_typed('q') { app.mode = :charting }
+  })
 }
 
 fn help_dialog(edit app: App) {

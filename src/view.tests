@@ -188,9 +188,15 @@ test "a station can be added, edited and deleted" {
   expect desk.press("D").contains("West starts or ends at C.")
 }
 
+test "t shows the selected station's timetable" {
+  var desk = Desk(meeting())
+  expect desk.press("t").contains("passes   10:14    East")
+  expect not desk.press(escape).contains("passes")
+}
+
 // Single keys, and a few whole edits that random keys would seldom spell.
 fn moves() -> List<List<Text>> {
-  singles = "\tN<>+-lczxf[]p\ruredED7?".char_list().map(char => "{char}")
+  singles = "\tN<>+-lczxf[]p\ruredED7t?".char_list().map(char => "{char}")
     + [up, down, left, right, escape].map(key => "{key}")
   edits = ["p\r", "a\r", "AP\r", "AQ\r", "e2\r", "E2\r"]
   singles.map(key => List.filled(1, key))
