@@ -71,7 +71,7 @@ pub fn show(edit app: App) {
     :charting => chart_keys(edit app)
     :previewing(_) => preview_keys(edit app)
     :editing(_) => form_dialog(edit app)
-    :reading(lines) => timetable_dialog(edit app, lines.value)
+    :reading(lines) => timetable_dialog(edit app, copy lines)
     :help => help_dialog(edit app)
   }
 }
@@ -142,11 +142,11 @@ fn form_dialog(edit app: App) {
   if is_canceled { app.mode = :charting }
 }
 
-fn timetable_dialog(edit app: App, lines: [Text]) {
+fn timetable_dialog(edit app: App, lines: Frozen<List<Text>>) {
   title = "{app.day().plan.stations[app.focus.station].name} (↑↓ scroll, Esc closes this)"
   ui.dialog("timetable", title, width: :percent(96), height: :percent(85), () => {
-    ui.label(lines[0], style: Style { bold: true })
-    ui.scroll_list("rows", lines.size - 1, at => ui.label(lines[at + 1]))
+    ui.label(lines.value[0], style: Style { bold: true })
+    ui.scroll_list("rows", lines.value.size - 1, at => ui.label(lines.value[at + 1]))
     if ui.is_pressed(:escape) or is_typed('t') or is_typed('q') { app.mode = :charting }
   })
 }
