@@ -7,6 +7,7 @@ import ./plan { Call, Plan, StopMinutes, TimeOfDay, Train }
 import ./proposal { Proposal, Wait }
 import ./schedule { Schedule }
 import ./search
+import ./storage { SaveError }
 import ./timetable
 import ./viewport { Scale }
 import ./words
@@ -19,6 +20,7 @@ pub data Preview { proposal: Frozen<Proposal>, wait: Size = 0 }
 pub type Mode =
   | charting
   | help
+  | confirming_quit
   | previewing(Preview)
   | editing(Form)
   | reading(lines: Frozen<List<Text>>)
@@ -28,6 +30,8 @@ pub type Notice = news(Text) | problem(Text)
 
 pub data App {
   history: History,
+  // The plan as it was opened or last saved.
+  saved: Frozen<Plan>,
   focus: Focus,
   // The width of the chart as it was last drawn.
   columns: Size = 60,
@@ -39,7 +43,11 @@ pub data App {
 
 // Begins at the first conflict, if there is one, and otherwise at the first train.
 pub fn App.new(plan: Plan) -> App {
-  var app = App { history: History.new(plan), focus: Focus { middle: 8 * 60, scale: 3 } }
+  var app = App {
+    history: History.new(plan),
+    saved: Frozen.of(plan),
+    focus: Focus { middle: 8 * 60, scale: 3 },
+  }
 
   if app.day().conflicts.is_empty() { app.select_train(0) } else { app.next_conflict() }
   app
@@ -277,6 +285,33 @@ pub fn App.redo(edit self) {
   label = @history.redo() else return @warn("There's nothing to redo.")
   @refocus()
   @tell("Redone: {label}.")
+}
+
+pub fn App.has_unsaved_changes(self) -> Bool { @history.present.plan != @saved.value }
+
+// Returns whether both the plan and its timetables were written.
+pub fn App.save(edit self, write: fn(Schedule) fails SaveError) -> Bool {
+  write(@history.present.value) catch e {
+    @warn(match e {
+      :changed_elsewhere =>
+        "Not saved, as plan.json has been changed elsewhere. Press S to replace it."
+      :plan_not_saved(reason) => "Not saved: {reason}"
+      :timetables_not_saved(reason) => "The plan was saved, but not the timetables: {reason}"
+    })
+
+    if e is :timetables_not_saved(_) { @saved = Frozen.of(@history.present.plan) }
+    return false
+  }
+
+  @saved = Frozen.of(@history.present.plan)
+  @tell(
+    if @day().conflicts.is_empty() {
+      "Saved plan.json and timetables.txt."
+    } else {
+      "Saved plan.json and timetables.txt, which is marked as a draft for its conflicts."
+    }
+  )
+  true
 }
 
 // Keeps the selection on something that exists, after the plan has changed.

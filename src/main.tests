@@ -1,9 +1,11 @@
 // These tests run the real main on a fake terminal. Time is simulated, so waiting takes no time.
 import sockets { FakeSignals }
-import system { FakeEnv, FakeLog, FakeStdin, FakeStdout }
+import system { FakeDisk, FakeEnv, FakeLog, FakeStdin, FakeStdout }
 import unix { FakeTerminal }
+import ./schedule { Schedule }
 
 with Env = FakeEnv.new(),
+  Fs, Disk, FileInfo, FileControl = FakeDisk.new(),
   Log = FakeLog.new(),
   Signals = FakeSignals.new(),
   Stdin = FakeStdin { input: [], stays_open: true },
@@ -34,4 +36,50 @@ test "the terminal is put back after SIGTERM" {
 test "it says so if there's no terminal" {
   Terminal.attached = false
   expect main() == 1 and Log.lines.any(line => line.contains("can't use the terminal"))
+}
+
+// Runs the program, and types each group of keys a second after the one before.
+fn run_typing(groups: [Str]) -> u8 {
+  run_as_written()
+  for at, keys in groups { Stdin.after(1s * (at + 1), keys) }
+  main()
+}
+
+fn saved_conflicts() -> Size? { Schedule.of(try storage.open("railway").1).conflicts.size }
+
+test "the freight is fitted in and saved, and is there the next time" {
+  expect run_typing(["p\rs", "q"]) == 0 and saved_conflicts() == 0
+  expect io.read_text("railway/timetables.txt").starts_with("Port Ellery (km 0)")
+  expect run_typing(["p", "q"]) == 0 and Stdout.out.contains("no waits are needed")
+}
+
+test "quitting with unsaved changes asks first" {
+  expect run_typing([">q", "\x1b", "qd"]) == 0 and saved_conflicts() is none
+  expect run_typing(["p\rq", "s"]) == 0 and saved_conflicts() == 0
+}
+
+test "a save that fails says so, and doesn't quit" {
+  Fs.free_bytes = 0
+  expect run_typing([">q", "s", "\x03"]) == 130
+  expect Stdout.out.contains("Not saved") and Log.lines.any(line => line.contains("are lost"))
+}
+
+test "unsaved changes outlive Ctrl-C or a hangup" {
+  is_hangup = each(false, true)
+  if is_hangup { Signals.after(2s, :hup) } else { Stdin.after(2s, "\x03") }
+  _ = run_typing(["d"])
+  io.rename("railway/unsaved-1.json", "railway/plan.json")
+  expect saved_conflicts() == 0
+}
+
+test "a file that isn't a plan is left alone" {
+  io.make_folders("railway")
+  io.save("railway/plan.json", "shopping list")
+  expect run_typing(["sq"]) == 1 and io.read_text("railway/plan.json") == "shopping list"
+  expect Log.lines.any(line => line.contains("doesn't hold a valid plan"))
+}
+
+test "--empty begins a railway in the folder that's named"
+    with Env = FakeEnv { vars: Map(), arguments: ["--empty", "branch"] } {
+  expect run_typing(["sq"]) == 0 and storage.open("branch").1 == sample.bare_line()
 }

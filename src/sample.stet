@@ -78,3 +78,13 @@ pub fn railway() -> Plan {
 
   Plan.new(stations, trains) catch _ { panic("the sample is a valid plan") }
 }
+
+// The least that a planner can build a railway of their own from.
+pub fn bare_line() -> Plan {
+  ends: List<Station> = [
+    Station { name: "West End", position: 0, loop_length: 500 },
+    Station { name: "East End", position: 20_000, loop_length: 500 },
+  ]
+
+  Plan.new(ends, []) catch _ { panic("two stations are a valid plan") }
+}

@@ -32,6 +32,7 @@ pub fn heading(app: App) {
     },
     Run { text: " {app.day().plan.trains.size.with_noun("train", "trains")}", style: muted },
     Run { text: " · {app.focus.scale} min per column", style: muted },
+    Run { text: if app.has_unsaved_changes() { " · unsaved" } else { "" } },
   ])
 }
 

@@ -3,7 +3,9 @@ import extra/term_ui as ui
 import extra/tui { Style }
 import ./app { App }
 import ./chart
+import ./schedule { Schedule }
 import ./status
+import ./storage { SaveError }
 
 const chart_hints: [(Str, Str)] = [
   ("?", "help"),
@@ -12,7 +14,7 @@ const chart_hints: [(Str, Str)] = [
   ("←→", "move"),
   ("+-", "stop"),
   ("p", "propose"),
-  ("z x", "zoom"),
+  ("s", "save"),
   ("q", "quit"),
 ]
 
@@ -38,11 +40,12 @@ const help_lines: [(Str, Str)] = [
   ("t", "read the station's timetable"),
   ("z x, f", "zoom in or out, or fit the whole day"),
   ("[ ]", "scroll earlier or later"),
-  ("q", "quit"),
+  ("s, q", "save the plan and the timetables, or quit"),
 ]
 
-// This runs again after every key, so the state changes only inside a handler.
-pub fn show(edit app: App) {
+// This runs again after every key, so the state changes only inside a handler. `save` is told
+// whether to replace a plan that has been changed elsewhere.
+pub fn show(edit app: App, save: fn(Schedule, Bool) fails SaveError) {
   ui.intercept_keys(_ => {
     app.notice = none
     false
@@ -68,7 +71,12 @@ pub fn show(edit app: App) {
   })
 
   match app.mode {
-    :charting => chart_keys(edit app)
+    :charting => {
+      chart_keys(edit app)
+      if is_typed('s') { _ = app.save(day => save(day, false)) }
+      if is_typed('S') { _ = app.save(day => save(day, true)) }
+    }
+    :confirming_quit => quit_dialog(edit app, day => save(day, false))
     :previewing(_) => preview_keys(edit app)
     :editing(_) => form_dialog(edit app)
     :reading(lines) => timetable_dialog(edit app, copy lines)
@@ -101,7 +109,9 @@ fn chart_keys(edit app: App) {
   if is_typed('r') { app.redo() }
   if is_typed('c') { app.next_conflict() }
   if is_typed('?') { app.mode = :help }
-  if is_typed('q') { ui.quit() }
+  if is_typed('q') {
+    if app.has_unsaved_changes() { app.mode = :confirming_quit } else { ui.quit() }
+  }
 }
 
 fn preview_keys(edit app: App) {
@@ -148,6 +158,19 @@ fn timetable_dialog(edit app: App, lines: Frozen<List<Text>>) {
     ui.label(lines.value[0], style: Style { bold: true })
     ui.scroll_list("rows", lines.value.size - 1, at => ui.label(lines.value[at + 1]))
     if ui.is_pressed(:escape) or is_typed('t') or is_typed('q') { app.mode = :charting }
+  })
+}
+
+fn quit_dialog(edit app: App, save: fn(Schedule) fails SaveError) {
+  ui.dialog("quit", "The plan has unsaved changes", width: :fixed(60), () => {
+    if ui.is_pressed(:char('s'), help: "save and quit") {
+      app.mode = :charting
+      if app.save(save) { ui.quit() }
+    }
+
+    if ui.is_pressed(:char('d'), help: "discard and quit") { ui.quit() }
+    if ui.is_pressed(:escape, help: "go back") { app.mode = :charting }
+    ui.key_help()
   })
 }
 

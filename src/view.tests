@@ -21,7 +21,11 @@ fn Desk.new(plan: Plan, size: (Int, Int) = (80, 24)) -> Desk {
 // Types the keys, and returns the text on the screen.
 fn Desk.press(edit self, keys: Str) -> Text {
   @session.send_keys(keys)
-  @session.render((edit provider) => with ui.View = edit provider { show(edit @app) }).text()
+  @session
+    .render((edit provider) => with ui.View = edit provider {
+      show(edit @app, (_, _) => {})
+    })
+    .text()
 }
 
 // West and East meet head on between B and C.
