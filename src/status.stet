@@ -145,14 +145,24 @@ pub fn proposed_waits(preview: Preview, rows: Size) {
   }
 }
 
-// Shows the notice, or if there's none, these keys and what they do.
-pub fn footer(app: App, hints: [(Str, Str)]) {
+// Shows the notice, or if there's none, as many of these keys as fit, and what they do.
+pub fn footer(app: App, hints: [(Str, Str)], columns: Size) {
   match app.notice {
     some(:news(text)) => ui.text(text, style: good)
     some(:problem(text)) => ui.text(text, style: bad)
-    none => line(hints.flat_map(((keys, action)) => [
+    none => line(fitting(hints, columns).flat_map(((keys, action)) => [
       Run { text: keys, style: Style { bold: true } },
       Run { text: " {action}  ", style: muted },
     ]))
   }
+}
+
+fn fitting(hints: [(Str, Str)], columns: Size) -> [(Str, Str)] {
+  var used = 0
+  for at, (keys, action) in hints {
+    used += tui.display_width("{keys} {action}  ")
+    if used > columns { return hints[..at] }
+  }
+
+  hints
 }

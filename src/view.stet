@@ -16,6 +16,11 @@ const chart_hints: [(Str, Str)] = [
   ("p", "propose"),
   ("s", "save"),
   ("q", "quit"),
+  ("z x", "zoom"),
+  ("l", "loop"),
+  ("u", "undo"),
+  ("e", "edit"),
+  ("c", "next conflict"),
 ]
 
 const preview_hints: [(Str, Str)] = [
@@ -61,12 +66,12 @@ pub fn show(edit app: App, save: fn(Schedule, Bool) fails SaveError) {
     list_rows = (rows / 8).clamp(1, 5)
     if app.mode is :previewing(preview) {
       status.proposed_waits(preview, list_rows + 1)
-      status.footer(app, preview_hints)
+      status.footer(app, preview_hints, columns)
     } else {
       status.selected_train(app)
       status.selected_station(app)
       status.conflicts(app, list_rows)
-      status.footer(app, chart_hints)
+      status.footer(app, chart_hints, columns)
     }
   })
 

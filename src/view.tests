@@ -233,3 +233,13 @@ test "whatever is pressed, undo goes back through every version, and redo forwar
   _ = desk.press("r".repeat(versions.size - 1))
   expect desk.app.day().plan == versions[versions.size - 1]
 }
+
+test "a wider screen has more hints, and none is cut short" {
+  var narrow = Desk(meeting()), wide = Desk(meeting(), (120, 24))
+  expect narrow.press("").trim().ends_with("q quit") and wide.press("").contains("u undo")
+}
+
+test "the count of conflicts shows even if there's no room for the chart" {
+  var desk = Desk(sample.railway(), (20, each(2..12)))
+  expect desk.press("").contains("3 conflicts")
+}
