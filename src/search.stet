@@ -10,7 +10,7 @@ import ./proposal { Proposal, Wait }
 import ./schedule { Conflict, Schedule }
 
 // Work is counted and not timed, so the same plan always gets the same answer. This much takes
-// about a second.
+// about half a second.
 const usual_effort = 30_000_000
 const beam_widths = [1, 4, 16, 64]
 

@@ -25,11 +25,14 @@ fn main() {
     input_permit: exec.any_input(),
   }
 
-  // To pass arguments, write "{program} ARG" in place of `program`.
   :started(child) = exec.start(program, options) else panic("it didn't start")
   terminal = Exec.stream(child, :input) else panic("it has no terminal")
   var screen = tui.Pane.new(80, 24, 0)
-  wait_for(terminal, edit screen, "Otterby")
+  wait_for(terminal, edit screen, "3 conflicts")
+  terminal.add("p".bytes)
+  wait_for(terminal, edit screen, "Stone 77 waits in")
+  terminal.add("\rs".bytes)
+  wait_for(terminal, edit screen, "Saved plan.json")
   terminal.add("q".bytes)
 
   // Read to the end, since it can't end while the terminal's buffer is full.

@@ -1,0 +1,74 @@
+#!/usr/bin/env python3
+"""Runs the built program, $PROGRAM, on a day with far more trains than a single track could carry.
+
+It accepts a proposal and saves, and then checks the saved waits against the loops.
+"""
+import fcntl
+import json
+import os
+import pty
+import random
+import struct
+import subprocess
+import termios
+import threading
+
+STATIONS, TRAINS = 40, 300
+
+random.seed(1)
+stations = [
+    {"name": f"S{at}", "position": at * 8000, "loop_length": random.choice([0, 400, 800, 800])}
+    for at in range(STATIONS)
+]
+trains = []
+for number in range(TRAINS):
+    origin, destination = random.sample(range(STATIONS), 2)
+    trains.append({
+        "name": f"T{number}",
+        "origin": origin,
+        "destination": destination,
+        "start": random.randrange(24 * 60),
+        "length": random.choice([100, 300, 700]),
+        "speed": random.choice([50, 80, 100]),
+        "priority": random.randint(1, 5),
+        "calls": [{}] * STATIONS,
+    })
+
+os.mkdir("busy")
+with open("busy/plan.json", "w") as file:
+    json.dump({"stations": stations, "trains": trains}, file)
+
+keyboard, terminal = pty.openpty()
+fcntl.ioctl(terminal, termios.TIOCSWINSZ, struct.pack("4H", 50, 200, 0, 0))
+program = subprocess.Popen([os.environ["PROGRAM"], "busy"], stdin=terminal, stdout=terminal)
+os.close(terminal)
+watchdog = threading.Timer(50, program.kill)
+watchdog.daemon = True
+watchdog.start()
+
+screen = b""
+while b"conflicts" not in screen:
+    screen += os.read(keyboard, 65536)
+
+# Fit the whole day, propose, accept, undo, redo, save and quit.
+os.write(keyboard, b"fp\rursq")
+try:
+    while os.read(keyboard, 65536):
+        pass
+except OSError:
+    pass  # Linux reports the closed terminal as an error.
+
+assert program.wait() == 0
+with open("busy/plan.json") as file:
+    saved = json.load(file)
+waits = [
+    (train, station, call)
+    for train in saved["trains"]
+    for station, call in zip(stations, train["calls"])
+    if call["minutes"] > 0
+]
+assert waits, "no proposal was saved"
+for train, station, call in waits:
+    assert call["in_loop"] and train["length"] <= station["loop_length"], (train["name"], station)
+with open("busy/timetables.txt") as file:
+    assert file.read().count("(km ") == STATIONS
