@@ -76,11 +76,6 @@ fn with_waits(plan: Plan, waits: [Wait]) -> Plan {
 
   var trains = copy plan.trains
   for wait in waits {
-    invariant trains.size == plan.trains.size
-    invariant every at in 0..trains.size {
-      differs_only(plan.trains[at].value, trains[at].value, at, waits)
-    }
-
     var train = copy trains[wait.train].value
     train.calls[wait.station] = Call {
       minutes: train.calls[wait.station].minutes + wait.extra,

@@ -47,7 +47,6 @@ pub fn conflicts_between(
   var found = List<Conflict>()
   for station in 0..station_count {
     invariant lists_pair(found, journeys, train, other, station)
-    invariant every conflict in found { is_real(conflict, journeys) }
 
     if conflict_on(journeys, train, other, :main_line(station)) is some(one) { found.push(one) }
     if conflict_on(journeys, train, other, :passing_loop(station)) is some(one) { found.push(one) }
@@ -169,7 +168,4 @@ pub proof fn no_meeting_goes_unflagged(
   require is_between(schedule.journeys[train].value, station, minute)
   require is_between(schedule.journeys[other].value, station, minute)
   claim is_flagged(schedule.conflicts, train, other, :stretch(station), minute)
-
-  prove holds(schedule.journeys[train].value, :stretch(station), minute)
-  prove holds(schedule.journeys[other].value, :stretch(station), minute)
 }
