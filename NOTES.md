@@ -17,3 +17,26 @@
    search finds nothing, it says so.
 5. Any change can be undone, and an accepted proposal is undone in one step.
 6. A saved plan comes back as it was, and a save that fails leaves the earlier plan whole.
+
+## Other rules
+- Times are whole minutes. A train runs at its full speed, and each running time is rounded up.
+- A train holds a track through the minute in which it leaves, so the next comes a minute later.
+- A train that's longer than a station's loop, or is at a station with none, also holds the stretch
+  behind it until its tail is clear. The planner may put it in a short loop, but a proposal won't.
+- A train comes from sidings at its start time, and goes into sidings after its last stop. It holds
+  nothing before or after, and its tail holds nothing at its origin.
+- A proposal covers the whole day, and begins with the selected train's conflicts. It may clear only
+  some, and the preview says how many are left.
+- Priority runs from 1, the top, to 5. The search counts a minute's delay double for each step up.
+- A proposed wait may add no minutes, if a train that already stops only has to take the loop.
+- Trains start from 00:00 to 23:59, stop for at most a day, run at 1 to 600 km/h and are at most
+  10 km long, as are loops. Stations are within 10,000 km of km 0, on either side.
+- Stations have different names, and so do trains, whatever their case.
+- A station can't be moved past its neighbors, or deleted while a train starts or ends there. Trains
+  run through a new station without stopping.
+- A plan with conflicts can be saved. Its timetables are then marked as a draft.
+- If plan.json has changed since it was opened or saved, `s` refuses and `S` replaces it.
+- A plan.json that isn't valid is reported and left alone, and the program doesn't start.
+- `q` asks about unsaved changes. After Ctrl-C, a hangup or SIGTERM they're kept in the folder as
+  unsaved-N.json, which can be renamed to plan.json.
+- The undo history lasts for the session, and isn't saved.

@@ -1,3 +1,55 @@
 # Single-track timetable planner
 
-A time and distance chart for planning a day on a single-track railway.
+A time and distance chart for planning a day on a single-track railway. Time runs across, stations
+run down, and each train is a colored line. Conflicts light up as you move trains, and one key
+proposes waits at passing loops and previews how the delay spreads.
+
+    stet build
+    tmp/main                  # opens ./railway, or the sample if there's no plan there yet
+    tmp/main --empty branch   # begins a railway of your own, in ./branch
+
+It needs a terminal with Unicode, and looks best at 80 by 24 or more. The sample opens on Stone 77,
+a freight that's too long for two of the loops and hasn't been fitted in. Press `p` to see a way,
+Enter to accept it, and `s` to save plan.json and timetables.txt in the folder.
+
+| Keys | What they do |
+|-|-|
+| Tab or `n`, Shift-Tab or `N` | Select the next train, or the one before |
+| ↑ ↓ | Select a station |
+| ← →, `<` `>` | Move the train's departure by 1 minute, or by 10 |
+| `+` `-` | Lengthen or shorten its stop at the station |
+| `l` | Put it in the station's loop, or back on the main line |
+| `p` | Propose waits. Then Tab visits each, Enter accepts them all and Esc discards them |
+| `e` `a` `d` | Edit, add or delete a train |
+| `E` `A` `D` | Edit, add or delete a station |
+| `u` `r` | Undo or redo |
+| `c` | Go to the next conflict |
+| `t` | Read the station's timetable |
+| `z` `x`, `f`, `[` `]` | Zoom in or out, fit the whole day, scroll |
+| `s`, `q`, `?` | Save, quit, list the keys |
+
+A red X marks a conflict, and ◀ ▶ ▲ ▼ point to those out of sight. A doubled line at a station is a
+stay in its loop. In a preview, waits are yellow, and a gray line shows where a train was before.
+
+A conflict is two trains in the same minute on one stretch between stations, on a station's main
+line, or in its loop. So for two trains to cross, exactly one has to be in the loop.
+
+## How sure it is
+**Proved**
+- Given each train's times, every minute in which two trains hold the same track is in the list of
+  conflicts, and everything in that list is real. In particular, two trains that are between the
+  same two stations at once are always listed. Working out the times, and how long a long train's
+  tail holds a stretch, is only tested, against a minute-by-minute model.
+- At any zoom and scroll, a conflict is given at least one cell of the chart. Painting that cell is
+  only tested.
+- The history keeps the earlier plan at every change, and undo and redo bring back exactly the plans
+  that it kept. That each key makes one change, even one that accepts a proposal, is only tested.
+
+**Checked on every proposal,** by a check that's proved to let nothing else through
+- Each wait is in a loop that's long enough, and that no other train is in meanwhile.
+- There are fewer conflicts, and each one that's left was there before, in the same place and minutes.
+- No stop gets shorter, and nothing changes but the listed waits.
+
+**Only tested:** that the search finds waits and prefers small delays, the forms and route edits, the
+timetables, and saving, including a full disk and a power cut. The search is bounded, so it can miss
+a solution or the best one.
