@@ -53,6 +53,35 @@ test "the freight is fitted in and saved, and is there the next time" {
   expect run_typing(["p", "q"]) == 0 and Stdout.out.contains("no waits are needed")
 }
 
+// The first three columns of Port Ellery's saved timetable.
+fn saved_at_port_ellery() -> Text {
+  text = io.read_text("railway/timetables.txt")
+  port_ellery = text[..text.find_bytes("Marram (km") else panic("Marram has a timetable")]
+  port_ellery.lines().map(line => line.first_bytes(28).trim()).join("\n")
+}
+
+test "the saved timetable has the freight in its place, once it's fitted in" {
+  expect run_typing(["p\rs", "q"]) == 0
+  expect saved_at_port_ellery().contains("""
+    starts   08:15    Local 23
+    09:23    ends     Express 2
+    10:00    ends     Local 24
+    starts   10:05    Local 25
+    starts   10:16    Stone 77
+    11:24    ends     Local 26
+    """)
+}
+
+test "the saved timetable has the freight back in its old place after an undo, as a draft" {
+  expect run_typing(["p\rs", "us", "q"]) == 0
+  expect io.read_text("railway/timetables.txt").starts_with("DRAFT")
+  expect saved_at_port_ellery().contains("""
+    starts   08:15    Local 23
+    starts   09:20    Stone 77
+    09:23    ends     Express 2
+    """)
+}
+
 test "quitting with unsaved changes asks first" {
   expect run_typing([">q", "\x1b", "qd"]) == 0 and saved_conflicts() is none
   expect run_typing(["p\rq", "s"]) == 0 and saved_conflicts() == 0

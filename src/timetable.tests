@@ -1,4 +1,5 @@
 import ./fixtures { railway, service, stopping }
+import ./plan { Train }
 
 test "each station lists its trains in order of time" {
   trains = [service("East", 2, 0, 1424), stopping(service("West", 0, 2, 1420), 1, 5, true)]
@@ -29,4 +30,48 @@ test "a plan with a conflict is marked as a draft, and so are the trains in it" 
   text = of_all_stations(Schedule.of(railway([0, 0], trains)))
   expect text.starts_with("DRAFT: this plan has 1 conflict.\n")
   expect text.count("main   conflict") == 4
+}
+
+// The first three columns of a station's rows, on a line of three stations that all have loops.
+fn listed(trains: [Train], station: Size) -> List<Text> {
+  text = of_station(Schedule.of(railway([500, 500, 500], trains)), station)
+  text.lines()[1..].map(line => line.words().list()[..3].join(" "))
+}
+
+test "a train that stands at its origin is listed by when it leaves" {
+  trains = [stopping(service("Goods", 0, 2, 600), 0, 30, true), service("Flyer", 0, 2, 610)]
+  expect listed(trains, 0) == ["starts 10:10 Flyer", "starts 10:30 Goods"]
+}
+
+test "a train that stands on its way is listed by when it arrives" {
+  trains = [stopping(service("Goods", 0, 2, 600), 1, 30, true), service("Flyer", 0, 2, 615)]
+  expect listed(trains, 1) == ["10:10 10:40 Goods", "passes 10:25 Flyer"]
+}
+
+test "a train that passes comes before one that's still standing at its origin" {
+  trains = [stopping(service("Goods", 1, 2, 600), 1, 20, true), service("Flyer", 2, 0, 600)]
+  expect listed(trains, 1) == ["passes 10:10 Flyer", "starts 10:20 Goods"]
+}
+
+test "a time after midnight comes after every time of the plan's own day" {
+  trains = [
+    stopping(service("Goods", 0, 2, 1420), 0, 30, true),
+    service("Last", 2, 0, 1410),
+    service("Early", 0, 2, 5),
+  ]
+  expect listed(trains, 0) == ["starts 00:05 Early", "23:50 ends Last", "starts 00:10+1 Goods"]
+}
+
+test "of two rows with the same times, the train that was added first comes first" {
+  flyer = service("Flyer", 2, 0, 600)
+  goods = stopping(service("Goods", 0, 2, 600), 0, 20, true)
+  expect listed([flyer, goods], 0) == ["10:20 ends Flyer", "starts 10:20 Goods"]
+  expect listed([goods, flyer], 0) == ["starts 10:20 Goods", "10:20 ends Flyer"]
+  expect of_station(Schedule.of(railway([500, 500, 500], [flyer, goods])), 0).count("conflict") == 2
+}
+
+test "the last time that a row shows breaks a tie, and a stop at the end of a run isn't shown" {
+  through = stopping(service("Through", 0, 2, 600), 1, 5)
+  ending = stopping(service("Ending", 2, 1, 600), 1, 30, true)
+  expect listed([through, ending], 1) == ["10:10 ends Ending", "10:10 10:15 Through"]
 }

@@ -198,6 +198,30 @@ test "t shows the selected station's timetable" {
   expect not desk.press(escape).contains("passes")
 }
 
+// Whether each of these rows is on the line below the one before.
+fn shows_together(screen: Str, rows: [Str]) -> Bool {
+  lines = screen.lines()
+  top = lines.find_where(line => line.contains(rows[0])) else return false
+  top + rows.size <= lines.size and every at in 0..rows.size { lines[top + at].contains(rows[at]) }
+}
+
+test "t shows the freight in its place, once it's fitted in and after an undo" {
+  var desk = Desk(sample.railway())
+  expect shows_together(desk.press("p\rs" + up.repeat(6) + "t"), [
+    "starts   08:15    Local 23",
+    "09:23    ends     Express 2",
+    "10:00    ends     Local 24",
+    "starts   10:05    Local 25",
+    "starts   10:16    Stone 77",
+    "11:24    ends     Local 26",
+  ])
+  expect shows_together(desk.press("tust"), [
+    "starts   08:15    Local 23",
+    "starts   09:20    Stone 77",
+    "09:23    ends     Express 2",
+  ])
+}
+
 // Single keys, and a few whole edits that random keys would seldom spell.
 fn moves() -> List<List<Text>> {
   singles = "\tN<>+-lczxf[]p\ruredED7t?".char_list().map(char => "{char}")
