@@ -79,3 +79,43 @@ pub fn sketched(loops: [Loop; 5], sketches: [Sketch]) -> Plan {
 
   railway(loops.map(each => each.length), trains)
 }
+
+// What a generated timetable is made from. All times are multiples of ten minutes, so that they
+// often tie, and a train may stand anywhere, even at the ends of its run.
+pub data Trip { ends: Ends, start: Start, stops: [Pause; 3] }
+
+pub table Ends | origin: Size | destination: Size {
+  a_to_b       | 0            | 1
+  a_to_c       | 0            | 2
+  b_to_a       | 1            | 0
+  b_to_c       | 1            | 2
+  c_to_a       | 2            | 0
+  c_to_b       | 2            | 1
+}
+
+pub table Start | minute: TimeOfDay {
+  midnight      | 0
+  ten_past      | 10
+  twenty_to     | 1420
+  ten_to        | 1430
+}
+
+pub table Pause | minutes: plan.StopMinutes {
+  no_stop       | 0
+  ten           | 10
+  twenty        | 20
+  whole_day     | 1440
+}
+
+// The names count down, so that their order isn't the order in which the trains were added.
+pub fn of_trips(trips: [Trip]) -> Plan {
+  var trains = List<Train>()
+  for at, trip in trips.first_items(30) {
+    trains.push(Train {
+      ..service("T{99 - at}", trip.ends.origin, trip.ends.destination, trip.start.minute),
+      calls: trip.stops.map(stop => Call { minutes: stop.minutes, in_loop: stop.minutes > 0 }),
+    })
+  }
+
+  railway([500, 500, 500], trains)
+}

@@ -1,41 +1,102 @@
 // Station timetables, as plain text.
 import unicode
+import ./journey { Minute, Visit }
+import ./plan { Train }
 import ./schedule { Schedule }
 import ./words
+
+// The times that a row shows. They leave out any stop at either end of the train's run.
+type Times =
+  | starts(departure: Minute)
+  | passes(Minute)
+  | stops(arrival: Minute, departure: Minute)
+  | ends(arrival: Minute)
+
+fn Times.of(train: Train, station: Size, visit: Visit) -> Times {
+  if station == train.origin { return :starts(visit.departure) }
+  if station == train.destination { return :ends(visit.arrival) }
+  if visit.arrival == visit.departure { return :passes(visit.arrival) }
+  :stops(visit.arrival, visit.departure)
+}
+
+// The first and the last. A row with one time uses it for both.
+fn Times.span(self) -> (Minute, Minute) {
+  match self {
+    :starts(only) | :passes(only) | :ends(only) => (only, only)
+    :stops(arrival, departure) => (arrival, departure)
+  }
+}
+
+// For the columns Arrives and Departs.
+fn Times.cells(self) -> (Text, Text) {
+  match self {
+    :starts(departure) => ("starts", words.clock(departure))
+    :passes(minute) => ("passes", words.clock(minute))
+    :stops(arrival, departure) => (words.clock(arrival), words.clock(departure))
+    :ends(arrival) => (words.clock(arrival), "ends")
+  }
+}
+
+// `train` is an index in the plan, which keeps its trains in the order that they were added.
+data Row { train: Size, times: Times, in_loop: Bool }
+
+fn rows_at(day: Schedule, station: Size) -> List<Row> {
+  // Reading down, the first time never goes back.
+  claim every lower in 0..result.size {
+    every upper in 0..lower { result[upper].times.span().0 <= result[lower].times.span().0 }
+  }
+
+  // The last time breaks a tie, and then the order of the plan's trains.
+  claim every at in 1..result.size {
+    (result[at - 1].times.span(), result[at - 1].train)
+      < (result[at].times.span(), result[at].train)
+  }
+
+  // Each train that visits the station has one row, and there are no other rows.
+  claim every train: Size {
+    result.count(row => row.train == train)
+      == if train < day.journeys.size and day.journeys[train].visit(station) is not none {
+        1
+      } else {
+        0
+      }
+  }
+
+  List
+    .filled_by(day.journeys.size, at => at)
+    .filter_map(at => day.journeys[at].visit(station).map(visit => (at, visit)))
+    .sorted_by(((_, visit)) => (visit.arrival, visit.departure))
+    .map(((train, visit)) => Row {
+      train,
+      times: Times.of(day.plan.trains[train].value, station, visit),
+      in_loop: visit.in_loop,
+    })
+}
 
 // Every train that's at this station, in order of time.
 pub fn of_station(day: Schedule, station: Size) -> Text {
   plan = day.plan
-  visits = List
-    .filled_by(plan.trains.size, at => at)
-    .filter_map(at => day.journeys[at].visit(station).map(visit => (at, visit)))
-    .sorted_by(((_, visit)) => (visit.arrival, visit.departure))
-  if visits.is_empty() { return "No trains.\n" }
+  rows = rows_at(day, station)
+  if rows.is_empty() { return "No trains.\n" }
 
   in_conflict = Set.of(day.conflicts.flat_map(conflict => [conflict.train, conflict.other]))
-  var rows: List<List<Text>> = [["Arrives", "Departs", "Train", "From", "To", "Track"]]
-  for (at, visit) in visits {
-    train = plan.trains[at]
-    runs_through = visit.arrival == visit.departure
-    var row: List<Text> = [
-      if station == train.origin {
-        "starts"
-      } else if runs_through and station != train.destination {
-        "passes"
-      } else {
-        words.clock(visit.arrival)
-      },
-      if station == train.destination { "ends" } else { words.clock(visit.departure) },
+  var lines: List<List<Text>> = [["Arrives", "Departs", "Train", "From", "To", "Track"]]
+  for row in rows {
+    train = plan.trains[row.train]
+    (arrives, departs) = row.times.cells()
+    var cells: List<Text> = [
+      arrives,
+      departs,
       train.name,
       plan.stations[train.origin].name,
       plan.stations[train.destination].name,
-      if visit.in_loop { "loop" } else { "main" },
+      if row.in_loop { "loop" } else { "main" },
     ]
-    if in_conflict.has(at) { row.push("conflict") }
-    rows.push(row)
+    if in_conflict.has(row.train) { cells.push("conflict") }
+    lines.push(cells)
   }
 
-  unicode.format_table(rows, [])
+  unicode.format_table(lines, [])
 }
 
 // A plan that still has conflicts says so at the top, so that nobody takes it for a finished one.

@@ -1,4 +1,4 @@
-import ./fixtures { railway, service, stopping }
+import ./fixtures { Trip, of_trips, railway, service, stopping }
 import ./plan { Train }
 
 test "each station lists its trains in order of time" {
@@ -74,4 +74,34 @@ test "the last time that a row shows breaks a tie, and a stop at the end of a ru
   through = stopping(service("Through", 0, 2, 600), 1, 5)
   ending = stopping(service("Ending", 2, 1, 600), 1, 30, true)
   expect listed([through, ending], 1) == ["10:10 ends Ending", "10:10 10:15 Through"]
+}
+
+// Reads a cell such as 00:10+1 as staff would. A word such as "starts" isn't a time.
+fn printed_minute(cell: Str) -> Int? {
+  (clock, days_later) = cell.cut('+')
+  days = if days_later is some(digits) { try digits.to_int() } else { 0 }
+  days * 24 * 60 + try words.read_time(clock)
+}
+
+test "a printed timetable has each of the station's trains once, in order of the printed times" (
+  trips: List<Trip>,
+) {
+  plan = of_trips(trips)
+  day = Schedule.of(plan)
+  for station in 0..plan.stations.size {
+    var printed = List<(Int, Int, Int)>()
+    for line in of_station(day, station).lines()[1..] {
+      cells = line.words().list()
+      times = cells[..2].filter_map(cell => printed_minute(cell))
+      train = plan.trains.find_where(each => each.name == cells[2]) else panic("no such train")
+      printed.push((times[0], times[times.size - 1], train))
+    }
+
+    expect printed == printed.sorted()
+    for at, train in plan.trains {
+      is_on_run =
+        train.origin <= station <= train.destination or train.destination <= station <= train.origin
+      expect printed.count(row => row.2 == at) == if is_on_run { 1 } else { 0 }
+    }
+  }
 }

@@ -1,7 +1,8 @@
 // A Session runs the view with no terminal.
-import ./fixtures { railway, service }
+import ./fixtures { Trip, of_trips, railway, service }
 import ./plan { Plan }
 import ./sample
+import ./timetable
 
 const up = "\x1b[A"
 const down = "\x1b[B"
@@ -220,6 +221,23 @@ test "t shows the freight in its place, once it's fitted in and after an undo" {
     "starts   09:20    Stone 77",
     "09:23    ends     Express 2",
   ])
+}
+
+// The lines between a dialog's borders, without the blank ones.
+fn dialog_lines(screen: Str) -> List<Text> {
+  screen.lines()
+    .filter_map(line => line.split_text("│").list().get(1).map(inside => "{inside.trim()}"))
+    .filter(line => not line.is_empty())
+}
+
+test "t shows the rows that are saved, in the same order" (trips: List<Trip>) {
+  var desk = Desk(of_trips(trips), (70, 44))
+  _ = desk.press(up + up)
+  saved = timetable.of_all_stations(desk.app.day())
+  for section in saved.split_text("\n\n").list().last_items(3) {
+    expect dialog_lines(desk.press("t")) == section.lines()[1..].map(line => "{line}")
+    _ = desk.press("t" + down)
+  }
 }
 
 // Single keys, and a few whole edits that random keys would seldom spell.

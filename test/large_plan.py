@@ -1,13 +1,15 @@
 #!/usr/bin/env python3
 """Runs the built program, $PROGRAM, on a day with far more trains than a single track could carry.
 
-It accepts a proposal and saves, and then checks the saved waits against the loops.
+It accepts a proposal and saves, and then checks the saved waits against the loops, and the order of
+the saved timetables.
 """
 import fcntl
 import json
 import os
 import pty
 import random
+import re
 import struct
 import subprocess
 import termios
@@ -71,4 +73,16 @@ assert waits, "no proposal was saved"
 for train, station, call in waits:
     assert call["in_loop"] and train["length"] <= station["loop_length"], (train["name"], station)
 with open("busy/timetables.txt") as file:
-    assert file.read().count("(km ") == STATIONS
+    text = file.read()
+assert text.count("(km ") == STATIONS
+for at, section in enumerate(text.split("\n\n")[-STATIONS:]):
+    rows = []
+    for line in section.splitlines()[2:]:
+        times = [
+            (int(days or 0), clock) for clock, days in re.findall(r"(\d\d:\d\d)(?:\+(\d+))?", line)
+        ]
+        rows.append((times[0], times[-1], int(line.split()[2][1:])))
+    assert rows == sorted(rows), f"S{at} is out of order"
+    ends = [sorted([train["origin"], train["destination"]]) for train in trains]
+    reaching = [number for number, (low, high) in enumerate(ends) if low <= at <= high]
+    assert sorted(number for _, _, number in rows) == reaching, f"S{at} has the wrong trains"
