@@ -62,18 +62,17 @@ fn rows_at(day: Schedule, station: Size) -> List<Row> {
       }
   }
 
-  List
-    .filled_by(day.journeys.size, at => at)
-    .filter_map(at => day.journeys[at].visit(station).map(visit => (at, visit)))
-    .sorted_by(((_, visit)) => (visit.arrival, visit.departure))
-    .map(((train, visit)) => Row {
-      train,
-      times: Times.of(day.plan.trains[train].value, station, visit),
-      in_loop: visit.in_loop,
-    })
+  var rows = List<Row>()
+  for train, journey in day.journeys {
+    visit = journey.visit(station) else continue
+    times = Times.of(day.plan.trains[train].value, station, visit)
+    rows.push(Row { train, times, in_loop: visit.in_loop })
+  }
+
+  rows.sorted_by(row => (row.times.span(), row.train))
 }
 
-// Every train that's at this station, in order of time.
+// Every train that's at this station, in order of the times that are shown.
 pub fn of_station(day: Schedule, station: Size) -> Text {
   plan = day.plan
   rows = rows_at(day, station)
