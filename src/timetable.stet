@@ -54,12 +54,8 @@ fn rows_at(day: Schedule, station: Size) -> List<Row> {
 
   // Each train that visits the station has one row, and there are no other rows.
   claim every train: Size {
-    result.count(row => row.train == train)
-      == if train < day.journeys.size and day.journeys[train].visit(station) is not none {
-        1
-      } else {
-        0
-      }
+    visits = train < day.journeys.size and day.journeys[train].visit(station) is not none
+    result.count(row => row.train == train) == if visits { 1 } else { 0 }
   }
 
   var rows = List<Row>()
