@@ -1,12 +1,7 @@
 # Notes
 
 ## Open questions
-- **What is a stretch?** It's taken to be the track between two neighboring stations, whether or
-  not they have loops. So one train may follow another as soon as that one has left the next station.
-- **Does the day repeat?** It's taken not to. A train that runs past midnight goes on into an empty
-  next day, and doesn't conflict with the plan's own early trains.
-- **May a proposal hold a train where it starts?** Only in that station's loop, like any other wait.
-  It never moves a train's start time.
+None.
 
 ## Rules that must always hold
 1. Two trains on the same piece of single track in the same minute are always flagged.
@@ -17,8 +12,16 @@
    search finds nothing, it says so.
 5. Any change can be undone, and an accepted proposal is undone in one step.
 6. A saved plan comes back as it was, and a save that fails leaves the earlier plan whole.
+7. Reading down a station's timetable, the first time on a row is never earlier than the first time
+   on the row above.
+8. Every train that reaches a station is in its timetable exactly once, and no other train is.
+9. The timetable on the screen and the saved one have the same rows in the same order.
 
 ## Other rules
+- A stretch is the track between two neighboring stations, whether or not they have loops. So one
+  train may follow another as soon as that one has left the next station.
+- A plan is for one day and doesn't repeat. A train that runs past midnight goes on into an empty
+  next day.
 - Times are whole minutes. A train runs at its full speed, and each running time is rounded up.
 - A train holds a track through the minute in which it leaves, so the next comes a minute later.
 - A train that's longer than a station's loop, or is at a station with none, also holds the stretch
@@ -27,6 +30,7 @@
   nothing before or after, and its tail holds nothing at its origin.
 - A proposal covers the whole day, and begins with the selected train's conflicts. It may clear only
   some, and the preview says how many are left.
+- A proposal holds a train at its origin only in that station's loop, and never moves its start.
 - Priority runs from 1, the top, to 5. The search counts a minute's delay double for each step up.
 - A proposed wait may add no minutes, if a train that already stops only has to take the loop.
 - Trains start from 00:00 to 23:59, stop for at most a day, run at 1 to 600 km/h and are at most
@@ -34,6 +38,8 @@
 - Stations have different names, and so do trains, whatever their case.
 - A station can't be moved past its neighbors, or deleted while a train starts or ends there. Trains
   run through a new station without stopping.
+- If two rows of a timetable have the same first time, the last time that each shows decides, and a
+  row with one time uses it for both. After that, the train that was added first comes first.
 - A plan with conflicts can be saved. Its timetables are then marked as a draft.
 - If plan.json has changed since it was opened or saved, `s` refuses and `S` replaces it.
 - A plan.json that isn't valid is reported and left alone, and the program doesn't start.

@@ -34,6 +34,12 @@ stay in its loop. In a preview, waits are yellow, and a gray line shows where a 
 A conflict is two trains in the same minute on one stretch between stations, on a station's main
 line, or in its loop. So for two trains to cross, exactly one has to be in the loop.
 
+A plan is for one day and doesn't repeat. **A train that runs past midnight isn't checked against the
+plan's early trains,** so if you run the same plan on the next day, check those yourself.
+
+A station's timetable is in order of the first time that each row shows. A time after midnight, such
+as 00:10+1, comes after every time of the plan's own day.
+
 ## How sure it is
 **Proved**
 - Given each train's times, every minute in which two trains hold the same track is in the list of
@@ -44,12 +50,15 @@ line, or in its loop. So for two trains to cross, exactly one has to be in the l
   only tested.
 - The history keeps the earlier plan at every change, and undo and redo bring back exactly the plans
   that it kept. That each key makes one change, even one that accepts a proposal, is only tested.
+- A station's timetable has one row for each train that reaches it, and no others. The rows are in
+  order of their first time, then their last, and then the plan's order of trains. Choosing a row's
+  times, printing the rows, and that the screen and the saved file agree are only tested.
 
 **Checked on every proposal,** by a check that's proved to let nothing else through
 - Each wait is in a loop that's long enough, and that no other train is in meanwhile.
 - There are fewer conflicts, and each one that's left was there before, in the same place and minutes.
 - No stop gets shorter, and nothing changes but the listed waits.
 
-**Only tested:** that the search finds waits and prefers small delays, the forms and route edits, the
-timetables, and saving, including a full disk and a power cut. The search is bounded, so it can miss
-a solution or the best one.
+**Only tested:** that the search finds waits and prefers small delays, the forms and route edits, and
+saving, including a full disk and a power cut. The search is bounded, so it can miss a solution or
+the best one.
