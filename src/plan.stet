@@ -53,6 +53,22 @@ pub fn refusal(reason: Str) -> Refusal { Refusal { reason } }
 
 // Trains are shared between versions of a plan, so that a long undo history stays small.
 pub type Plan { pub readonly stations: List<Station>, pub readonly trains: List<Frozen<Train>> }
+  claim @stations.size >= 2 and is_in_order(@stations)
+  claim every train in @trains { runs_on(train.value, @stations.size) }
+
+pub spec fn is_in_order(stations: [Station]) -> Bool {
+  every lower in 0..stations.size {
+    every upper in 0..lower { stations[upper].position < stations[lower].position }
+  }
+}
+
+// The train goes from one of the route's stations to another, and has a call for each station.
+pub spec fn runs_on(train: Train, station_count: Int) -> Bool {
+  train.origin < station_count
+    and train.destination < station_count
+    and train.origin != train.destination
+    and train.calls.size == station_count
+}
 
 // Every plan is made here, so every plan has passed these checks.
 pub fn Plan.new(take stations: List<Station>, take trains: List<Frozen<Train>>) -> Plan {
@@ -121,6 +137,8 @@ pub fn Plan.without_station(self, at: Size) -> Plan {
 }
 
 fn check_route(stations: [Station]) {
+  claim if succeeds { stations.size >= 2 and is_in_order(stations) }
+
   if stations.size < 2 { fail refusal("A route needs at least two stations.") }
   check_unique("stations", stations.map(station => "{station.name}"))
   for at in 1..stations.size {
