@@ -1,5 +1,5 @@
 // A plan, with its trains' journeys and every conflict between them.
-import ./journey { Journey, Minute, Span, Track }
+import ./journey { Journey, Minute, Span, Track, is_journey_of }
 import ./plan { Plan }
 
 // Two trains hold the same track during `span`. They're indexes, and `train` is the lower.
@@ -14,6 +14,9 @@ pub type Schedule {
   // The earliest comes first.
   pub readonly conflicts: List<Conflict>,
 }
+  claim @journeys.size == @plan.trains.size and every at in 0..@journeys.size {
+    is_journey_of(@journeys[at].value, @plan.stations, @plan.trains[at].value)
+  }
   claim lists_all(@conflicts, @journeys, @plan.stations.size, @journeys.size)
   claim every conflict in @conflicts { is_real(conflict, @journeys) }
 
@@ -24,13 +27,24 @@ pub fn Schedule.of(plan: Plan) -> Schedule {
   }
 
   var journeys = List<Frozen<Journey>>()
-  for train in plan.trains {
+  for at, train in plan.trains {
+    invariant journeys.size == at and every done in 0..at {
+      is_journey_of(journeys[done].value, plan.stations, plan.trains[done].value)
+    }
+
     journeys.push(Frozen.of(Journey.of(plan.stations, train.value)))
   }
 
-  var conflicts = all_conflicts(journeys, plan.stations.size)
+  Schedule { plan, journeys, conflicts: conflicts_by_time(journeys, plan.stations.size) }
+}
+
+fn conflicts_by_time(journeys: [Frozen<Journey>], station_count: Size) -> List<Conflict> {
+  claim lists_all(result, journeys, station_count, journeys.size)
+  claim every conflict in result { is_real(conflict, journeys) }
+
+  var conflicts = all_conflicts(journeys, station_count)
   conflicts.sort_by(conflict => conflict.span.first)
-  Schedule { plan, journeys, conflicts }
+  conflicts
 }
 
 // The conflicts of one pair of trains, where `train` is the lower index.
