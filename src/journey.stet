@@ -1,4 +1,6 @@
 // When one train is where, and which pieces of track it holds meanwhile.
+part journey_rules
+
 import ./plan { Call, Station, Train, is_in_order, runs_on }
 
 // Counted from the midnight that begins the plan's day. A late train runs on past 24 * 60.
@@ -158,258 +160,4 @@ fn clearing_time(stations: [Station], train: Train, arrivals: [Minute], station:
 
   prove is_last_with_tail_out(stations, train, station, at)
   arrivals[at] + train.calls[at].minutes + overhang * 60 / (train.speed * 1000)
-}
-
-// These are the train's own times, by the rules in NOTES.md. They leave no choice of any time.
-pub spec fn is_journey_of(journey: Journey, stations: [Station], train: Train) -> Bool {
-  opaque
-  runs_on(train, stations.size)
-    and journey.visits.size == stations.size
-    and journey.runs_down == (train.origin < train.destination)
-    and journey.visits[train.origin] is some(first)
-    and first.arrival == train.start
-    and keeps_its_calls(journey, stations, train)
-    and runs_at_full_speed(journey, stations, train)
-    and draws_its_tail_clear(journey, stations, train)
-}
-
-pub spec fn is_on_run(train: Train, station: Int) -> Bool {
-  train.origin <= station <= train.destination or train.destination <= station <= train.origin
-}
-
-// It visits just the stations on its run, and stops at each for as long as the planner said.
-pub spec fn keeps_its_calls(journey: Journey, stations: [Station], train: Train) -> Bool {
-  journey.visits.size == stations.size
-    and train.calls.size == stations.size
-    and every at in 0..stations.size {
-      if journey.visits[at] is some(visit) {
-        is_on_run(train, at) and makes_call(visit, stations[at], train.calls[at])
-      } else {
-        not is_on_run(train, at)
-      }
-    }
-}
-
-pub spec fn makes_call(visit: Visit, station: Station, call: Call) -> Bool {
-  visit.departure == visit.arrival + call.minutes
-    and visit.in_loop == (call.in_loop and station.loop_length != 0)
-}
-
-pub spec fn runs_at_full_speed(journey: Journey, stations: [Station], train: Train) -> Bool {
-  journey.visits.size == stations.size and every at in 1..stations.size {
-    if journey.visits[at - 1] is some(upper) and journey.visits[at] is some(lower) {
-      minutes = if train.origin < train.destination {
-        lower.arrival - upper.departure
-      } else {
-        upper.arrival - lower.departure
-      }
-
-      is_running_time(minutes, stations[at].position - stations[at - 1].position, train.speed)
-    }
-  }
-}
-
-// That many minutes are enough to go so far at this speed, in km/h, and one fewer wouldn't be.
-pub spec fn is_running_time(minutes: Int, meters: Int, speed: Int) -> Bool {
-  opaque
-  (minutes - 1) * speed * 1000 < meters * 60 <= minutes * speed * 1000
-}
-
-// A train that fits in a station clears the stretch behind it as it arrives. A longer one clears it
-// some time after it leaves the last station that it reaches with its tail still there.
-pub spec fn draws_its_tail_clear(journey: Journey, stations: [Station], train: Train) -> Bool {
-  journey.visits.size == stations.size and every at in 0..stations.size {
-    if journey.visits[at] is some(visit) and at != train.origin {
-      if train.length <= stations[at].loop_length {
-        visit.cleared == visit.arrival
-      } else {
-        any last in 0..stations.size {
-          is_last_with_tail_out(stations, train, at, last)
-            and journey.visits[last] is some(leaving)
-            and is_passing_minute(
-              visit.cleared - leaving.departure,
-              tail_out(stations, train, at, last),
-              train.speed,
-            )
-        }
-      }
-    }
-  }
-}
-
-// How many meters of the train are still short of station `at` when its head is at `head`.
-pub spec fn tail_out(stations: [Station], train: Train, at: Int, head: Int) -> Int {
-  if not (0 <= at < stations.size and 0 <= head < stations.size) { return 0 }
-  train.length - stations[at].loop_length - (stations[head].position - stations[at].position).abs()
-}
-
-// Whether `station` is on the part of the run from `from` to the destination.
-pub spec fn is_onward(train: Train, from: Int, station: Int) -> Bool {
-  from <= station <= train.destination or train.destination <= station <= from
-}
-
-pub spec fn is_last_with_tail_out(stations: [Station], train: Train, at: Int, last: Int) -> Bool {
-  next = if last < train.destination { last + 1 } else { last - 1 }
-  is_onward(train, at, last)
-    and tail_out(stations, train, at, last) > 0
-    and (last == train.destination or tail_out(stations, train, at, next) <= 0)
-}
-
-// A train that leaves in minute 0 has gone just that far at some moment of this minute.
-pub spec fn is_passing_minute(minute: Int, meters: Int, speed: Int) -> Bool {
-  opaque
-  minute * speed * 1000 <= meters * 60 < (minute + 1) * speed * 1000
-}
-
-// `clearing_time`'s part of `draws_its_tail_clear`.
-spec fn clears_on_time(
-  stations: [Station],
-  train: Train,
-  arrivals: [Minute],
-  at: Int,
-  cleared: Int,
-) -> Bool {
-  0 <= at < stations.size
-    and arrivals.size == stations.size
-    and train.calls.size == stations.size
-    and if train.length <= stations[at].loop_length {
-      cleared == arrivals[at]
-    } else {
-      any last in 0..stations.size {
-        is_last_with_tail_out(stations, train, at, last)
-          and is_passing_minute(
-            cleared - arrivals[last] - train.calls[last].minutes,
-            tail_out(stations, train, at, last),
-            train.speed,
-          )
-      }
-    }
-}
-
-// The arrivals are right from the origin as far as station `reached`.
-spec fn arrives_on_time(
-  stations: [Station],
-  train: Train,
-  arrivals: [Minute],
-  reached: Int,
-) -> Bool {
-  arrivals.size == stations.size
-    and train.calls.size == stations.size
-    and every at in 1..stations.size {
-      meters = stations[at].position - stations[at - 1].position
-      if train.origin < at <= reached {
-        is_running_time(
-          arrivals[at] - arrivals[at - 1] - train.calls[at - 1].minutes,
-          meters,
-          train.speed,
-        )
-      } else if reached < at <= train.origin {
-        is_running_time(
-          arrivals[at - 1] - arrivals[at] - train.calls[at].minutes,
-          meters,
-          train.speed,
-        )
-      } else {
-        true
-      }
-    }
-}
-
-pub spec fn has_time_between(
-  journey: Journey,
-  stations: [Station],
-  train: Train,
-  upper: Int,
-  lower: Int,
-) -> Bool {
-  0 <= upper < lower < stations.size
-    and journey.visits.size == stations.size
-    and journey.visits[upper] is some(above)
-    and journey.visits[lower] is some(below)
-    and {
-      minutes = if journey.runs_down {
-        below.arrival - above.departure
-      } else {
-        above.arrival - below.departure
-      }
-
-      minutes * train.speed * 1000 >= (stations[lower].position - stations[upper].position) * 60
-    }
-}
-
-// The harm to rule out: a timetable that no driver could keep. Between any two stations of its run,
-// a train is given at least the time that it needs at its top speed.
-pub proof fn never_outruns_its_speed(
-  journey: Journey,
-  stations: [Station],
-  train: Train,
-  upper: Size,
-  lower: Size,
-) {
-  require is_journey_of(journey, stations, train), is_in_order(stations)
-  require upper < lower, is_on_run(train, upper), is_on_run(train, lower)
-  claim has_time_between(journey, stations, train, upper, lower)
-  decreases lower
-
-  if upper < lower - 1 {
-    never_outruns_its_speed(journey, stations, train, upper, lower - 1)
-  }
-}
-
-// The harm to rule out: a stretch that's given up with a tail still on it. Wherever a train stands
-// with some of its length not yet past station `at`, it holds the stretch behind `at` until it has
-// had time to draw that length clear.
-pub proof fn never_frees_track_under_its_tail(
-  journey: Journey,
-  stations: [Station],
-  train: Train,
-  at: Size,
-  head: Size,
-) {
-  require is_journey_of(journey, stations, train), is_in_order(stations)
-  require is_on_run(train, at), at != train.origin, is_onward(train, at, head)
-  require tail_out(stations, train, at, head) > 0
-  claim journey.visits[head] is some(standing)
-    and journey.hold(:stretch(if journey.runs_down { at - 1 } else { at })) is some(held)
-    and (held.last + 1 - standing.departure) * train.speed * 1000
-      > tail_out(stations, train, at, head) * 60
-
-  visit = journey.visits[at] else return
-  standing = journey.visits[head] else return
-  prove every last in 0..stations.size {
-    if is_last_with_tail_out(stations, train, at, last)
-        and journey.visits[last] is some(leaving)
-        and is_passing_minute(
-          visit.cleared - leaving.departure,
-          tail_out(stations, train, at, last),
-          train.speed,
-        ) {
-      (visit.cleared + 1 - standing.departure) * train.speed * 1000
-        > tail_out(stations, train, at, head) * 60
-    }
-  } by {
-    if is_last_with_tail_out(stations, train, at, last) {
-      prove is_onward(train, head, last)
-      leaves_no_sooner(journey, stations, train, head, last)
-    }
-  }
-}
-
-proof fn leaves_no_sooner(
-  journey: Journey,
-  stations: [Station],
-  train: Train,
-  from: Size,
-  to: Size,
-) {
-  require is_journey_of(journey, stations, train), is_in_order(stations)
-  require is_on_run(train, from), is_onward(train, from, to)
-  claim journey.visits[from] is some(first)
-    and journey.visits[to] is some(second)
-    and (second.departure - first.departure) * train.speed * 1000
-      >= (stations[to].position - stations[from].position).abs() * 60
-
-  if from != to {
-    never_outruns_its_speed(journey, stations, train, min(from, to), max(from, to))
-  }
 }
