@@ -1,4 +1,5 @@
 // Small railways for the tests.
+import random
 import ./plan { Call, LoopLength, Plan, Station, TimeOfDay, Train }
 
 // Stations A, B, C and so on, 10 km apart, with loops of these lengths.
@@ -78,6 +79,45 @@ pub fn sketched(loops: [Loop; 5], sketches: [Sketch]) -> Plan {
   }
 
   railway(loops.map(each => each.length), trains)
+}
+
+// A number from 1 to `most`. Half are round, so that a tail often ends just at a station, or a run
+// takes just a whole number of minutes.
+fn amount(edit rng: random.Rng, round: Int, most: Int) -> Int {
+  match rng.below(4) {
+    0 => 1 + rng.below(most)
+    1 => 1 + rng.below(4 * round)
+    else => round * (1 + rng.below(4))
+  }
+}
+
+// A railway with stretches of any length up to 20 km, and up to four trains of any length and speed
+// that a plan allows, which may stop anywhere. Many are longer than several stretches.
+pub fn uneven_railway(seed: u64) -> Plan {
+  var rng = random.new(seed), stations = route(List.filled(2 + rng.below(5), LoopLength(0)))
+  var position = -rng.below(5000)
+  for edit station in stations {
+    station.position = position
+    station.loop_length = if rng.below(3) == 0 { 0 } else { amount(edit rng, 250, plan.max_length) }
+    position += amount(edit rng, 500, 20_000)
+  }
+
+  var trains = List<Frozen<Train>>()
+  for number in 0..1 + rng.below(4) {
+    origin = rng.below(stations.size)
+    destination = (origin + 1 + rng.below(stations.size - 1)) % stations.size
+    trains.push(Frozen.of(Train {
+      ..service("T{number}", origin, destination, rng.below(30)),
+      length: amount(edit rng, 500, plan.max_length),
+      speed: amount(edit rng, 15, plan.max_speed),
+      calls: List.filled_by(stations.size, _ => Call {
+        minutes: if rng.below(2) == 0 { 0 } else { rng.below(12) },
+        in_loop: rng.below(2) == 0,
+      }),
+    }))
+  }
+
+  Plan.new(stations, trains)
 }
 
 // What a generated timetable is made from. All times are multiples of ten minutes, so that they

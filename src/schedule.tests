@@ -1,4 +1,4 @@
-import ./fixtures { Loop, Sketch, railway, service, sketched, stopping }
+import ./fixtures { Loop, Sketch, railway, service, sketched, stopping, uneven_railway }
 import ./plan { LoopLength, Train }
 
 fn clashes(loops: [LoopLength], trains: [Train]) -> List<(Track, Int, Int)> {
@@ -46,31 +46,83 @@ test "a conflict after midnight is found" {
   ) == [(:stretch(0), 1445, 1449)]
 }
 
-// Drives a train along a sketched railway, and lists each track that it's on in each minute. No
-// sketched train takes a whole minute to draw its tail clear, unless it's 700 m long and slow.
+// Part of a train that has yet to leave a stretch behind it.
+data Tail { stretch: Track, length: Int }
+
+// Drives a train along the line a minute at a time, and lists each track that it's on in each
+// minute. It divides nothing: distances are in sixtieths of a meter, so a minute's run is whole.
 fn footprints(plan: Plan, train: Train) -> Set<(Track, Int)> {
-  var prints = Set<(Track, Int)>(), at = Int(train.origin), now = Int(train.start)
-  var behind: Track? = none
+  stride = train.speed * 1000
+  var prints = Set<(Track, Int)>(), tails = List<Tail>()
+  var at = Int(train.origin), now = Int(train.start)
   loop {
     (call, room) = (train.calls[at], plan.stations[at].loop_length)
     berth: Track = if call.in_loop and room > 0 { :passing_loop(at) } else { :main_line(at) }
-    for minute in now..=now + call.minutes { prints.add((berth, minute)) }
-    if behind is some(stretch) and train.length > room {
-      drawing_clear = if train.length - room == 700 and train.speed == 35 { 1 } else { 0 }
-      for minute in now..=now + call.minutes + drawing_clear { prints.add((stretch, minute)) }
+    for minute in now..=now + call.minutes {
+      prints.add((berth, minute))
+      for tail in tails { prints.add((tail.stretch, minute)) }
     }
 
-    if at == train.destination { return prints }
-    next = at + (train.destination - at).sign()
     now += call.minutes
-    running = if train.speed == 60 { 10 } else { 18 }
-    for minute in now..=now + running { prints.add((:stretch(min(at, next)), minute)) }
-    (behind, at, now) = (some(Track.stretch(min(at, next))), next, now + running)
+    if at == train.destination { break }
+    next = at + (train.destination - at).sign()
+    stretch = Track.stretch(min(at, next))
+    var ahead = (plan.stations[next].position - plan.stations[at].position).abs() * 60
+    prints.add((stretch, now))
+    while ahead > 0 {
+      step = min(stride, ahead)
+      for edit tail in tails { tail.length -= step }
+
+      // A tail that comes clear just as the next minute begins is still there in that minute.
+      tails.retain(tail => tail.length > 0 or (tail.length == 0 and step == stride))
+      (ahead, now) = (ahead - step, now + 1)
+      prints.add((stretch, now))
+      for tail in tails { prints.add((tail.stretch, now)) }
+    }
+
+    tails.push(Tail { stretch, length: (train.length - plan.stations[next].loop_length) * 60 })
+    tails.retain(tail => tail.length > 0)
+    at = next
+  }
+
+  // It runs on into the sidings.
+  while not tails.is_empty() {
+    for tail in tails { prints.add((tail.stretch, now)) }
+    for edit tail in tails { tail.length -= stride }
+    tails.retain(tail => tail.length >= 0)
+    now += 1
+  }
+
+  prints
+}
+
+test "each train holds just the tracks that a minute-by-minute model is on" (seed: u64) {
+  day = Schedule.of(uneven_railway(seed))
+  for at, journey in day.journeys {
+    var held = Set<(Track, Int)>()
+    for station in 0..day.plan.stations.size {
+      for track in [Track.main_line(station), :passing_loop(station), :stretch(station)] {
+        span = journey.hold(track) else continue
+        for minute in span.first..=span.last { held.add((track, minute)) }
+
+        // The search and the chart skip a train outside its span.
+        expect journey.span.has(span.first) and journey.span.has(span.last)
+      }
+    }
+
+    expect held == footprints(day.plan, day.plan.trains[at].value)
   }
 }
 
 test "the conflicts match a minute-by-minute model" (loops: [Loop; 5], sketches: List<Sketch>) {
-  plan = sketched(loops, sketches)
+  expect_conflicts_of_model(sketched(loops, sketches))
+}
+
+test "they match it for any distances, lengths and speeds" (seed: u64) {
+  expect_conflicts_of_model(uneven_railway(seed))
+}
+
+fn expect_conflicts_of_model(plan: Plan) {
   prints = plan.trains.map(train => footprints(plan, train.value))
   var expected = Set<(Int, Int, Track, Int)>(), flagged = Set<(Int, Int, Track, Int)>()
   for other in 0..prints.size {
