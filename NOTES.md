@@ -1,7 +1,11 @@
 # Notes
 
 ## Open questions
-None.
+- Should a train hold a station's track until its whole length has drawn out? Today it gives the
+  track up after the minute in which it leaves, unless its tail is still on the stretch behind. So a
+  750 m train that leaves an 800 m loop at 15 km/h needs 3 minutes to get out, and another may enter
+  that loop after 1 without being flagged. This only matters for a train that takes a minute or more
+  to go its own length, and none in the sample does.
 
 ## Rules that must always hold
 1. Two trains on the same piece of single track in the same minute are always flagged.
@@ -25,9 +29,10 @@ None.
 - Times are whole minutes. A train runs at its full speed, and each running time is rounded up.
 - A train holds a track through the minute in which it leaves, so the next comes a minute later.
 - A train that's longer than a station's loop, or is at a station with none, also holds the stretch
-  behind it until its tail is clear. The planner may put it in a short loop, but a proposal won't.
+  behind it, and its track in the station, until its tail is clear of that stretch. The planner may
+  put it in a short loop, but a proposal won't.
 - A train comes from sidings at its start time, and goes into sidings after its last stop. It holds
-  nothing before or after, and its tail holds nothing at its origin.
+  nothing before, and after only what its tail is still clearing. Its tail holds nothing at its origin.
 - A proposal covers the whole day, and begins with the selected train's conflicts. It may clear only
   some, and the preview says how many are left.
 - A proposal holds a train at its origin only in that station's loop, and never moves its start.

@@ -37,7 +37,7 @@ pub data Visit {
   arrival: Minute,
   departure: Minute,
   in_loop: Bool,
-  // When its tail leaves the stretch that it came by.
+  // When its tail leaves the stretch that it came by. At its origin, that's its arrival.
   cleared: Minute,
 } where arrival <= departure and arrival <= cleared
 
@@ -80,7 +80,9 @@ pub fn Journey.of(stations: [Station], train: Train) -> Journey {
 // When the train holds this track, if it ever does.
 pub fn Journey.hold(self, track: Track) -> Span? {
   visit = try @visit(track.station())
-  stay = Span { first: visit.arrival, last: visit.departure }
+
+  // While its tail is still behind a station, a train lies across that station too.
+  stay = Span { first: visit.arrival, last: max(visit.departure, visit.cleared) }
   match track {
     :main_line(_) => if visit.in_loop { none } else { stay }
     :passing_loop(_) => if visit.in_loop { stay } else { none }
@@ -148,7 +150,7 @@ fn clearing_time(stations: [Station], train: Train, arrivals: [Minute], station:
   claim clears_on_time(stations, train, arrivals, station, result)
 
   var overhang = train.length - stations[station].loop_length, at = station
-  if overhang <= 0 { return arrivals[station] }
+  if overhang <= 0 or station == train.origin { return arrivals[station] }
 
   while at != train.destination and overhang > distance(stations, at, next_station(train, at)) {
     invariant is_onward(train, station, at)

@@ -60,8 +60,8 @@ pub spec fn is_running_time(minutes: Int, meters: Int, speed: Int) -> Bool {
 // some time after it leaves the last station that it reaches with its tail still there.
 pub spec fn draws_its_tail_clear(journey: Journey, stations: [Station], train: Train) -> Bool {
   journey.visits.size == stations.size and every at in 0..stations.size {
-    if journey.visits[at] is some(visit) and at != train.origin {
-      if train.length <= stations[at].loop_length {
+    if journey.visits[at] is some(visit) {
+      if at == train.origin or train.length <= stations[at].loop_length {
         visit.cleared == visit.arrival
       } else {
         any last in 0..stations.size {
@@ -113,7 +113,7 @@ spec fn clears_on_time(
   0 <= at < stations.size
     and arrivals.size == stations.size
     and train.calls.size == stations.size
-    and if train.length <= stations[at].loop_length {
+    and if at == train.origin or train.length <= stations[at].loop_length {
       cleared == arrivals[at]
     } else {
       any last in 0..stations.size {
@@ -154,6 +154,10 @@ spec fn arrives_on_time(
         true
       }
     }
+}
+
+pub spec fn holds(journey: Journey, track: Track, minute: Minute) -> Bool {
+  journey.hold(track) is some(span) and span.first <= minute <= span.last
 }
 
 pub spec fn has_time_between(
@@ -234,6 +238,15 @@ pub proof fn never_frees_track_under_its_tail(
       leaves_no_sooner(journey, stations, train, head, last)
     }
   }
+}
+
+// The harm to rule out: a gap in the middle of a train, where another could stand unnoticed. A
+// train that's on the stretches on both sides of a station is on one of that station's tracks too.
+pub proof fn is_in_one_piece(journey: Journey, upper: Size, station: Size, minute: Minute) {
+  require station == upper + 1
+  require holds(journey, :stretch(upper), minute), holds(journey, :stretch(station), minute)
+  claim holds(journey, :main_line(station), minute)
+    or holds(journey, :passing_loop(station), minute)
 }
 
 proof fn leaves_no_sooner(

@@ -1,8 +1,8 @@
 // What makes a set of waits safe to offer. The search may try anything, since nothing reaches the
 // planner without passing `Proposal.checked`.
-import ./journey { Minute, Span }
+import ./journey { Minute, Span, holds }
 import ./plan { Call, Plan, StopMinutes, Train }
-import ./schedule { Schedule, holds }
+import ./schedule { Schedule }
 
 // A train stands in a station's loop, for `extra` minutes more than it would have stopped there.
 pub data Wait { train: Size, station: Size, extra: StopMinutes }

@@ -1,5 +1,5 @@
 // A plan, with its trains' journeys and every conflict between them.
-import ./journey { Journey, Minute, Span, Track, is_journey_of }
+import ./journey { Journey, Minute, Span, Track, holds, is_journey_of }
 import ./plan { Plan }
 
 // Two trains hold the same track during `span`. They're indexes, and `train` is the lower.
@@ -99,10 +99,6 @@ fn all_conflicts(journeys: [Frozen<Journey>], station_count: Size) -> List<Confl
   }
 
   found
-}
-
-pub spec fn holds(journey: Journey, track: Track, minute: Minute) -> Bool {
-  journey.hold(track) is some(span) and span.first <= minute <= span.last
 }
 
 pub spec fn is_flagged(

@@ -1,4 +1,4 @@
-import ./fixtures { Loop, Sketch, railway, service, sketched, stopping, uneven_railway }
+import ./fixtures { Loop, Sketch, railway, route, service, sketched, stopping, uneven_railway }
 import ./plan { LoopLength, Train }
 
 fn clashes(loops: [LoopLength], trains: [Train]) -> List<(Track, Int, Int)> {
@@ -39,6 +39,17 @@ test "three trains never fit in one station" {
   expect clashes([0, 500, 0], trains).size == 1
 }
 
+test "a train can't appear in a station that a long train is lying across" {
+  // Long's head stands at C from minute 11 to 41, and it reaches back to a kilometer short of B.
+  var stations = route([0, 0, 0])
+  stations[2].position = 11_000
+  long = Train { ..stopping(service("Long", 0, 2, 0), 2, 30), length: 2000 }
+  local = stopping(stopping(service("Local", 1, 0, 20), 1, 30), 2, 0)
+  day = Schedule.of(Plan.new(stations, [Frozen.of(long), Frozen.of(local)]))
+  expect day.conflicts
+    == [Conflict { train: 0, other: 1, track: :main_line(1), span: Span { first: 20, last: 42 } }]
+}
+
 test "a conflict after midnight is found" {
   expect clashes(
     [500, 500],
@@ -46,8 +57,20 @@ test "a conflict after midnight is found" {
   ) == [(:stretch(0), 1445, 1449)]
 }
 
-// Part of a train that has yet to leave a stretch behind it.
-data Tail { stretch: Track, length: Int }
+// Part of a train that has yet to leave a stretch, and so the station after it.
+data Tail { tracks: [Track; 2], length: Int }
+
+fn berth(plan: Plan, train: Train, at: Size) -> Track {
+  if train.calls[at].in_loop and plan.stations[at].loop_length > 0 {
+    :passing_loop(at)
+  } else {
+    :main_line(at)
+  }
+}
+
+fn tail_prints(tails: [Tail], minute: Int) -> List<(Track, Int)> {
+  tails.flat_map(tail => tail.tracks.map(track => (track, minute)))
+}
 
 // Drives a train along the line a minute at a time, and lists each track that it's on in each
 // minute. It divides nothing: distances are in sixtieths of a meter, so a minute's run is whole.
@@ -56,11 +79,10 @@ fn footprints(plan: Plan, train: Train) -> Set<(Track, Int)> {
   var prints = Set<(Track, Int)>(), tails = List<Tail>()
   var at = Int(train.origin), now = Int(train.start)
   loop {
-    (call, room) = (train.calls[at], plan.stations[at].loop_length)
-    berth: Track = if call.in_loop and room > 0 { :passing_loop(at) } else { :main_line(at) }
+    call = train.calls[at]
     for minute in now..=now + call.minutes {
-      prints.add((berth, minute))
-      for tail in tails { prints.add((tail.stretch, minute)) }
+      prints.add((berth(plan, train, at), minute))
+      prints.extend(tail_prints(tails, minute))
     }
 
     now += call.minutes
@@ -77,17 +99,21 @@ fn footprints(plan: Plan, train: Train) -> Set<(Track, Int)> {
       tails.retain(tail => tail.length > 0 or (tail.length == 0 and step == stride))
       (ahead, now) = (ahead - step, now + 1)
       prints.add((stretch, now))
-      for tail in tails { prints.add((tail.stretch, now)) }
+      prints.extend(tail_prints(tails, now))
     }
 
-    tails.push(Tail { stretch, length: (train.length - plan.stations[next].loop_length) * 60 })
+    tails.push(Tail {
+      tracks: [stretch, berth(plan, train, next)],
+      length: (train.length - plan.stations[next].loop_length) * 60,
+    })
+
     tails.retain(tail => tail.length > 0)
     at = next
   }
 
   // It runs on into the sidings.
   while not tails.is_empty() {
-    for tail in tails { prints.add((tail.stretch, now)) }
+    prints.extend(tail_prints(tails, now))
     for edit tail in tails { tail.length -= stride }
     tails.retain(tail => tail.length >= 0)
     now += 1
