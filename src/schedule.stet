@@ -179,3 +179,32 @@ pub proof fn no_meeting_goes_unflagged(
   require is_between(schedule.journeys[other].value, station, minute)
   claim is_flagged(schedule.conflicts, train, other, :stretch(station), minute)
 }
+
+// By its times alone, the train is at this station, in its loop or else on its main line.
+spec fn is_at(journey: Journey, station: Size, in_loop: Bool, minute: Minute) -> Bool {
+  station < journey.visits.size
+    and journey.visits[station] is some(visit)
+    and visit.in_loop == in_loop
+    and visit.arrival <= minute <= visit.departure
+}
+
+// The same harm, in a station.
+pub proof fn no_shared_station_track_goes_unflagged(
+  schedule: Schedule,
+  train: Size,
+  other: Size,
+  station: Size,
+  in_loop: Bool,
+  minute: Minute,
+) {
+  require train < other < schedule.journeys.size, station < schedule.plan.stations.size
+  require is_at(schedule.journeys[train].value, station, in_loop, minute)
+  require is_at(schedule.journeys[other].value, station, in_loop, minute)
+  claim is_flagged(
+    schedule.conflicts,
+    train,
+    other,
+    if in_loop { :passing_loop(station) } else { :main_line(station) },
+    minute,
+  )
+}
