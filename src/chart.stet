@@ -224,6 +224,8 @@ fn name_places(view: Viewport, journey: Journey, width: Size) -> List<(Int, Int)
 
 // Each wait lights up its stay in the loop, and has its extra minutes written after it.
 fn draw_waits(edit plot: Frame, view: Viewport, dots: Dots, proposal: Proposal) {
+  proved require viewport.has_row_for_each_stretch(view.station_rows)
+
   for wait in proposal.waits {
     marker = view.marker(:passing_loop(wait.station), proposal.stay(wait))
     if marker.beyond is not none { continue }
@@ -241,6 +243,8 @@ table arrow(direction: Direction) -> Str {
 
 // Each conflict tints the cells that it covers, and also gets a sign, which shows without color.
 fn draw_conflicts(edit plot: Frame, view: Viewport, dots: Dots, day: Schedule) {
+  proved require viewport.has_row_for_each_stretch(view.station_rows)
+
   var tinted = Set<viewport.Area>(), signs = Map<(Int, Int), Direction?>()
   for conflict in day.conflicts {
     marker = view.marker(conflict.track, conflict.span)
