@@ -245,19 +245,10 @@ table arrow(direction: Direction) -> Str {
 fn draw_conflicts(edit plot: Frame, view: Viewport, dots: Dots, day: Schedule) {
   proved require viewport.has_row_for_each_stretch(view.station_rows)
 
-  var tinted = Set<viewport.Area>(), signs = Map<(Int, Int), Direction?>()
-  for conflict in day.conflicts {
-    marker = view.marker(conflict.track, conflict.span)
-    area = marker.area
-    cell = ((area.left + area.right) / 2, (area.top + area.bottom) / 2)
-    if marker.beyond is none { tinted.add(area) }
-
-    // A conflict that's in sight keeps its cell from one that's beyond the edge.
-    if marker.beyond is none or not signs.has(cell) { signs[cell] = marker.beyond }
-  }
-
+  markers = day.conflicts.map(conflict => view.marker(conflict.track, conflict.span))
+  tinted = Set.of(markers.filter(marker => marker.beyond is none).map(marker => marker.area))
   for area in tinted { tint(edit plot, dots, area, :numbered(52)) }
-  for (column, row), beyond in signs {
+  for (column, row), beyond in viewport.signs(markers) {
     plot.put(column, row, if beyond is some(direction) { arrow(direction) } else { "X" }, alarm)
   }
 }

@@ -1,4 +1,7 @@
-import ./fixtures { Loop, Sketch, railway, service, sketched }
+import random
+import ./fixtures { Loop, Sketch, railway, service, sketched, uneven_railway }
+import ./schedule { Conflict }
+import ./search
 
 fn drawn(day: Schedule, focus: Focus, size: (Int, Int)) -> Frame {
   var frame = Frame.new(size)
@@ -45,4 +48,127 @@ test "a chart of any size has a sign if there's a conflict, and only then" (
 test "a station's name doesn't cover a conflict in a narrow chart" {
   day = Schedule.of(railway([500, 500], [service("P", 0, 1, 0), service("Q", 0, 1, 0)]))
   expect drawn(day, Focus { middle: 0, scale: 1 }, (1, 2)).text().contains("X")
+}
+
+// A sign that a conflict calls for, somewhere in these cells of the frame.
+data Wanted { sign: Char, columns: List<Int>, rows: List<Int> }
+
+fn Wanted.covers(self, column: Int, row: Int) -> Bool { @columns.has(column) and @rows.has(row) }
+
+// Works it out a minute and a row at a time, without the viewport's markers.
+fn wanted(day: Schedule, focus: Focus, frame: Frame, conflict: Conflict) -> Wanted {
+  left = margin(day.plan.stations, frame.columns)
+  start = focus.start(frame.columns - left)
+  var columns = List<Int>()
+  for column in left..frame.columns {
+    first = start + (column - left) * focus.scale
+    if any minute in first..first + focus.scale { conflict.span.has(minute) } {
+      columns.push(column)
+    }
+  }
+
+  lines = station_lines(day, focus, frame)
+  at = conflict.track.station()
+  rows = List.filled_by(frame.rows - 1, row => row + 1).filter(row => {
+    if conflict.track is :stretch(_) { lines[at] < row < lines[at + 1] } else { row == lines[at] }
+  })
+
+  (is_earlier, is_above) = (conflict.span.first < start, lines[at] < 1)
+  Wanted {
+    sign: if columns.is_empty() {
+      if is_earlier { '◀' } else { '▶' }
+    } else if rows.is_empty() {
+      if is_above { '▲' } else { '▼' }
+    } else {
+      'X'
+    },
+    columns: if not columns.is_empty() {
+      columns
+    } else if is_earlier {
+      [left]
+    } else {
+      [frame.columns - 1]
+    },
+    rows: if not rows.is_empty() { rows } else if is_above { [1] } else { [frame.rows - 1] },
+  }
+}
+
+// Each station's row in the frame, whose first row has the times.
+fn station_lines(day: Schedule, focus: Focus, frame: Frame) -> List<Int> {
+  viewport.station_rows(day.plan.stations, frame.rows - 1, focus.station).map(row => row + 1)
+}
+
+// Each sign on the chart, with its column and row.
+fn shown_signs(frame: Frame) -> List<(Char, Int, Int)> {
+  var found = List<(Char, Int, Int)>()
+  for row, line in frame.text().lines() {
+    for column, char in line.char_list() {
+      if char is 'X' | '◀' | '▶' | '▲' | '▼' { found.push((char, column, row)) }
+    }
+  }
+
+  found
+}
+
+fn expect_signs(day: Schedule, focus: Focus, frame: Frame) {
+  shown = shown_signs(frame)
+  all_wanted = day.conflicts.map(conflict => wanted(day, focus, frame, conflict))
+  for each in all_wanted {
+    // An arrow may give up its cell to another conflict's sign, but an X never does.
+    expect shown.any(
+      ((sign, column, row)) => each.covers(column, row) and (sign == 'X' or each.sign != 'X')
+    )
+  }
+
+  for (sign, column, row) in shown {
+    expect all_wanted.any(each => each.sign == sign and each.covers(column, row))
+  }
+}
+
+// A focus and a size. Most are zoomed in or short, so that conflicts lie beyond every edge.
+fn drawn_view(seed: u64, day: Schedule) -> (Focus, (Int, Int)) {
+  var rng = random.stream(seed, 1)
+  focus = Focus {
+    train: rng.below(day.plan.trains.size),
+    station: rng.below(day.plan.stations.size),
+    middle: rng.below(120),
+    scale: 1 + rng.below(if rng.below(4) == 0 { 60 } else { 3 }),
+  }
+
+  (focus, (1 + rng.below(70), 2 + rng.below(18)))
+}
+
+test "each conflict has its sign in its place, and there are no other signs" (seed: u64) {
+  day = Schedule.of(uneven_railway(seed))
+  (focus, size) = drawn_view(seed, day)
+  expect_signs(day, focus, drawn(day, focus, size))
+}
+
+test "a preview has signs for the conflicts that would be left, and no wait covers one" (
+  seed: u64,
+) {
+  day = Schedule.of(uneven_railway(seed))
+  proposal = search.propose(day, 0, effort: 100_000) else return
+  (focus, size) = drawn_view(seed, day)
+  var frame = Frame.new(size)
+  draw(edit frame, day, focus, Frozen.of(proposal))
+  expect_signs(proposal.after, focus, frame)
+}
+
+test "the names and times that a sign is read against are in their places" (seed: u64) {
+  day = Schedule.of(uneven_railway(seed))
+  (focus, (columns, rows)) = drawn_view(seed, day)
+  frame = drawn(day, focus, (30 + columns, rows))
+  lines = frame.text().split('\n').list()
+  for at, row in station_lines(day, focus, frame) {
+    if 1 <= row < rows { expect lines[row].char_list()[1] == Char(u8('A' + at)) }
+  }
+
+  left = margin(day.plan.stations, frame.columns)
+  for label in lines[0].words() {
+    minute = words.read_time(label) else continue  // It's on a later day.
+    column = lines[0].find_bytes(label) else panic("it's a word of this line")
+    first = focus.start(frame.columns - left) + (column - left) * focus.scale
+    expect first <= minute < first + focus.scale
+  }
 }

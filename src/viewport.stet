@@ -44,6 +44,13 @@ pub fn Viewport.column(self, minute: Minute) -> Int { (minute - @start).floor_di
 // A block of cells. The right column and the bottom row are part of it.
 pub data Area { left: Int, right: Int, top: Int, bottom: Int }
 
+pub fn Area.middle(self) -> (Int, Int) {
+  claim if @left <= @right { @left <= result.0 <= @right }
+  claim if @top <= @bottom { @top <= result.1 <= @bottom }
+
+  ((@left + @right) / 2, (@top + @bottom) / 2)
+}
+
 pub type Direction = earlier | later | above | below
 
 // Where to highlight something. If it's out of sight, that's at the edge, and `beyond` says which.
@@ -115,6 +122,33 @@ pub fn Viewport.marker(self, track: Track, span: Span) -> Marker {
       none
     },
   }
+}
+
+// The cells that get a sign, by column and row. Each is an arrow, or none for what's in sight.
+pub fn signs(markers: [Marker]) -> Map<(Int, Int), Direction?> {
+  // Each marker has a sign. It's the marker's own, unless it shares its cell with another.
+  claim every marker in markers { has_sign(result, marker) }
+  claim every cell, beyond in result {
+    any marker in markers { marker.area.middle() == cell and marker.beyond == beyond }
+  }
+
+  var found = Map<(Int, Int), Direction?>()
+  for at, marker in markers {
+    invariant every done in markers[..at] { has_sign(found, done) }
+    invariant every cell, beyond in found {
+      any done in markers[..at] { done.area.middle() == cell and done.beyond == beyond }
+    }
+
+    cell = marker.area.middle()
+    if marker.beyond is none or not found.has(cell) { found[cell] = marker.beyond }
+  }
+
+  found
+}
+
+// What's in sight never loses its cell to an arrow.
+pub spec fn has_sign(signs: Map<(Int, Int), Direction?>, marker: Marker) -> Bool {
+  signs.get(marker.area.middle()) is some(beyond) and (beyond is none or marker.beyond is not none)
 }
 
 fn Viewport.rows_of(self, track: Track) -> (Int, Int) {
