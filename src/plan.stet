@@ -72,6 +72,10 @@ pub spec fn runs_on(train: Train, station_count: Int) -> Bool {
 
 // Every plan is made here, so every plan has passed these checks.
 pub fn Plan.new(take stations: List<Station>, take trains: List<Frozen<Train>>) -> Plan {
+  claim if succeeds {
+    result.stations == old stations and result.trains == old trains
+  }
+
   check_route(stations)
   check_unique("trains", trains.map(train => "{train.name}"))
   for train in trains { check_train(train.value, stations.size) }

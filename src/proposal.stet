@@ -39,8 +39,26 @@ pub fn Proposal.checked(before: Schedule, waits: [Wait]) -> Proposal? {
 
 // How many minutes later each delayed train finishes, with the longest delay first.
 pub fn Proposal.delays(self) -> List<(Size, Int)> {
+  claim every (train, minutes) in result { minutes == total_extra(@waits, train) and minutes > 0 }
+  claim every train: Size {
+    if total_extra(@waits, train) > 0 { result.any(each => each.0 == train) }
+  }
+
+  claim every lower in 0..result.size {
+    every upper in 0..lower {
+      result[upper].0 != result[lower].0 and result[upper].1 >= result[lower].1
+    }
+  }
+
   var by_train = Map<Size, Int>()
-  for wait in @waits { by_train.get_or_insert(wait.train, 0) += wait.extra }
+  for at, wait in @waits {
+    invariant every train: Size {
+      (by_train.get(train) else 0) == total_extra(@waits[..at], train)
+    }
+
+    by_train.get_or_insert(wait.train, 0) += wait.extra
+  }
+
   by_train
     .map((train, minutes) => (train, minutes))
     .filter(each => each.1 > 0)
@@ -75,7 +93,11 @@ fn with_waits(plan: Plan, waits: [Wait]) -> Plan {
   claim if succeeds { changes_only(plan, result, waits) }
 
   var trains = copy plan.trains
-  for wait in waits {
+  for done, wait in waits {
+    invariant trains.size == plan.trains.size and every at in 0..trains.size {
+      differs_only(plan.trains[at].value, trains[at].value, at, waits[..done])
+    }
+
     var train = copy trains[wait.train].value
     train.calls[wait.station] = Call {
       minutes: train.calls[wait.station].minutes + wait.extra,
@@ -115,15 +137,26 @@ pub spec fn changes_only(before: Plan, after: Plan, waits: [Wait]) -> Bool {
     }
 }
 
-// No stop is cut short, and all but the listed calls are as they were.
+// Each stop grows by just the extra minutes that are listed for it, and all but the listed calls
+// are as they were.
 pub spec fn differs_only(before: Train, after: Train, train: Int, waits: [Wait]) -> Bool {
   Train { ..after, calls: before.calls } == before
     and after.calls.size == before.calls.size
     and every station in 0..before.calls.size {
-      after.calls[station].minutes >= before.calls[station].minutes
+      after.calls[station].minutes
+          == before.calls[station].minutes + extra_at(waits, train, station)
+        and after.calls[station].minutes >= before.calls[station].minutes
         and (after.calls[station] == before.calls[station]
           or any wait in waits { wait.train == train and wait.station == station })
     }
+}
+
+pub spec fn extra_at(waits: [Wait], train: Int, station: Int) -> Int {
+  waits.sum(wait => if wait.train == train and wait.station == station { wait.extra } else { 0 })
+}
+
+pub spec fn total_extra(waits: [Wait], train: Int) -> Int {
+  waits.sum(wait => if wait.train == train { wait.extra } else { 0 })
 }
 
 // The harm to rule out, stated without the lists of conflicts: a proposal never brings two trains
