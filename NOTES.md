@@ -37,6 +37,8 @@
   some, and the preview says how many are left.
 - A proposal holds a train at its origin only in that station's loop, and never moves its start.
 - Priority runs from 1, the top, to 5. The search counts a minute's delay double for each step up.
+- A train's previewed delay is how much later it ends its last stop. So a wait at its destination
+  counts, though its arrival there doesn't change.
 - A proposed wait may add no minutes, if a train that already stops only has to take the loop.
 - Trains start from 00:00 to 23:59, stop for at most a day, run at 1 to 600 km/h and are at most
   10 km long, as are loops. Stations are within 10,000 km of km 0, on either side.

@@ -1,5 +1,5 @@
 import random
-import ./fixtures { Loop, Sketch, railway, service, sketched, uneven_railway }
+import ./fixtures { Loop, Sketch, railway, service, sketched, stopping, uneven_railway }
 import ./schedule { Conflict }
 import ./search
 
@@ -153,6 +153,19 @@ test "a preview has signs for the conflicts that would be left, and no wait cove
   var frame = Frame.new(size)
   draw(edit frame, day, focus, Frozen.of(proposal))
   expect_signs(proposal.after, focus, frame)
+}
+
+test "a preview writes each wait's extra minutes just after its stay" {
+  day = Schedule.of(
+    railway([0, 500, 0], [stopping(service("West", 0, 2, 0), 1, 2), service("East", 2, 0, 4)])
+  )
+  proposal = search.propose(day, 0) else panic("West can wait at B")
+  var frame = Frame.new((50, 6))
+  draw(edit frame, day, Focus { middle: 0, scale: 1 }, Frozen.of(proposal))
+
+  // West is in B's loop from minute 10 to 15, which is 3 minutes more than it had.
+  after_stay = margin(day.plan.stations, 50) + 16
+  expect frame.text().lines()[3].char_list()[after_stay..after_stay + 2] == ['+', '3']
 }
 
 test "the names and times that a sign is read against are in their places" (seed: u64) {

@@ -56,6 +56,15 @@ pub spec fn is_running_time(minutes: Int, meters: Int, speed: Int) -> Bool {
   (minutes - 1) * speed * 1000 < meters * 60 <= minutes * speed * 1000
 }
 
+pub proof fn running_time_is_unique(minutes: Int, other: Int, meters: Int, speed: Int) {
+  about is_running_time(minutes, meters, speed), is_running_time(other, meters, speed)
+  claim if speed > 0
+      and is_running_time(minutes, meters, speed)
+      and is_running_time(other, meters, speed) {
+    minutes == other
+  }
+}
+
 // A train that fits in a station clears the stretch behind it as it arrives. A longer one clears it
 // some time after it leaves the last station that it reaches with its tail still there.
 pub spec fn draws_its_tail_clear(journey: Journey, stations: [Station], train: Train) -> Bool {

@@ -1,7 +1,9 @@
 // What makes a set of waits safe to offer. The search may try anything, since nothing reaches the
 // planner without passing `Proposal.checked`.
-import ./journey { Minute, Span, holds }
-import ./plan { Call, Plan, StopMinutes, Train }
+part proposal_delay
+
+import ./journey { Journey, Minute, Span, holds, is_journey_of, is_on_run }
+import ./plan { Call, Plan, Station, StopMinutes, Train }
 import ./schedule { Schedule }
 
 // A train stands in a station's loop, for `extra` minutes more than it would have stopped there.
@@ -169,7 +171,7 @@ pub proof fn brings_no_trains_together(
   track: journey.Track,
   minute: Minute,
 ) {
-  claim if Proposal.checked(before, waits) is some(proposal)
+  claim if Proposal.checked(before, waits) returns some(proposal)
       and train < other < proposal.after.journeys.size
       and track.station() < before.plan.stations.size
       and holds(proposal.after.journeys[train].value, track, minute)

@@ -1,8 +1,9 @@
 // A Session runs the view with no terminal.
-import ./fixtures { Trip, of_trips, railway, service }
+import ./fixtures { Loop, Sketch, Trip, of_trips, railway, service, sketched }
 import ./plan { Plan }
 import ./sample
 import ./timetable
+import ./words
 
 const up = "\x1b[A"
 const down = "\x1b[B"
@@ -157,6 +158,42 @@ test "an accepted proposal is what was previewed, and is undone in one step" {
   expect desk.press("u").contains("Undone: accept 2 proposed waits.")
   expect desk.app.day().plan == knock_on()
   expect desk.press("rp").contains("no waits are needed")
+}
+
+// The waits and the delays are worked out here from the two plans, and not taken from the proposal.
+test "the preview shows just the waits and delays that accepting adds" (
+  loops: [Loop; 5],
+  sketches: List<Sketch>,
+) {
+  var desk = Desk(sketched(loops, sketches.first_items(5)), (120, 24))
+  before = copy desk.app.day()
+  var screens: List<Text> = [desk.press("p")]
+  :previewing(preview) = copy desk.app.mode else return
+  for _ in 1..preview.proposal.waits.size { screens.push(desk.press("\t")) }
+  _ = desk.press("\r")
+  after = desk.app.day()
+
+  var total = 0, wait_count = 0
+  for at, train in after.plan.trains {
+    late = departure(after, at, train.destination) - departure(before, at, train.destination)
+    total += late
+    expect screens[0].contains(" {train.name} +") == (late > 0)
+    expect late == 0 or screens[0].replace("\n", " ").contains(" {train.name} +{late} ")
+    for station, call in train.calls {
+      booked = before.plan.trains[at].calls[station]
+      if call == booked { continue }
+      wait_count += 1
+      leaves = departure(after, at, station)
+      line = "{words.period(leaves - call.minutes, leaves)} {train.name} waits in {after.plan.stations[station].name} loop, +{call.minutes - booked.minutes} min, ends {late} min late"
+      expect screens.any(screen => screen.contains(line))
+    }
+  }
+
+  expect screens[0].contains(" Delay {total} min") and screens.size == wait_count
+}
+
+fn departure(day: Schedule, train: Size, station: Size) -> Int {
+  day.journeys[train].visit(station)?.departure else panic("it's on the train's run")
 }
 
 test "it says so if the search finds nothing" {
