@@ -58,14 +58,39 @@ fn rows_at(day: Schedule, station: Size) -> List<Row> {
     result.count(row => row.train == train) == if visits { 1 } else { 0 }
   }
 
+  // A row has its own train's times and track at this station.
+  claim every row in result { is_true_to_its_train(row, day, station) }
+
   var rows = List<Row>()
   for train, journey in day.journeys {
+    invariant every row in rows { is_true_to_its_train(row, day, station) }
+
     visit = journey.visit(station) else continue
     times = Times.of(day.plan.trains[train].value, station, visit)
     rows.push(Row { train, times, in_loop: visit.in_loop })
   }
 
   rows.sorted_by(row => (row.times.span(), row.train))
+}
+
+spec fn is_true_to_its_train(row: Row, day: Schedule, station: Size) -> Bool {
+  opaque
+  train = day.plan.trains.get(row.train) else return false
+  visit = day.journeys.get(row.train)?.visit(station) else return false
+  is_on_its_way = station != train.origin and station != train.destination
+
+  // These are what the rows are ordered by.
+  first = if station == train.origin { visit.departure } else { visit.arrival }
+  last = if station == train.destination { visit.arrival } else { visit.departure }
+  row.times.span() == (first, last) and row.in_loop == visit.in_loop and match row.times {
+    :starts(departure) => station == train.origin and departure == visit.departure
+    :ends(arrival) => station == train.destination and arrival == visit.arrival
+    :passes(minute) => is_on_its_way and minute == visit.arrival and minute == visit.departure
+    :stops(arrival, departure) => is_on_its_way
+      and arrival == visit.arrival
+      and departure == visit.departure
+      and arrival < departure
+  }
 }
 
 // Every train that's at this station, in order of the times that are shown.

@@ -1,5 +1,5 @@
 import ./fixtures { Trip, of_trips, railway, service, stopping }
-import ./plan { Train }
+import ./plan { Plan, Train }
 
 test "each station lists its trains in order of time" {
   trains = [service("East", 2, 0, 1424), stopping(service("West", 0, 2, 1420), 1, 5, true)]
@@ -104,4 +104,49 @@ test "a printed timetable has each of the station's trains once, in order of the
       expect printed.count(row => row.2 == at) == if is_on_run { 1 } else { 0 }
     }
   }
+}
+
+// The row that a train should have, from the plan alone, with its times in minutes. Each stretch
+// takes these trains 10 minutes.
+fn expected_row(plan: Plan, train: Train, station: Size) -> Text {
+  step = (train.destination - train.origin).sign()
+  var arrival = Int(train.start), at = Int(train.origin)
+  while at != station {
+    arrival += train.calls[at].minutes + 10
+    at += step
+  }
+
+  call = train.calls[station]
+  departure = arrival + call.minutes
+  (arrives, departs): (Text, Text) = if station == train.origin {
+    ("starts", "{departure}")
+  } else if station == train.destination {
+    ("{arrival}", "ends")
+  } else if call.minutes == 0 {
+    ("passes", "{departure}")
+  } else {
+    ("{arrival}", "{departure}")
+  }
+
+  (from, to) = (plan.stations[train.origin].name, plan.stations[train.destination].name)
+  "{arrives} {departs} {train.name} {from} {to} {if call.in_loop { "loop" } else { "main" }}"
+}
+
+test "each printed row has its own train's times, ends and track" (trips: List<Trip>) {
+  plan = of_trips(trips)
+  day = Schedule.of(plan)
+  for station in 0..plan.stations.size {
+    for line in of_station(day, station).lines()[1..] {
+      cells = line.words()
+        .map(cell => if printed_minute(cell) is some(minute) { "{minute}" } else { "{cell}" })
+      train = plan.trains.find_where(each => each.name == cells[2]) else panic("no such train")
+      expect cells[..6].join(" ") == expected_row(plan, plan.trains[train].value, station)
+      expect (cells[6..] == ["conflict"])
+        == day.conflicts.any(each => each.train == train or each.other == train)
+    }
+  }
+}
+
+test "every minute of a long run is printed so that it reads back" {
+  for minute in 0..11 * 24 * 60 { expect printed_minute(words.clock(minute)) == minute }
 }
