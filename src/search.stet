@@ -3,7 +3,8 @@
 // It takes one pair of conflicting trains at a time. Either can give way, by waiting at its last
 // loop before the conflict. That may put it in a third train's way, which is settled in the same
 // manner, and so on until nothing new is left. A beam search keeps the cheapest few of those
-// choices at each step. A pair that can't be parted is left just as it was.
+// choices at each step. If some pair can't be parted, it begins again with all the conflicts at
+// once. If that fails too, the pair is left just as it was.
 import ./journey { Journey }
 import ./plan { Call, Plan, Priority, StopMinutes, Train }
 import ./proposal { Proposal, Wait }
@@ -33,11 +34,16 @@ type Search {
 // The conflicts of train `first` are tried first, so they never lose out on a crowded day.
 pub fn propose(day: Schedule, first: Size, effort: Int = usual_effort) -> Proposal? {
   var search = Search { plan: day.plan, tolerated: Set.of(day.conflicts), effort_left: effort }
-  var best = Attempt { trains: day.plan.trains, journeys: day.journeys, open: [], cost: 0 }
+  unchanged = Attempt { trains: day.plan.trains, journeys: day.journeys, open: [], cost: 0 }
+  var best = copy unchanged
   urgent_first = day.conflicts.sorted_by(conflict => not conflict.involves(first))
   for (train, other) in Set.of(urgent_first.map(conflict => (conflict.train, conflict.other))) {
     if search.effort_left <= 0 { break }
     if search.part(best, train, other) is some(better) { best = better }
+  }
+
+  if not search.tolerated.is_empty() and search.clear_all(unchanged, day.conflicts) is some(whole) {
+    best = whole
   }
 
   if search.tolerated.size == day.conflicts.size { return none }
@@ -51,17 +57,7 @@ fn Search.part(edit self, base: Attempt, train: Size, other: Size) -> Attempt? {
   targets = schedule.conflicts_between(base.journeys, train, other, @plan.stations.size)
   if targets.is_empty() { return none }
   for target in targets { _ = @tolerated.swap_remove(target) }
-  start = Attempt { ..base, open: targets }
-
-  // A hopeless conflict mustn't use up the effort that the others need.
-  reserve = @effort_left / 4 * 3
-  var best: Attempt? = none
-  for width in beam_widths {
-    was_complete = @beam_search(start, width, reserve, edit best)
-    if was_complete { break }
-  }
-
-  found = best else {
+  found = @settle(Attempt { ..base, open: targets }) else {
     @tolerated.extend(targets)
     return none
   }
@@ -71,6 +67,28 @@ fn Search.part(edit self, base: Attempt, train: Size, other: Size) -> Attempt? {
     each => schedule.conflict_on(found.journeys, each.train, each.other, each.track) == each
   )
   found
+}
+
+// Begins again, and settles all the conflicts together. The cheapest way to part one pair may have
+// taken the loop that a later pair needed.
+fn Search.clear_all(edit self, unchanged: Attempt, conflicts: [Conflict]) -> Attempt? {
+  left = replace(edit @tolerated, Set())
+  found = @settle(Attempt { ..unchanged, open: conflicts })
+  if found is none { @tolerated = left }
+  found
+}
+
+// The cheapest way that it can find to leave no conflict open.
+fn Search.settle(edit self, start: Attempt) -> Attempt? {
+  // A hopeless conflict mustn't use up the effort that the others need.
+  reserve = @effort_left / 4 * 3
+  var best: Attempt? = none
+  for width in beam_widths {
+    was_complete = @beam_search(start, width, reserve, edit best)
+    if was_complete { break }
+  }
+
+  best
 }
 
 // Improves on `best` if it can. Returns true if a wider beam would have nothing more to try.

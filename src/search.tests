@@ -1,3 +1,4 @@
+import random
 import ./fixtures { Loop, Sketch, railway, service, sketched, stopping }
 import ./plan { LoopLength }
 import ./sample
@@ -70,6 +71,14 @@ test "a meeting that makes two conflicts is settled as a whole" {
   expect proposed([0, 500, 0], [west, service("Short", 2, 1, 0)]) == [(0, 1, 1)]
 }
 
+test "the cheapest way to part one pair is given up if it leaves another pair stuck" {
+  // Holding Goods in B's loop is cheaper, but Slow needs that loop to let Branch in.
+  slow = Train { ..service("Slow", 2, 0, 23), speed: 35, priority: 1 }
+  branch = stopping(service("Branch", 0, 1, 59), 1, 6)
+  goods = stopping(service("Goods", 1, 0, 42), 0, 4)
+  expect proposed([0, 800, 0], [slow, branch, goods]) == [(0, 1, 29)]
+}
+
 test "the sample's freight can be fitted in" {
   found = propose(Schedule.of(sample.railway()), 0) else panic("there's room")
   expect found.after.conflicts.is_empty()
@@ -107,4 +116,64 @@ test "the search's waits pass the check on any railway" (
       wait => found.after.plan.trains[wait.train].calls[wait.station].minutes > 0
     )
   }
+}
+
+// A day of up to six trains that's known to have a solution. Trains are added one at a time, each
+// with some waits, and kept if they meet no other. Then all those waits are taken out again.
+fn solvable(seed: Int) -> Plan {
+  var rng = random.new(seed), trains = List<Train>(), solved = List<Train>()
+  loops: List<LoopLength> = List.filled_by(3 + rng.below(4), _ => [0, 300, 800, 800][rng.below(4)])
+  wanted = 3 + rng.below(4)
+  for _ in 0..200 {
+    if trains.size == wanted { break }
+    origin = rng.below(loops.size)
+    destination = (origin + 1 + rng.below(loops.size - 1)) % loops.size
+    train = Train {
+      ..service("T{trains.size}", origin, destination, rng.below(60)),
+      length: if rng.below(3) == 0 { 700 } else { 200 },
+      speed: [35, 60, 60, 100][rng.below(4)],
+      priority: 1 + rng.below(5),
+      calls: List.filled_by(loops.size, _ => {
+        if rng.below(5) == 0 {
+          Call { minutes: rng.below(8), in_loop: rng.below(2) == 0 }
+        } else {
+          Call {}
+        }
+      }),
+    }
+
+    var waiting = copy train
+    for at, room in loops {
+      if train.reaches(at) and train.length <= room and rng.below(2) == 0 {
+        waiting.calls[at] = Call {
+          minutes: train.calls[at].minutes + 1 + rng.below(40),
+          in_loop: true,
+        }
+      }
+    }
+
+    if Schedule.of(railway(loops, solved + [waiting])).conflicts.is_empty() {
+      trains.push(train)
+      solved.push(waiting)
+    }
+  }
+
+  railway(loops, trains)
+}
+
+// The search is bounded, and misses about one such day in 100,000. So these are fixed, and not new
+// ones on each run, and it has to clear every one.
+test "the search clears days that are known to have a solution" {
+  set_time_limit(120s)
+  var with_several_waits = 0
+  for seed in 0..5000 {
+    day = Schedule.of(solvable(seed))
+    if day.conflicts.is_empty() { continue }
+    found = propose(day, seed % 3)
+    expect (seed, found.map(each => each.after.conflicts.size)) == (seed, 0)
+    if found is some(proposal) and proposal.waits.size >= 3 { with_several_waits += 1 }
+  }
+
+  // This only checks that the days aren't all easy ones.
+  expect with_several_waits >= 200
 }
