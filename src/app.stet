@@ -1,7 +1,7 @@
 // The state of the interface, and what the planner can do to it. There are no ports here.
 import ./chart { Focus }
 import ./form { Form }
-import ./history { History }
+import ./history { History, has_gained }
 import ./journey { Minute }
 import ./plan { Call, Plan, StopMinutes, TimeOfDay, Train }
 import ./proposal { Proposal, Wait }
@@ -187,7 +187,19 @@ fn App.change_train(edit self, train: Train, label: Str) {
   @change(changed, label)
 }
 
+// The history has come to this plan in one step, or was there already.
+pub spec fn is_one_change(before: History, after: History, plan: Plan) -> Bool {
+  after.present.plan == plan
+    and if before.present.plan == plan {
+      after == before
+    } else {
+      has_gained(after.past, before.past, before.present.plan)
+    }
+}
+
 fn App.change(edit self, plan: Plan, label: Str) {
+  claim if old @mode is not :previewing(_) { is_one_change(old @history, @history, plan) }
+
   if plan != @day().plan { @history.change(plan, label) }
   @refocus()
 }
@@ -247,6 +259,10 @@ pub fn App.submit_form(edit self) {
 }
 
 pub fn App.propose(edit self) {
+  // It changes nothing yet, and it either shows a proposal or says why there's none.
+  claim @history == old @history
+  claim @mode is :previewing(_) or @notice is not none
+
   if @day().conflicts.is_empty() {
     return @tell("There are no conflicts, so no waits are needed.")
   }
@@ -269,6 +285,13 @@ pub fn App.step_wait(edit self, step: Int) {
 }
 
 pub fn App.accept_proposal(edit self) {
+  // The plan becomes the one that was previewed, and one undo takes all of its waits back.
+  claim if old @mode is :previewing(shown) {
+    is_one_change(old @history, @history, shown.proposal.after.plan)
+  } else {
+    @history == old @history
+  }
+
   :previewing(preview) = replace(edit @mode, :charting) else return
   waits = preview.proposal.waits.size.with_noun("proposed wait", "proposed waits")
   @change(preview.proposal.after.plan, "accept {waits}")
