@@ -20,6 +20,11 @@ fn decode(bytes: [u8]) -> Plan {
   Plan.new(saved.stations, saved.trains.map(train => Frozen.of(train)))
 }
 
+// A saved plan never comes back as a different one. That it isn't refused is left to the tests.
+pub proof fn reads_back(plan: Plan) {
+  claim if decode(encode(plan).bytes) returns again { again == plan }
+}
+
 // `seen` is plan.json as it was last read or written here, to notice if someone else changes it.
 pub type Store { folder: Path, seen: Frozen<Snapshot> }
 

@@ -1,5 +1,6 @@
 import system { FakeDisk }
-import ./fixtures { Loop, Sketch, railway, service, sketched }
+import ./fixtures { Loop, Sketch, railway, service, sketched, uneven_railway }
+import ./plan { Name }
 import ./sample
 
 with Fs, Disk, FileInfo, FileControl = FakeDisk.new()
@@ -16,6 +17,13 @@ fn store_with(plan: Plan) -> Store {
 
 test "a plan reads back as it was written" (loops: [Loop; 5], sketches: List<Sketch>) {
   expect decode(encode(sketched(loops, sketches)).bytes) == sketched(loops, sketches)
+}
+
+test "so does one with any distances, stops and name" (seed: u64, name: Text) {
+  plan = uneven_railway(seed)
+  station = Station { ..plan.stations[0], name: Name.of(name) else `Ås "Nord" \ 駅` }
+  renamed = plan.with_station(0, station) catch _ { plan }  // Another station has that name.
+  expect decode(encode(renamed).bytes) == renamed
 }
 
 test "saving makes the folder, the plan and the timetables" {
