@@ -65,6 +65,17 @@ fn rows_at(day: Schedule, station: Size) -> List<Row> {
   for train, journey in day.journeys {
     invariant every row in rows { is_true_to_its_train(row, day, station) }
 
+    // Without these the proof takes a long search.
+    invariant every lower in 0..rows.size {
+      rows[lower].train < train
+        and every upper in 0..lower { rows[upper].train < rows[lower].train }
+    }
+
+    invariant every each: Size {
+      rows.count(row => row.train == each)
+        == if each < train and day.journeys[each].visit(station) is not none { 1 } else { 0 }
+    }
+
     visit = journey.visit(station) else continue
     times = Times.of(day.plan.trains[train].value, station, visit)
     rows.push(Row { train, times, in_loop: visit.in_loop })
