@@ -160,6 +160,5 @@ fn clearing_time(stations: [Station], train: Train, arrivals: [Minute], station:
     at = next_station(train, at)
   }
 
-  prove is_last_with_tail_out(stations, train, station, at)
   arrivals[at] + train.calls[at].minutes + overhang * 60 / (train.speed * 1000)
 }

@@ -56,6 +56,7 @@ pub spec fn is_running_time(minutes: Int, meters: Int, speed: Int) -> Bool {
   (minutes - 1) * speed * 1000 < meters * 60 <= minutes * speed * 1000
 }
 
+// So a wait can't change how long a train takes from one station to the next.
 pub proof fn running_time_is_unique(minutes: Int, other: Int, meters: Int, speed: Int) {
   about is_running_time(minutes, meters, speed), is_running_time(other, meters, speed)
   claim if speed > 0
@@ -243,7 +244,6 @@ pub proof fn never_frees_track_under_its_tail(
     }
   } by {
     if is_last_with_tail_out(stations, train, at, last) {
-      prove is_onward(train, head, last)
       leaves_no_sooner(journey, stations, train, head, last)
     }
   }

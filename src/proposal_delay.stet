@@ -32,7 +32,6 @@ pub proof fn ends_as_late_as_previewed(before: Schedule, waits: [Wait], train: S
       waits,
       booked.destination,
     )
-    prove extra_until(waits, train, booked.origin, booked.destination) == total_extra(waits, train)
   }
 }
 
@@ -71,34 +70,10 @@ proof fn delay_carries_on(
   claim is_later_by(before, after, station, extra_until(waits, train, booked.origin, station))
   decreases (station - booked.origin).abs()
 
-  if station == booked.origin {
-    prove extra_until(waits, train, station, station) == extra_at(waits, train, station)
-  } else {
+  if station != booked.origin {
     previous = if booked.origin < station { station - 1 } else { station + 1 }
     delay_carries_on(stations, booked, changed, before, after, train, waits, previous)
     prove extra_until(waits, train, booked.origin, station)
       == extra_until(waits, train, booked.origin, previous) + extra_at(waits, train, station)
-    takes_as_long(stations, booked, changed, before, after, previous, station)
   }
-}
-
-// Waiting doesn't change how long a train takes from one station to the next.
-proof fn takes_as_long(
-  stations: [Station],
-  booked: Train,
-  changed: Train,
-  before: Journey,
-  after: Journey,
-  from: Int,
-  to: Int,
-) {
-  require is_journey_of(before, stations, booked), is_journey_of(after, stations, changed)
-  require Train { ..changed, calls: booked.calls } == booked
-  require is_on_run(booked, from), is_on_run(booked, to)
-  require to == if booked.origin < booked.destination { from + 1 } else { from - 1 }
-  claim before.visits[from] is some(left)
-    and before.visits[to] is some(reached)
-    and after.visits[from] is some(left_late)
-    and after.visits[to] is some(reached_late)
-    and reached_late.arrival - left_late.departure == reached.arrival - left.departure
 }

@@ -86,13 +86,9 @@ fn all_conflicts(journeys: [Frozen<Journey>], station_count: Size) -> List<Confl
 
   var found = List<Conflict>()
   for other in 0..journeys.size {
-    invariant lists_all(found, journeys, station_count, other)
-    invariant every conflict in found { is_real(conflict, journeys) }
-
     for train in 0..other {
       invariant lists_all(found, journeys, station_count, other)
       invariant every done in 0..train { lists_pair(found, journeys, done, other, station_count) }
-      invariant every conflict in found { is_real(conflict, journeys) }
 
       found.append(conflicts_between(journeys, train, other, station_count))
     }

@@ -63,8 +63,6 @@ fn rows_at(day: Schedule, station: Size) -> List<Row> {
 
   var rows = List<Row>()
   for train, journey in day.journeys {
-    invariant every row in rows { is_true_to_its_train(row, day, station) }
-
     // Without these the proof takes a long search.
     invariant every lower in 0..rows.size {
       rows[lower].train < train

@@ -133,12 +133,7 @@ pub fn signs(markers: [Marker]) -> Map<(Int, Int), Direction?> {
   }
 
   var found = Map<(Int, Int), Direction?>()
-  for at, marker in markers {
-    invariant every done in markers[..at] { has_sign(found, done) }
-    invariant every cell, beyond in found {
-      any done in markers[..at] { done.area.middle() == cell and done.beyond == beyond }
-    }
-
+  for marker in markers {
     cell = marker.area.middle()
     if marker.beyond is none or not found.has(cell) { found[cell] = marker.beyond }
   }
