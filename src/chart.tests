@@ -144,6 +144,26 @@ test "each conflict has its sign in its place, and there are no other signs" (se
   expect_signs(day, focus, drawn(day, focus, size))
 }
 
+test "just the cells of the conflicts in sight are lit up" (seed: u64) {
+  day = Schedule.of(uneven_railway(seed))
+  (focus, size) = drawn_view(seed, day)
+  frame = drawn(day, focus, size)
+  var lit = Set<(Int, Int)>(), expected = Set<(Int, Int)>()
+  for row, runs in frame.runs() {
+    for column, style in runs.flat_map(run => List.filled(run.text.char_count(), run.style)) {
+      if style.background != :usual { lit.add((column, row)) }
+    }
+  }
+
+  for (_, column, row) in shown_signs(frame) { expected.add((column, row)) }
+  for each in day.conflicts.map(conflict => wanted(day, focus, frame, conflict)) {
+    if each.sign != 'X' { continue }
+    for row in each.rows { expected.extend(each.columns.map(column => (column, row))) }
+  }
+
+  expect lit == expected
+}
+
 test "a preview has signs for the conflicts that would be left, and no wait covers one" (
   seed: u64,
 ) {

@@ -67,6 +67,18 @@ test "a search that runs out of effort finds nothing" {
   expect propose(day, 0, effort: 1) is none and propose(day, 0) is not none
 }
 
+test "if there's only effort enough for one conflict, it's the selected train's" {
+  later = [Train { ..west, name: "W2", start: 300 }, Train { ..east, name: "E2", start: 304 }]
+  day = Schedule.of(railway([500, 500, 500], [west, east][..] + later))
+  selected = each(0..4)
+  partial = List
+    .filled_by(200, effort => effort)
+    .filter_map(effort => propose(day, selected, effort))
+    .filter(found => not found.after.conflicts.is_empty())
+  expect not partial.is_empty()
+  expect partial.all(found => not found.after.conflicts.any(each => each.involves(selected)))
+}
+
 test "a meeting that makes two conflicts is settled as a whole" {
   expect proposed([0, 500, 0], [west, service("Short", 2, 1, 0)]) == [(0, 1, 1)]
 }
@@ -176,4 +188,18 @@ test "the search clears days that are known to have a solution" {
 
   // This only checks that the days aren't all easy ones.
   expect with_several_waits >= 200
+}
+
+test "no proposed wait could simply be left out" {
+  for seed in 0..1000 {
+    day = Schedule.of(solvable(seed))
+    found = propose(day, 0) else continue
+    for at in 0..found.waits.size {
+      expect (
+        seed,
+        Proposal.checked(day, found.waits[..at] + found.waits[at + 1..])
+          .map(fewer => fewer.after.conflicts.size),
+      ) != (seed, 0)
+    }
+  }
 }
