@@ -32,7 +32,10 @@
   behind it, and its track in the station, until its tail is clear of that stretch. The planner may
   put it in a short loop, but a proposal won't.
 - A train comes from sidings at its start time, and goes into sidings after its last stop. It holds
-  nothing before, and after only what its tail is still clearing. Its tail holds nothing at its origin.
+  nothing before, and afterward only what its tail is still clearing. Its tail holds nothing at its
+  origin.
+- Conflicts that fall in one cell of the chart share a sign. That's an X if any of them is in sight,
+  and otherwise the earliest one's arrow.
 - A proposal covers the whole day, and begins with the selected train's conflicts. It may clear only
   some, and the preview says how many are left.
 - A proposal holds a train at its origin only in that station's loop, and never moves its start.

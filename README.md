@@ -32,7 +32,8 @@ A red X marks a conflict, and ◀ ▶ ▲ ▼ point to those out of sight. A dou
 stay in its loop. In a preview, waits are yellow, and a gray line shows where a train was before.
 
 A conflict is two trains in the same minute on one stretch between stations, on a station's main
-line, or in its loop. So for two trains to cross, exactly one has to be in the loop.
+line, or in its loop. So for two trains to cross, exactly one has to be in the loop. A train that's
+too long for a station also holds the stretch behind it, and its track there, until its tail clears.
 
 A plan is for one day and doesn't repeat. **A train that runs past midnight isn't checked against the
 plan's early trains,** so if you run the same plan on the next day, check those yourself.
@@ -42,23 +43,39 @@ as 00:10+1, comes after every time of the plan's own day.
 
 ## How sure it is
 **Proved**
-- Given each train's times, every minute in which two trains hold the same track is in the list of
-  conflicts, and everything in that list is real. In particular, two trains that are between the
-  same two stations at once are always listed. Working out the times, and how long a long train's
-  tail holds a stretch, is only tested, against a minute-by-minute model.
-- At any zoom and scroll, a conflict is given at least one cell of the chart. Painting that cell is
-  only tested.
+- A train starts when it's told to, and stops for as long. It takes the fewest whole minutes over
+  each stretch that its speed allows, so no timing needs more speed than it has. Its tail clears
+  each stretch in the minute that its length, speed and stops give, and never before it could have.
+- Every minute in which two trains hold the same track is in the list of conflicts, and in every
+  listed conflict both trains hold that track. A train holds a stretch from when it enters until its
+  tail is clear, a station's track while it's there, and any station that it's on both sides of.
+  That it holds nothing more is only tested, against a minute-by-minute model.
+- At any zoom and scroll, a conflict's marker has at least one cell of the chart. It's on just the
+  rows of its track and the columns of its minutes, or else at the edge that it's beyond, with an
+  arrow that points that way. Each marker gets a sign, and an X never gives way to an arrow. Making
+  a marker for every conflict, painting it, and placing the station names and times are only tested.
+- A proposal lengthens each stop by just the minutes that it lists, and changes nothing else but
+  those stops' tracks. Each train then ends its last stop later by just its previewed delay.
+  Writing those numbers on the screen is only tested.
+- Proposing leaves the plan alone, and either shows a proposal or leaves a message. Accepting makes
+  the previewed plan the present one, in one step of the history.
 - The history keeps the earlier plan at every change, and undo and redo bring back exactly the plans
-  that it kept. That each key makes one change, even one that accepts a proposal, is only tested.
-- A station's timetable has one row for each train that reaches it, and no others. The rows are in
-  order of their first time, then their last, and then the plan's order of trains. Choosing a row's
-  times, printing the rows, and that the screen and the saved file agree are only tested.
+  that it kept. That each other key makes one change, and none during a preview, is only tested.
+- A station's timetable has one row for each train that reaches it, and no others. Each row has
+  that train's own times and track there. The rows are in order of their first time, then their
+  last, and then the plan's order of trains. Printing the rows, and that the screen and the saved
+  file agree, are only tested.
+- The text that's written for a plan never reads back as a different plan. That it isn't refused is
+  only tested.
 
 **Checked on every proposal,** by a check that's proved to let nothing else through
 - Each wait is in a loop that's long enough, and that no other train is in meanwhile.
 - There are fewer conflicts, and each one that's left was there before, in the same place and minutes.
-- No stop gets shorter, and nothing changes but the listed waits.
 
-**Only tested:** that the search finds waits and prefers small delays, the forms and route edits, and
-saving, including a full disk and a power cut. The search is bounded, so it can miss a solution or
-the best one.
+**Only tested**
+- That the search finds waits, and prefers small delays. It's bounded, so it can miss a solution or
+  the best one. The tests have it clear some 2,700 days of up to six trains that are known to have a
+  solution. In one run on a million such days it left conflicts on 9. Busier days may fare worse.
+- The forms and route edits, and writing the files, including a full disk and a power cut.
+
+The proofs are about calls that return, and don't rule out a panic.
