@@ -1,4 +1,4 @@
-import ./fixtures { railway, service, stopping }
+import ./fixtures { railway, route, service, stopping }
 import ./plan { LoopLength }
 
 // West reaches B at 10, and East at 14.
@@ -37,6 +37,16 @@ test "a loop that's taken is rejected, even if the two trains already shared it"
   ]
   day = Schedule.of(railway([500, 500, 500], trains))
   expect Proposal.checked(day, west_waits(6)) is none
+}
+
+test "so is a loop that another train's tail is still in" {
+  // Goods stands at C, with 400 m of the train in B's loop. Local would wait there for it.
+  var stations = route([800, 800, 0])
+  stations[2].position = 10_300
+  goods = Train { ..stopping(stopping(service("Goods", 0, 2, 0), 1, 0, true), 2, 30), length: 700 }
+  local = stopping(service("Local", 0, 2, 15), 2, 0)
+  day = Schedule.of(Plan.new(stations, [Frozen.of(goods), Frozen.of(local)]))
+  expect Proposal.checked(day, [Wait { train: 1, station: 1, extra: 17 }]) is none
 }
 
 test "a wait that puts its train in another's way is rejected" {

@@ -50,6 +50,25 @@ test "a train can't appear in a station that a long train is lying across" {
     == [Conflict { train: 0, other: 1, track: :main_line(1), span: Span { first: 20, last: 42 } }]
 }
 
+test "a loop isn't free while the tail of a train that stands farther on is in it" {
+  // Goods' head stands at C from minute 11 to 41, with 400 m of the train still in B's loop.
+  var stations = route([800, 800, 0])
+  stations[2].position = 10_300
+  goods = Train { ..stopping(stopping(service("Goods", 0, 2, 0), 1, 0, true), 2, 30), length: 700 }
+  local = stopping(stopping(service("Local", 0, 1, 15), 1, 5, true), 2, 0)
+  day = Schedule.of(Plan.new(stations, [Frozen.of(goods), Frozen.of(local)]))
+  expect day.conflicts.map(each => (each.track, each.span.first, each.span.last))
+    == [(:passing_loop(1), 25, 30)]
+}
+
+test "nor while a slow train is drawing out of it" {
+  // Next arrives in minute 10. Slow stops for 5 minutes, and takes 3 more to go its own length.
+  slow = Train { ..stopping(service("Slow", 1, 2, 0), 1, 5, true), length: 750, speed: 15 }
+  next = stopping(service("Next", 0, 1, 0), 1, 5, true)
+  expect clashes([0, 800, 0], [Train { ..slow, start: 4 }, next]) == [(:passing_loop(1), 10, 12)]
+  expect clashes([0, 800, 0], [Train { ..slow, start: 1 }, next]) == []
+}
+
 test "a conflict after midnight is found" {
   expect clashes(
     [500, 500],
