@@ -249,6 +249,26 @@ pub proof fn never_frees_track_under_its_tail(
   }
 }
 
+// The same harm, in a station. Wherever a train stands with some of its length not yet out of
+// station `at`, it holds its track there from its arrival until it has had time to draw that out.
+pub proof fn never_frees_station_under_its_tail(
+  journey: Journey,
+  stations: [Station],
+  train: Train,
+  at: Size,
+  head: Size,
+) {
+  require is_journey_of(journey, stations, train), is_in_order(stations)
+  require is_on_run(train, at), is_onward(train, at, head)
+  require (stations[head].position - stations[at].position).abs() < train.length
+  claim journey.visits[at] is some(visit)
+    and journey.visits[head] is some(standing)
+    and journey.hold(if visit.in_loop { :passing_loop(at) } else { :main_line(at) }) is some(held)
+    and held.first == visit.arrival
+    and (held.last + 1 - standing.departure) * train.speed * 1000
+      > (train.length - (stations[head].position - stations[at].position).abs()) * 60
+}
+
 // The harm to rule out: a gap in the middle of a train, where another could stand unnoticed. A
 // train that's on the stretches on both sides of a station is on one of that station's tracks too.
 pub proof fn is_in_one_piece(journey: Journey, upper: Size, station: Size, minute: Minute) {

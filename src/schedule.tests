@@ -76,8 +76,8 @@ test "a conflict after midnight is found" {
   ) == [(:stretch(0), 1445, 1449)]
 }
 
-// Part of a train that has yet to leave a stretch, and so the station after it.
-data Tail { tracks: [Track; 2], length: Int }
+// Part of a train that has yet to leave a track.
+data Tail { track: Track, length: Int }
 
 fn berth(plan: Plan, train: Train, at: Size) -> Track {
   if train.calls[at].in_loop and plan.stations[at].loop_length > 0 {
@@ -88,7 +88,7 @@ fn berth(plan: Plan, train: Train, at: Size) -> Track {
 }
 
 fn tail_prints(tails: [Tail], minute: Int) -> List<(Track, Int)> {
-  tails.flat_map(tail => tail.tracks.map(track => (track, minute)))
+  tails.map(tail => (tail.track, minute))
 }
 
 // Drives a train along the line a minute at a time, and lists each track that it's on in each
@@ -99,10 +99,8 @@ fn footprints(plan: Plan, train: Train) -> Set<(Track, Int)> {
   var at = Int(train.origin), now = Int(train.start)
   loop {
     call = train.calls[at]
-    for minute in now..=now + call.minutes {
-      prints.add((berth(plan, train, at), minute))
-      prints.extend(tail_prints(tails, minute))
-    }
+    tails.push(Tail { track: berth(plan, train, at), length: train.length * 60 })
+    for minute in now..=now + call.minutes { prints.extend(tail_prints(tails, minute)) }
 
     now += call.minutes
     if at == train.destination { break }
@@ -122,7 +120,7 @@ fn footprints(plan: Plan, train: Train) -> Set<(Track, Int)> {
     }
 
     tails.push(Tail {
-      tracks: [stretch, berth(plan, train, next)],
+      track: stretch,
       length: (train.length - plan.stations[next].loop_length) * 60,
     })
 
