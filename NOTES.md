@@ -1,11 +1,7 @@
 # Notes
 
 ## Open questions
-- Should a train hold a station's track until its whole length has drawn out? Today it gives the
-  track up after the minute in which it leaves, unless its tail is still on the stretch behind. So a
-  750 m train that leaves an 800 m loop at 15 km/h needs 3 minutes to get out, and another may enter
-  that loop after 1 without being flagged. This only matters for a train that takes a minute or more
-  to go its own length, and none in the sample does.
+None.
 
 ## Rules that must always hold
 1. Two trains on the same piece of single track in the same minute are always flagged.
@@ -28,12 +24,14 @@
   next day.
 - Times are whole minutes. A train runs at its full speed, and each running time is rounded up.
 - A train holds a track through the minute in which it leaves, so the next comes a minute later.
+- A train holds its track in a station until its whole length has drawn out, even at the ends of its
+  run. If it stops again less than its length farther on, it holds that track for the whole stop.
 - A train that's longer than a station's loop, or is at a station with none, also holds the stretch
-  behind it, and its track in the station, until its tail is clear of that stretch. The planner may
-  put it in a short loop, but a proposal won't.
+  behind it, until its tail is clear of that stretch. The planner may put it in a short loop, but a
+  proposal won't.
 - A train comes from sidings at its start time, and goes into sidings after its last stop. It holds
-  nothing before, and afterward only what its tail is still clearing. Its tail holds nothing at its
-  origin.
+  nothing before, and afterward only what its tail is still clearing. It never holds the stretch
+  behind its origin.
 - Conflicts that fall in one cell of the chart share a sign. That's an X if any of them is in sight,
   and otherwise the earliest one's arrow.
 - A proposal covers the whole day, and begins with the selected train's conflicts. It may clear only

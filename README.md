@@ -32,8 +32,9 @@ A red X marks a conflict, and ◀ ▶ ▲ ▼ point to those out of sight. A dou
 stay in its loop. In a preview, waits are yellow, and a gray line shows where a train was before.
 
 A conflict is two trains in the same minute on one stretch between stations, on a station's main
-line, or in its loop. So for two trains to cross, exactly one has to be in the loop. A train that's
-too long for a station also holds the stretch behind it, and its track there, until its tail clears.
+line, or in its loop. So for two trains to cross, exactly one has to be in the loop. A train holds
+its track in a station until its whole length has drawn out. One that arrives at a station that's
+too short for it also holds the stretch behind, until its tail clears.
 
 A plan is for one day and doesn't repeat. **A train that runs past midnight isn't checked against the
 plan's early trains,** so if you run the same plan on the next day, check those yourself.
@@ -75,7 +76,7 @@ as 00:10+1, comes after every time of the plan's own day.
 **Only tested**
 - That the search finds waits, and prefers small delays. It's bounded, so it can miss a solution or
   the best one. The tests have it clear some 2,700 days of up to six trains that are known to have a
-  solution. In one run on a million such days it left conflicts on 9. Busier days may fare worse.
+  solution. In one run on a million such days it left conflicts on 10. Busier days may fare worse.
 - The forms and route edits, and writing the files, including a full disk and a power cut.
 
 The proofs are about calls that return, and don't rule out a panic.

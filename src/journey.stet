@@ -39,7 +39,9 @@ pub data Visit {
   in_loop: Bool,
   // When its tail leaves the stretch that it came by. At its origin, that's its arrival.
   cleared: Minute,
-} where arrival <= departure and arrival <= cleared
+  // When its tail leaves the station.
+  vacated: Minute,
+} where arrival <= departure <= vacated and arrival <= cleared <= vacated
 
 pub data Journey {
   // One for each station of the route, which is none where the train doesn't go.
@@ -64,6 +66,7 @@ pub fn Journey.of(stations: [Station], train: Train) -> Journey {
           and visit.arrival == arrivals[done]
           and makes_call(visit, stations[done], train.calls[done])
           and clears_on_time(stations, train, arrivals, done, visit.cleared)
+          and passes_on_time(stations, train, arrivals, done, train.length, visit.vacated)
       } else {
         not is_on_run(train, done)
       }
@@ -72,7 +75,7 @@ pub fn Journey.of(stations: [Station], train: Train) -> Journey {
     visits.push(if train.reaches(at) { visit_of(stations, train, arrivals, at) } else { none })
   }
 
-  ends = visits.filter_map(visit => visit.map(each => max(each.departure, each.cleared)))
+  ends = visits.filter_map(visit => visit.map(each => each.vacated))
   last = ends.max() else panic("a train visits its origin")
   Journey { visits, runs_down: train.runs_down(), span: Span { first: train.start, last } }
 }
@@ -80,9 +83,7 @@ pub fn Journey.of(stations: [Station], train: Train) -> Journey {
 // When the train holds this track, if it ever does.
 pub fn Journey.hold(self, track: Track) -> Span? {
   visit = try @visit(track.station())
-
-  // While its tail is still behind a station, a train lies across that station too.
-  stay = Span { first: visit.arrival, last: max(visit.departure, visit.cleared) }
+  stay = Span { first: visit.arrival, last: visit.vacated }
   match track {
     :main_line(_) => if visit.in_loop { none } else { stay }
     :passing_loop(_) => if visit.in_loop { stay } else { none }
@@ -110,6 +111,7 @@ fn visit_of(stations: [Station], train: Train, arrivals: [Minute], at: Int) -> V
     departure: arrivals[at] + train.calls[at].minutes,
     in_loop: train.calls[at].in_loop and stations[at].loop_length > 0,
     cleared: clearing_time(stations, train, arrivals, at),
+    vacated: passing_time(stations, train, arrivals, at, train.length),
   }
 }
 
@@ -149,16 +151,32 @@ fn clearing_time(stations: [Station], train: Train, arrivals: [Minute], station:
   proved require arrivals.size == stations.size and is_on_run(train, station)
   claim clears_on_time(stations, train, arrivals, station, result)
 
-  var overhang = train.length - stations[station].loop_length, at = station
+  overhang = train.length - stations[station].loop_length
   if overhang <= 0 or station == train.origin { return arrivals[station] }
+  passing_time(stations, train, arrivals, station, overhang)
+}
 
-  while at != train.destination and overhang > distance(stations, at, next_station(train, at)) {
+// The minute in which the train's head is this far past the station. Beyond its destination, it
+// runs on into the sidings.
+fn passing_time(
+  stations: [Station],
+  train: Train,
+  arrivals: [Minute],
+  station: Int,
+  meters: Int,
+) -> Minute {
+  proved require is_in_order(stations) and runs_on(train, stations.size)
+  proved require arrivals.size == stations.size and is_on_run(train, station) and meters > 0
+  claim passes_on_time(stations, train, arrivals, station, meters, result)
+
+  var left = meters, at = station
+  while at != train.destination and left > distance(stations, at, next_station(train, at)) {
     invariant is_onward(train, station, at)
-    invariant overhang > 0 and overhang == tail_out(stations, train, station, at)
+    invariant left > 0 and left == still_to_go(stations, station, meters, at)
 
-    overhang -= distance(stations, at, next_station(train, at))
+    left -= distance(stations, at, next_station(train, at))
     at = next_station(train, at)
   }
 
-  arrivals[at] + train.calls[at].minutes + overhang * 60 / (train.speed * 1000)
+  arrivals[at] + train.calls[at].minutes + left * 60 / (train.speed * 1000)
 }

@@ -66,26 +66,47 @@ pub proof fn running_time_is_unique(minutes: Int, other: Int, meters: Int, speed
   }
 }
 
-// A train that fits in a station clears the stretch behind it as it arrives. A longer one clears it
-// some time after it leaves the last station that it reaches with its tail still there.
+// A train that fits in a station clears the stretch behind it as it arrives, and a longer one when
+// it has moved on by the difference. It's out of the station when it has moved on by its length.
 pub spec fn draws_its_tail_clear(journey: Journey, stations: [Station], train: Train) -> Bool {
   journey.visits.size == stations.size and every at in 0..stations.size {
     if journey.visits[at] is some(visit) {
-      if at == train.origin or train.length <= stations[at].loop_length {
-        visit.cleared == visit.arrival
-      } else {
-        any last in 0..stations.size {
-          is_last_with_tail_out(stations, train, at, last)
-            and journey.visits[last] is some(leaving)
-            and is_passing_minute(
-              visit.cleared - leaving.departure,
-              tail_out(stations, train, at, last),
-              train.speed,
-            )
+      overhang = train.length - stations[at].loop_length
+      is_that_far_past(journey, stations, train, at, train.length, visit.vacated)
+        and if at == train.origin or overhang <= 0 {
+          visit.cleared == visit.arrival
+        } else {
+          is_that_far_past(journey, stations, train, at, overhang, visit.cleared)
         }
-      }
     }
   }
+}
+
+// In this minute, the train's head is `meters` past station `at`. That's some time after it leaves
+// the last station that's short of there.
+pub spec fn is_that_far_past(
+  journey: Journey,
+  stations: [Station],
+  train: Train,
+  at: Int,
+  meters: Int,
+  minute: Minute,
+) -> Bool {
+  journey.visits.size == stations.size and any last in 0..stations.size {
+    is_last_short_of(stations, train, at, meters, last)
+      and journey.visits[last] is some(leaving)
+      and is_passing_minute(
+        minute - leaving.departure,
+        still_to_go(stations, at, meters, last),
+        train.speed,
+      )
+  }
+}
+
+// How far a train whose head is at station `head` has yet to go, to be `meters` past station `at`.
+pub spec fn still_to_go(stations: [Station], at: Int, meters: Int, head: Int) -> Int {
+  if not (0 <= at < stations.size and 0 <= head < stations.size) { return 0 }
+  meters - (stations[head].position - stations[at].position).abs()
 }
 
 // How many meters of the train are still short of station `at` when its head is at `head`.
@@ -99,11 +120,18 @@ pub spec fn is_onward(train: Train, from: Int, station: Int) -> Bool {
   from <= station <= train.destination or train.destination <= station <= from
 }
 
-pub spec fn is_last_with_tail_out(stations: [Station], train: Train, at: Int, last: Int) -> Bool {
+// `last` is the last station of the run that's less than `meters` past station `at`.
+pub spec fn is_last_short_of(
+  stations: [Station],
+  train: Train,
+  at: Int,
+  meters: Int,
+  last: Int,
+) -> Bool {
   next = if last < train.destination { last + 1 } else { last - 1 }
   is_onward(train, at, last)
-    and tail_out(stations, train, at, last) > 0
-    and (last == train.destination or tail_out(stations, train, at, next) <= 0)
+    and still_to_go(stations, at, meters, last) > 0
+    and (last == train.destination or still_to_go(stations, at, meters, next) <= 0)
 }
 
 // A train that leaves in minute 0 has gone just that far at some moment of this minute.
@@ -122,18 +150,38 @@ spec fn clears_on_time(
 ) -> Bool {
   0 <= at < stations.size
     and arrivals.size == stations.size
-    and train.calls.size == stations.size
     and if at == train.origin or train.length <= stations[at].loop_length {
       cleared == arrivals[at]
     } else {
-      any last in 0..stations.size {
-        is_last_with_tail_out(stations, train, at, last)
-          and is_passing_minute(
-            cleared - arrivals[last] - train.calls[last].minutes,
-            tail_out(stations, train, at, last),
-            train.speed,
-          )
-      }
+      passes_on_time(
+        stations,
+        train,
+        arrivals,
+        at,
+        train.length - stations[at].loop_length,
+        cleared,
+      )
+    }
+}
+
+// `is_that_far_past`, for a journey that has only its arrivals so far.
+spec fn passes_on_time(
+  stations: [Station],
+  train: Train,
+  arrivals: [Minute],
+  at: Int,
+  meters: Int,
+  minute: Minute,
+) -> Bool {
+  arrivals.size == stations.size
+    and train.calls.size == stations.size
+    and any last in 0..stations.size {
+      is_last_short_of(stations, train, at, meters, last)
+        and is_passing_minute(
+          minute - arrivals[last] - train.calls[last].minutes,
+          still_to_go(stations, at, meters, last),
+          train.speed,
+        )
     }
 }
 
@@ -230,23 +278,8 @@ pub proof fn never_frees_track_under_its_tail(
       > tail_out(stations, train, at, head) * 60
 
   visit = journey.visits[at] else return
-  standing = journey.visits[head] else return
-  prove every last in 0..stations.size {
-    if is_last_with_tail_out(stations, train, at, last)
-        and journey.visits[last] is some(leaving)
-        and is_passing_minute(
-          visit.cleared - leaving.departure,
-          tail_out(stations, train, at, last),
-          train.speed,
-        ) {
-      (visit.cleared + 1 - standing.departure) * train.speed * 1000
-        > tail_out(stations, train, at, head) * 60
-    }
-  } by {
-    if is_last_with_tail_out(stations, train, at, last) {
-      leaves_no_sooner(journey, stations, train, head, last)
-    }
-  }
+  overhang = train.length - stations[at].loop_length
+  gets_there_no_sooner(journey, stations, train, at, overhang, head, visit.cleared)
 }
 
 // The same harm, in a station. Wherever a train stands with some of its length not yet out of
@@ -267,6 +300,9 @@ pub proof fn never_frees_station_under_its_tail(
     and held.first == visit.arrival
     and (held.last + 1 - standing.departure) * train.speed * 1000
       > (train.length - (stations[head].position - stations[at].position).abs()) * 60
+
+  visit = journey.visits[at] else return
+  gets_there_no_sooner(journey, stations, train, at, train.length, head, visit.vacated)
 }
 
 // The harm to rule out: a gap in the middle of a train, where another could stand unnoticed. A
@@ -276,6 +312,43 @@ pub proof fn is_in_one_piece(journey: Journey, upper: Size, station: Size, minut
   require holds(journey, :stretch(upper), minute), holds(journey, :stretch(station), minute)
   claim holds(journey, :main_line(station), minute)
     or holds(journey, :passing_loop(station), minute)
+}
+
+// From any station on the way, a train has time to go the rest of those meters.
+proof fn gets_there_no_sooner(
+  journey: Journey,
+  stations: [Station],
+  train: Train,
+  at: Size,
+  meters: Int,
+  head: Size,
+  minute: Minute,
+) {
+  require is_journey_of(journey, stations, train), is_in_order(stations)
+  require is_on_run(train, at), is_onward(train, at, head)
+  require still_to_go(stations, at, meters, head) > 0
+  require is_that_far_past(journey, stations, train, at, meters, minute)
+  claim journey.visits[head] is some(standing)
+    and (minute + 1 - standing.departure) * train.speed * 1000
+      > still_to_go(stations, at, meters, head) * 60
+
+  standing = journey.visits[head] else return
+  prove every last in 0..stations.size {
+    if is_last_short_of(stations, train, at, meters, last)
+        and journey.visits[last] is some(leaving)
+        and is_passing_minute(
+          minute - leaving.departure,
+          still_to_go(stations, at, meters, last),
+          train.speed,
+        ) {
+      (minute + 1 - standing.departure) * train.speed * 1000
+        > still_to_go(stations, at, meters, head) * 60
+    }
+  } by {
+    if is_last_short_of(stations, train, at, meters, last) {
+      leaves_no_sooner(journey, stations, train, head, last)
+    }
+  }
 }
 
 proof fn leaves_no_sooner(

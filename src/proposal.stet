@@ -67,9 +67,10 @@ pub fn Proposal.delays(self) -> List<(Size, Int)> {
     .sorted_by(each => -each.1)
 }
 
-// When the train is in the loop, including any stop that it already had there.
+// When the train stands in the loop, including any stop that it already had there.
 pub fn Proposal.stay(self, wait: Wait) -> Span {
-  @after.journeys[wait.train].hold(:passing_loop(wait.station)) else panic("a wait is in the loop")
+  visit = @after.journeys[wait.train].visit(wait.station) else panic("a train waits on its own run")
+  Span { first: visit.arrival, last: visit.departure }
 }
 
 fn is_usable(after: Schedule, wait: Wait) -> Bool {
