@@ -1,6 +1,7 @@
 // These tests run the real main on a fake terminal. Time is simulated, so waiting takes no time.
 import sockets { FakeSignals }
 import system { FakeDisk, FakeEnv, FakeLog, FakeStdin, FakeStdout }
+import tasks
 import unix { FakeTerminal }
 import ./schedule { Schedule }
 
@@ -91,6 +92,25 @@ test "a save that fails says so, and doesn't quit" {
   Fs.free_bytes = 0
   expect run_typing([">q", "s", "\x03"]) == 130
   expect Stdout.out.contains("Not saved") and Log.lines.any(line => line.contains("are lost"))
+}
+
+test "a plan that another planner has replaced isn't given up without asking" {
+  run_as_written()
+  Stdin.after(1s, "ds")
+  Stdin.after(3s, "sq")
+  Stdin.after(4s, "\x03")
+  (exit_code, _) = tasks.all(
+    () => main(),
+    () => {
+      _ = tasks.sleep(2s)
+      var other = storage.open("railway").0
+      other.save(Schedule.of(sample.bare_line()))
+    },
+  )
+
+  expect exit_code == 130 and Stdout.out.contains("The plan has unsaved changes")
+  io.rename("railway/unsaved-1.json", "railway/plan.json")
+  expect storage.open("railway").1 == sample.railway().without_train(25)
 }
 
 test "unsaved changes outlive Ctrl-C or a hangup" {
