@@ -314,6 +314,9 @@ pub fn App.has_unsaved_changes(self) -> Bool { @history.present.plan != @saved.v
 
 // Returns whether both the plan and its timetables were written.
 pub fn App.save(edit self, write: fn(Schedule) fails SaveError) -> Bool {
+  // The planner can leave unasked after a save that worked, and never after one that didn't.
+  claim @has_unsaved_changes() == not result
+
   write(@history.present.value) catch e {
     @warn(match e {
       :changed_elsewhere =>
