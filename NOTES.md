@@ -50,6 +50,7 @@ None.
   row with one time uses it for both. After that, the train that was added first comes first.
 - A plan with conflicts can be saved. Its timetables are then marked as a draft.
 - If plan.json has changed since it was opened or saved, `s` refuses and `S` replaces it.
+- After a save that fails, even just for the timetables, the plan is unsaved until one succeeds.
 - A plan.json that isn't valid is reported and left alone, and the program doesn't start.
 - `q` asks about unsaved changes. After Ctrl-C, a hangup or SIGTERM they're kept in the folder as
   unsaved-N.json, which can be renamed to plan.json.

@@ -30,8 +30,8 @@ pub type Notice = news(Text) | problem(Text)
 
 pub data App {
   history: History,
-  // The plan as it was opened or last saved.
-  saved: Frozen<Plan>,
+  // The plan as it was opened or last saved. After a failed save, the folder may not hold that.
+  saved: Frozen<Plan>?,
   focus: Focus,
   // The width of the chart as it was last drawn.
   columns: Size = 60,
@@ -310,7 +310,10 @@ pub fn App.redo(edit self) {
   @tell("Redone: {label}.")
 }
 
-pub fn App.has_unsaved_changes(self) -> Bool { @history.present.plan != @saved.value }
+pub fn App.has_unsaved_changes(self) -> Bool {
+  saved = @saved else return true
+  @history.present.plan != saved.value
+}
 
 // Returns whether both the plan and its timetables were written.
 pub fn App.save(edit self, write: fn(Schedule) fails SaveError) -> Bool {
@@ -325,7 +328,7 @@ pub fn App.save(edit self, write: fn(Schedule) fails SaveError) -> Bool {
       :timetables_not_saved(reason) => "The plan was saved, but not the timetables: {reason}"
     })
 
-    if e is :timetables_not_saved(_) { @saved = Frozen.of(@history.present.plan) }
+    @saved = none
     return false
   }
 

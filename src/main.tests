@@ -113,6 +113,12 @@ test "a plan that another planner has replaced isn't given up without asking" {
   expect storage.open("railway").1 == sample.railway().without_train(25)
 }
 
+test "nor are old timetables left beside a new plan without asking" {
+  io.make_folders("railway/timetables.txt")
+  expect run_typing(["ds", "q", "d"]) == 0
+  expect Stdout.out.contains(each("but not the timetables", "The plan has unsaved changes"))
+}
+
 test "unsaved changes outlive Ctrl-C or a hangup" {
   is_hangup = each(false, true)
   if is_hangup { Signals.after(2s, :hup) } else { Stdin.after(2s, "\x03") }
