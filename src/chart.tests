@@ -188,6 +188,16 @@ test "a preview writes each wait's extra minutes just after its stay" {
   expect frame.text().lines()[3].char_list()[after_stay..after_stay + 2] == ['+', '3']
 }
 
+test "a wait's minutes aren't cut short by the edge of the chart" {
+  day = Schedule.of(railway([0, 500, 0], [service("West", 0, 2, 0), service("East", 2, 0, 9)]))
+  proposal = search.propose(day, 0) else panic("West can wait at B")
+
+  // West waits until minute 20, so there are two columns left for +10.
+  var frame = Frame.new((margin(day.plan.stations, 50) + 23, 6))
+  draw(edit frame, day, Focus { middle: 0, scale: 1 }, Frozen.of(proposal))
+  expect proposal.waits[0].extra == 10 and not frame.text().contains("+1")
+}
+
 test "the names and times that a sign is read against are in their places" (seed: u64) {
   day = Schedule.of(uneven_railway(seed))
   (focus, (columns, rows)) = drawn_view(seed, day)
