@@ -198,6 +198,40 @@ test "a wait's minutes aren't cut short by the edge of the chart" {
   expect proposal.waits[0].extra == 10 and not frame.text().contains("+1")
 }
 
+// The words among the lines, the grid and the signs.
+fn words_on_chart(day: Schedule, frame: Frame) -> List<Text> {
+  left = margin(day.plan.stations, frame.columns)
+  var text = ""
+  for row, line in frame.text().lines() {
+    for column, char in line.char_list() {
+      is_written = row > 0 and column >= left and char is 'T' | '+' | '0'..='9'
+      text.push_char(if is_written { char } else { ' ' })
+    }
+
+    text.push(' ')
+  }
+
+  text.words().map(word => "{word}")
+}
+
+// A part of one could be read as another, as +1 for +10, or Local 2 for Local 21.
+test "each name and wait on the chart is written whole" (
+  loops: [Loop; 5],
+  sketches: List<Sketch>,
+  seed: u64,
+) {
+  day = Schedule.of(each(sketched(loops, sketches), uneven_railway(seed)))
+  if day.plan.trains.is_empty() { return }
+  proposal = search.propose(day, 0, effort: 100_000)
+  (focus, size) = drawn_view(seed, day)
+  var frame = Frame.new(size)
+  draw(edit frame, day, focus, proposal.map(found => Frozen.of(found)))
+
+  var whole = day.plan.trains.map(train => "{train.name}")
+  if proposal is some(found) { whole.append(found.waits.map(wait => "+{wait.extra}")) }
+  for word in words_on_chart(day, frame) { expect whole.has(word) }
+}
+
 test "the names and times that a sign is read against are in their places" (seed: u64) {
   day = Schedule.of(uneven_railway(seed))
   (focus, (columns, rows)) = drawn_view(seed, day)
