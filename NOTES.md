@@ -34,6 +34,7 @@ None.
   behind its origin.
 - Conflicts that fall in one cell of the chart share a sign. That's an X if any of them is in sight,
   and otherwise the earliest one's arrow.
+- A train's name or a wait's minutes are left off the chart if there's no room for all of it.
 - A proposal covers the whole day, and begins with the selected train's conflicts. It may clear only
   some, and the preview says how many are left.
 - A proposal holds a train at its origin only in that station's loop, and never moves its start.

@@ -5,7 +5,7 @@ import ./journey { Journey, Minute }
 import ./plan { Station }
 import ./proposal { Proposal }
 import ./schedule { Schedule }
-import ./viewport { Direction, Scale, Viewport }
+import ./viewport { Area, Direction, Marker, Scale, Viewport }
 import ./words
 
 // The part of the chart that the planner is looking at, and what's selected in it.
@@ -73,12 +73,14 @@ pub fn draw(edit frame: Frame, booked: Schedule, focus: Focus, proposed: Frozen<
   var plot = Frame.new((columns, rows))
   draw_grid(edit plot, view)
   dots.paint(edit plot)
-  draw_names(edit plot, view, dots, day, focus.train)
 
-  if proposed is some(proposal) { draw_waits(edit plot, view, dots, proposal.value) }
+  markers = conflict_markers(view, day)
+  var room = Room.new(view, markers)
+  draw_names(edit plot, edit room, view, dots, day, focus.train)
+  if proposed is some(proposal) { draw_waits(edit plot, edit room, view, dots, proposal.value) }
 
   // Conflicts come last, so that nothing can cover them.
-  draw_conflicts(edit plot, view, dots, day)
+  draw_conflicts(edit plot, dots, markers)
 
   draw_times(edit frame, view, left)
   draw_stations(edit frame, view, left, stations, focus.station)
@@ -174,25 +176,59 @@ fn trace_train(
   }
 }
 
+// Where words can still go. A word is written whole or not at all, since +1 isn't +10.
+type Room { columns: Size, rows: Size, taken: Set<(Int, Int)> }
+
+// The conflicts' cells are kept clear from the start.
+fn Room.new(view: Viewport, markers: [Marker]) -> Room {
+  var taken = Set<(Int, Int)>()
+  for area in Set.of(markers.map(marker => marker.area)) {
+    for row in area.top..=area.bottom {
+      for column in area.left..=area.right { taken.add((column, row)) }
+    }
+  }
+
+  Room { columns: view.columns, rows: view.rows, taken }
+}
+
+fn Room.fits(self, column: Int, row: Int, width: Size) -> Bool {
+  0 <= column <= @columns - width
+    and 0 <= row < @rows
+    and every each in column..column + width { not @taken.has((each, row)) }
+}
+
+// Takes a cell on each side too, so that words don't run together.
+fn Room.write(edit self, edit plot: Frame, column: Int, row: Int, word: Str, style: Style) {
+  width = tui.display_width(word)
+  if not @fits(column, row, width) { return }
+  for each in column - 1..column + width + 1 { @taken.add((each, row)) }
+  plot.put(column, row, word, style)
+}
+
 // Writes each train's name beside its line, where there's room. The selected train goes first, and
 // is named even if that covers other lines.
-fn draw_names(edit plot: Frame, view: Viewport, dots: Dots, day: Schedule, selected: Size) {
-  var taken = Set<(Int, Int)>()
+fn draw_names(
+  edit plot: Frame,
+  edit room: Room,
+  view: Viewport,
+  dots: Dots,
+  day: Schedule,
+  selected: Size,
+) {
   order = List.filled_by(day.journeys.size, at => at).sorted_by(train => train != selected)
   for train in order {
     name = day.plan.trains[train].name
     width = tui.display_width(name)
     places = name_places(view, day.journeys[train].value, width)
-    free = places.first_where(((column, row)) => {
-      (List.filled_by(width, at => column + at)).all(
-        each => dots.is_blank(each, row) and not taken.has((each, row))
-      )
+      .filter(((column, row)) => room.fits(column, row, width))
+    blank = places.first_where(((column, row)) => every each in column..column + width {
+      dots.is_blank(each, row)
     })
 
-    (column, row) = free
+    (column, row) = blank
       else if train == selected { places.first() else continue } else { continue }
-    for each in column - 1..column + width + 1 { taken.add((each, row)) }
-    plot.put(column, row, name, Style { color: train_color(train), reverse: train == selected })
+    style = Style { color: train_color(train), reverse: train == selected }
+    room.write(edit plot, column, row, name, style)
   }
 }
 
@@ -219,18 +255,22 @@ fn name_places(view: Viewport, journey: Journey, width: Size) -> List<(Int, Int)
     ])
   }
 
-  places.filter(((column, row)) => 0 <= column <= view.columns - width and 0 <= row < view.rows)
+  places
 }
 
-// Each wait lights up its stay in the loop, and has its extra minutes written after it.
-fn draw_waits(edit plot: Frame, view: Viewport, dots: Dots, proposal: Proposal) {
+// Each wait lights up its stay in the loop, and has its extra minutes after it if there's room.
+fn draw_waits(edit plot: Frame, edit room: Room, view: Viewport, dots: Dots, proposal: Proposal) {
   proved require viewport.has_row_for_each_stretch(view.station_rows)
 
+  var in_sight = List<(Area, Int)>()
   for wait in proposal.waits {
     marker = view.marker(:passing_loop(wait.station), proposal.stay(wait))
-    if marker.beyond is not none { continue }
-    tint(edit plot, dots, marker.area, :numbered(58))
-    plot.put(marker.area.right + 1, marker.area.top, "+{wait.extra}", waiting)
+    if marker.beyond is none { in_sight.push((marker.area, wait.extra)) }
+  }
+
+  for (area, _) in in_sight { tint(edit plot, dots, area, :numbered(58)) }
+  for (area, extra) in in_sight {
+    room.write(edit plot, area.right + 1, area.top, "+{extra}", waiting)
   }
 }
 
@@ -241,11 +281,14 @@ table arrow(direction: Direction) -> Str {
   :below   => "▼"
 }
 
-// Each conflict tints the cells that it covers, and also gets a sign, which shows without color.
-fn draw_conflicts(edit plot: Frame, view: Viewport, dots: Dots, day: Schedule) {
+fn conflict_markers(view: Viewport, day: Schedule) -> List<Marker> {
   proved require viewport.has_row_for_each_stretch(view.station_rows)
 
-  markers = day.conflicts.map(conflict => view.marker(conflict.track, conflict.span))
+  day.conflicts.map(conflict => view.marker(conflict.track, conflict.span))
+}
+
+// Each conflict tints the cells that it covers, and also gets a sign, which shows without color.
+fn draw_conflicts(edit plot: Frame, dots: Dots, markers: [Marker]) {
   tinted = Set.of(markers.filter(marker => marker.beyond is none).map(marker => marker.area))
   for area in tinted { tint(edit plot, dots, area, :numbered(52)) }
   for (column, row), beyond in viewport.signs(markers) {
@@ -253,7 +296,7 @@ fn draw_conflicts(edit plot: Frame, view: Viewport, dots: Dots, day: Schedule) {
   }
 }
 
-fn tint(edit plot: Frame, dots: Dots, area: viewport.Area, color: Color) {
+fn tint(edit plot: Frame, dots: Dots, area: Area, color: Color) {
   for row in area.top..=area.bottom {
     for column in area.left..=area.right { dots.paint_cell(edit plot, column, row, color) }
   }
