@@ -87,6 +87,7 @@ fn all_conflicts(journeys: [Frozen<Journey>], station_count: Size) -> List<Confl
   var found = List<Conflict>()
   for other in 0..journeys.size {
     for train in 0..other {
+      // The earlier trains' pairs are done, and so are this one's up to `train`.
       invariant lists_all(found, journeys, station_count, other)
       invariant every done in 0..train { lists_pair(found, journeys, done, other, station_count) }
 
