@@ -1,7 +1,15 @@
 # Notes
 
 ## Open questions
-None.
+- Should a slow train take a station's track before its arrival time? Today it takes it in the minute
+  in which it arrives. But a 750 m train at 15 km/h needs 3 minutes to draw into a loop, and it isn't
+  flagged, or kept out by a proposal, if another train left that loop only a minute before it arrives.
+  Taking the track earlier would flag that, and would lengthen some waits. It matters only for a train
+  that takes a minute or more to go its own length, and none in the sample does.
+- Should a train that's too long for its origin hold the stretch behind it? Today its tail is taken
+  to be in the sidings. So a 750 m train can start in a 400 m loop in the middle of the line, and stand
+  there while another passes, unflagged. A proposal never puts it there. Holding that stretch would
+  also affect every train that starts at a station with no loop.
 
 ## Rules that must always hold
 1. Two trains on the same piece of single track in the same minute are always flagged.
@@ -37,6 +45,8 @@ None.
 - A train's name or a wait's minutes are left off the chart if there's no room for all of it.
 - A proposal covers the whole day, and begins with the selected train's conflicts. It may clear only
   some, and the preview says how many are left.
+- The search clears all the conflicts between two trains, or leaves them. So it may find nothing
+  where a wait would clear just one of them.
 - A proposal holds a train at its origin only in that station's loop, and never moves its start.
 - Priority runs from 1, the top, to 5. The search counts a minute's delay double for each step up.
 - A train's previewed delay is how much later it ends its last stop. So a wait at its destination
@@ -44,6 +54,8 @@ None.
 - A proposed wait may add no minutes, if a train that already stops only has to take the loop.
 - Trains start from 00:00 to 23:59, stop for at most a day, run at 1 to 600 km/h and are at most
   10 km long, as are loops. Stations are within 10,000 km of km 0, on either side.
+- A train's start is when it appears at its origin, and it leaves after any stop there. Its stops
+  stay with their stations if its From or To is changed.
 - Stations have different names, and so do trains, whatever their case.
 - A station can't be moved past its neighbors, or deleted while a train starts or ends there. Trains
   run through a new station without stopping.
