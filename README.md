@@ -45,12 +45,14 @@ as 00:10+1, comes after every time of the plan's own day.
 ## How sure it is
 **Proved**
 - A train starts when it's told to, and stops for as long. It takes the fewest whole minutes over
-  each stretch that its speed allows, so no timing needs more speed than it has. Its tail clears
-  each stretch in the minute that its length, speed and stops give, and never before it could have.
+  each stretch that its speed allows, so no timing needs more speed than it has.
+- A train holds each stretch from when it enters, and its track in each station from when it arrives,
+  until its tail is out. The tail's times follow from its length, speed and stops. A train that fits
+  in a station is taken to be wholly inside as it arrives, and **the time that a slow train needs to
+  draw in isn't counted.** Nor is any of a train that's **behind the station where it starts.**
 - Every minute in which two trains hold the same track is in the list of conflicts, and in every
-  listed conflict both trains hold that track. A train holds a stretch from when it enters until its
-  tail is clear, a station's track while it's there, and any station that it's on both sides of.
-  That it holds nothing more is only tested, against a minute-by-minute model.
+  listed conflict both trains hold that track. That a train holds nothing more than the above is only
+  tested, against a minute-by-minute model.
 - At any zoom and scroll, a conflict's marker has at least one cell of the chart. It's on just the
   rows of its track and the columns of its minutes, or else at the edge that it's beyond, with an
   arrow that points that way. Each marker gets a sign, and an X never gives way to an arrow. Making
@@ -77,6 +79,7 @@ as 00:10+1, comes after every time of the plan's own day.
 - That the search finds waits, and prefers small delays. It's bounded, so it can miss a solution or
   the best one. The tests have it clear some 2,700 days of up to six trains that are known to have a
   solution. In one run on a million such days it left conflicts on 10. Busier days may fare worse.
-- The forms and route edits, and writing the files, including a full disk and a power cut.
+- The forms and route edits, and writing the files, including a full disk and a power cut. So is
+  asking before you quit with unsaved changes, or after a save has failed.
 
 The proofs are about calls that return, and don't rule out a panic.
