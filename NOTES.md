@@ -1,15 +1,15 @@
 # Notes
 
 ## Open questions
-- Should a slow train take a station's track before its arrival time? Today it takes it in the minute
-  in which it arrives. But a 750 m train at 15 km/h needs 3 minutes to draw into a loop, and it isn't
-  flagged, or kept out by a proposal, if another train left that loop only a minute before it arrives.
-  Taking the track earlier would flag that, and would lengthen some waits. It matters only for a train
+- Should a slow train take a station's track before its arrival time? Today it takes it in the
+  minute in which it arrives. But a 750 m train at 15 km/h needs 3 minutes to draw into a loop, and
+  it isn't flagged, or kept out by a proposal, if another train left that loop only a minute before.
+  Taking the track earlier would flag that, and would lengthen some waits. This matters for a train
   that takes a minute or more to go its own length, and none in the sample does.
 - Should a train that's too long for its origin hold the stretch behind it? Today its tail is taken
-  to be in the sidings. So a 750 m train can start in a 400 m loop in the middle of the line, and stand
-  there while another passes, unflagged. A proposal never puts it there. Holding that stretch would
-  also affect every train that starts at a station with no loop.
+  to be in the sidings. So a 750 m train can start in a 400 m loop in the middle of the line, and
+  stand there while another passes, unflagged. A proposal never makes it wait there. Holding that
+  stretch would also affect every train that starts at a station with no loop.
 
 ## Rules that must always hold
 1. Two trains on the same piece of single track in the same minute are always flagged.
