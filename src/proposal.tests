@@ -49,6 +49,16 @@ test "so is a loop that another train's tail is still in" {
   expect Proposal.checked(day, [Wait { train: 1, station: 1, extra: 17 }]) is none
 }
 
+test "so is a loop that isn't free yet when the waiting train begins to draw in" {
+  // Slow draws into B from minute 53, and would wait there from 56 until East has come in at 60.
+  slow = Train { ..service("Slow", 0, 2, 16), length: 750, speed: 15 }
+  parked_until = each(52, 53, 55)
+  parked = stopping(service("Parked", 0, 1, 0), 1, parked_until - 10, true)
+  day = Schedule.of(railway([800, 800, 800], [slow, parked, service("East", 2, 1, 50)]))
+  expect (Proposal.checked(day, [Wait { train: 0, station: 1, extra: 5 }]) is none)
+    == (parked_until >= 53)
+}
+
 test "a wait that puts its train in another's way is rejected" {
   expect Proposal.checked(meeting(200, [service("Next", 2, 1, 25)]), west_waits(5)) is none
   expect Proposal.checked(meeting(200, [service("Next", 2, 1, 26)]), west_waits(5)) is not none

@@ -69,6 +69,17 @@ test "nor while a slow train is drawing out of it" {
   expect clashes([0, 800, 0], [Train { ..slow, start: 1 }, next]) == []
 }
 
+test "a train takes no track in a station until it leaves the one before" {
+  // Slow leaves A at 10:00 and arrives at 10:01, though it takes 3 minutes to go its own length.
+  var stations = route([800, 800, 800])
+  stations[1].position = 250
+  slow = Train { ..stopping(service("Slow", 0, 1, 600), 2, 0), length: 750, speed: 15 }
+  (minutes, expected) = each((9, List<(Track, Int, Int)>()), (10, [(:main_line(1), 600, 600)]))
+  local = stopping(stopping(service("Local", 1, 2, 590), 1, minutes), 2, 0)
+  day = Schedule.of(Plan.new(stations, [Frozen.of(local), Frozen.of(slow)]))
+  expect day.conflicts.map(each => (each.track, each.span.first, each.span.last)) == expected
+}
+
 test "a conflict after midnight is found" {
   expect clashes(
     [500, 500],
