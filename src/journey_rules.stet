@@ -305,6 +305,40 @@ pub proof fn never_frees_station_under_its_tail(
   gets_there_no_sooner(journey, stations, train, at, train.length, head, visit.vacated)
 }
 
+// The train has left the station before `at`, and is so soon to arrive that even at its top speed,
+// what it has left to go is no more than its own length, or than the length of the loop.
+pub spec fn is_drawing_in(
+  journey: Journey,
+  stations: [Station],
+  train: Train,
+  at: Int,
+  minute: Minute,
+) -> Bool {
+  before = if train.origin < train.destination { at - 1 } else { at + 1 }
+  journey.visits.size == stations.size
+    and 0 <= at < stations.size
+    and 0 <= before < stations.size
+    and journey.visits[before] is some(left)
+    and journey.visits[at] is some(visit)
+    and left.departure <= minute <= visit.arrival
+    and (visit.arrival - minute) * train.speed * 1000
+      <= min(train.length, stations[at].loop_length) * 60
+}
+
+// The harm to rule out: a station's track that counts as free with a train's head already on it.
+pub proof fn never_frees_station_under_its_head(
+  journey: Journey,
+  stations: [Station],
+  train: Train,
+  at: Size,
+  minute: Minute,
+) {
+  require is_journey_of(journey, stations, train), is_in_order(stations)
+  require is_drawing_in(journey, stations, train, at, minute)
+  claim journey.visits[at] is some(visit)
+    and holds(journey, if visit.in_loop { :passing_loop(at) } else { :main_line(at) }, minute)
+}
+
 // The harm to rule out: a gap in the middle of a train, where another could stand unnoticed. A
 // train that's on the stretches on both sides of a station is on one of that station's tracks too.
 pub proof fn is_in_one_piece(journey: Journey, upper: Size, station: Size, minute: Minute) {

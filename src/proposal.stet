@@ -2,7 +2,7 @@
 // planner without passing `Proposal.checked`.
 part proposal_delay
 
-import ./journey { Journey, Minute, Span, holds, is_journey_of, is_on_run }
+import ./journey { Journey, Minute, Span, holds, is_drawing_in, is_journey_of, is_on_run }
 import ./plan { Call, Plan, Station, StopMinutes, Train }
 import ./schedule { Schedule }
 
@@ -180,5 +180,36 @@ pub proof fn brings_no_trains_together(
     other < before.journeys.size
       and holds(before.journeys[train].value, track, minute)
       and holds(before.journeys[other].value, track, minute)
+  }
+}
+
+// The train is somewhere from beginning to draw into the station to having drawn out of it.
+spec fn is_in_station(day: Schedule, train: Size, station: Size, minute: Minute) -> Bool {
+  train < min(day.journeys.size, day.plan.trains.size)
+    and day.journeys[train].visit(station) is some(visit)
+    and (visit.arrival <= minute <= visit.vacated
+      or is_drawing_in(
+        day.journeys[train].value,
+        day.plan.stations,
+        day.plan.trains[train].value,
+        station,
+        minute,
+      ))
+}
+
+// The harm to rule out: a wait in a loop that isn't free. While any of the waiting train is in the
+// station, any other train that's there is on the main line.
+pub proof fn sends_no_train_into_a_taken_loop(
+  before: Schedule,
+  waits: [Wait],
+  wait: Wait,
+  other: Size,
+  minute: Minute,
+) {
+  require waits.has(wait), other != wait.train
+  claim if Proposal.checked(before, waits) returns some(proposal)
+      and is_in_station(proposal.after, wait.train, wait.station, minute)
+      and is_in_station(proposal.after, other, wait.station, minute) {
+    proposal.after.journeys[other].visit(wait.station) is some(visit) and not visit.in_loop
   }
 }

@@ -118,6 +118,7 @@ fn footprints(plan: Plan, train: Train) -> Set<(Track, Int)> {
     next = at + (train.destination - at).sign()
     stretch = Track.stretch(min(at, next))
     var ahead = (plan.stations[next].position - plan.stations[at].position).abs() * 60
+    departure = now
     prints.add((stretch, now))
     while ahead > 0 {
       step = min(stride, ahead)
@@ -128,6 +129,13 @@ fn footprints(plan: Plan, train: Train) -> Set<(Track, Int)> {
       (ahead, now) = (ahead - step, now + 1)
       prints.add((stretch, now))
       prints.extend(tail_prints(tails, now))
+    }
+
+    // Run backward from its arrival, to find the minutes in which it was drawing in.
+    var inside = min(train.length, plan.stations[next].loop_length) * 60
+    for minute in reverse departure..now {
+      inside -= stride
+      if inside >= 0 { prints.add((berth(plan, train, next), minute)) }
     }
 
     tails.push(Tail {
