@@ -1,11 +1,6 @@
 # Notes
 
 ## Open questions
-- Should a slow train take a station's track before its arrival time? Today it takes it in the
-  minute in which it arrives. But a 750 m train at 15 km/h needs 3 minutes to draw into a loop, and
-  it isn't flagged, or kept out by a proposal, if another train left that loop only a minute before.
-  Taking the track earlier would flag that, and would lengthen some waits. This matters for a train
-  that takes a minute or more to go its own length, and none in the sample does.
 - Should a train that's too long for its origin hold the stretch behind it? Today its tail is taken
   to be in the sidings. So a 750 m train can start in a 400 m loop in the middle of the line, and
   stand there while another passes, unflagged. A proposal never makes it wait there. Holding that
@@ -15,7 +10,7 @@
 1. Two trains on the same piece of single track in the same minute are always flagged.
 2. No zoom or scroll hides a conflict.
 3. A proposed wait is in a loop that's long enough for the train, and that no other train uses
-   while it's there.
+   from when it begins to draw in until it has drawn out.
 4. A proposal never creates a conflict, and changes nothing but the waits that it lists. If the
    search finds nothing, it says so.
 5. Any change can be undone, and an accepted proposal is undone in one step.
@@ -24,6 +19,7 @@
    on the row above.
 8. Every train that reaches a station is in its timetable exactly once, and no other train is.
 9. The timetable on the screen and the saved one have the same rows in the same order.
+10. A station's track is never counted as free while a train is drawing into it.
 
 ## Other rules
 - A stretch is the track between two neighboring stations, whether or not they have loops. So one
@@ -32,6 +28,10 @@
   next day.
 - Times are whole minutes. A train runs at its full speed, and each running time is rounded up.
 - A train holds a track through the minute in which it leaves, so the next comes a minute later.
+- A train draws into a station, and so holds its track there, for some minutes before its arrival.
+  They're the time that it needs to go its own length, or the loop's if that's shorter, rounded
+  down. So there are none at a station with no loop. They never begin before the minute in which it
+  leaves the station before, and there are none at its origin.
 - A train holds its track in a station until its whole length has drawn out, even at the ends of its
   run. If it stops again less than its length farther on, it holds that track for the whole stop.
 - A train that's longer than a station's loop, or is at a station with none, also holds the stretch

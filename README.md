@@ -33,8 +33,9 @@ stay in its loop. In a preview, waits are yellow, and a gray line shows where a 
 
 A conflict is two trains in the same minute on one stretch between stations, on a station's main
 line, or in its loop. So for two trains to cross, exactly one has to be in the loop. A train holds
-its track in a station until its whole length has drawn out. One that arrives at a station that's
-too short for it also holds the stretch behind, until its tail clears.
+its track in a station from when it begins to draw in until its whole length has drawn out. So a
+slow one can be in a conflict there some minutes before its arrival. One that arrives at a station
+that's too short for it also holds the stretch behind, until its tail clears.
 
 A plan is for one day and doesn't repeat. **A train that runs past midnight isn't checked against the
 plan's early trains,** so if you run the same plan on the next day, check those yourself.
@@ -46,10 +47,11 @@ as 00:10+1, comes after every time of the plan's own day.
 **Proved**
 - A train starts when it's told to, and stops for as long. It takes the fewest whole minutes over
   each stretch that its speed allows, so no timing needs more speed than it has.
-- A train holds each stretch from when it enters, and its track in each station from when it arrives,
-  until its tail is out. The tail's times follow from its length, speed and stops. A train that fits
-  in a station is taken to be wholly inside as it arrives, and **the time that a slow train needs to
-  draw in isn't counted.** Nor is any of a train that's **behind the station where it starts.**
+- A train holds each stretch from when it enters, and its track in each station from when it begins
+  to draw in, until its tail is out. Those times follow from its length, speed and stops, and the
+  loops' lengths. Drawing in is counted back from the arrival in **whole minutes, rounded down,** and
+  never to before the train leaves the last station. None of a train that's **behind the station
+  where it starts** is counted.
 - Every minute in which two trains hold the same track is in the list of conflicts, and in every
   listed conflict both trains hold that track. That a train holds nothing more than the above is only
   tested, against a minute-by-minute model.
@@ -72,12 +74,13 @@ as 00:10+1, comes after every time of the plan's own day.
   only tested.
 
 **Checked on every proposal,** by a check that's proved to let nothing else through
-- Each wait is in a loop that's long enough, and that no other train is in meanwhile.
+- Each wait is in a loop that's long enough. No other train is in that loop, or drawing into or out
+  of it, from when the waiting train begins to draw in until it has drawn out.
 - There are fewer conflicts, and each one that's left was there before, in the same place and minutes.
 
 **Only tested**
 - That the search finds waits, and prefers small delays. It's bounded, so it can miss a solution or
-  the best one. The tests have it clear some 2,700 days of up to six trains that are known to have a
+  the best one. The tests have it clear some 2,600 days of up to six trains that are known to have a
   solution. In one run on a million such days it left conflicts on 10. Busier days may fare worse.
 - The forms and route edits, and writing the files, including a full disk and a power cut. So is
   asking before you quit with unsaved changes, or after a save has failed.

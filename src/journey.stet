@@ -37,11 +37,13 @@ pub data Visit {
   arrival: Minute,
   departure: Minute,
   in_loop: Bool,
+  // When it begins to draw into the station. At its origin, that's its arrival.
+  entered: Minute,
   // When its tail leaves the stretch that it came by. At its origin, that's its arrival.
   cleared: Minute,
   // When its tail leaves the station.
   vacated: Minute,
-} where arrival <= departure <= vacated and arrival <= cleared <= vacated
+} where entered <= arrival <= departure <= vacated and arrival <= cleared <= vacated
 
 pub data Journey {
   // One for each station of the route, which is none where the train doesn't go.
@@ -65,6 +67,7 @@ pub fn Journey.of(stations: [Station], train: Train) -> Journey {
         is_on_run(train, done)
           and visit.arrival == arrivals[done]
           and makes_call(visit, stations[done], train.calls[done])
+          and enters_on_time(stations, train, arrivals, done, visit.entered)
           and clears_on_time(stations, train, arrivals, done, visit.cleared)
           and passes_on_time(stations, train, arrivals, done, train.length, visit.vacated)
       } else {
@@ -83,7 +86,7 @@ pub fn Journey.of(stations: [Station], train: Train) -> Journey {
 // When the train holds this track, if it ever does.
 pub fn Journey.hold(self, track: Track) -> Span? {
   visit = try @visit(track.station())
-  stay = Span { first: visit.arrival, last: visit.vacated }
+  stay = Span { first: visit.entered, last: visit.vacated }
   match track {
     :main_line(_) => if visit.in_loop { none } else { stay }
     :passing_loop(_) => if visit.in_loop { stay } else { none }
@@ -110,6 +113,7 @@ fn visit_of(stations: [Station], train: Train, arrivals: [Minute], at: Int) -> V
     arrival: arrivals[at],
     departure: arrivals[at] + train.calls[at].minutes,
     in_loop: train.calls[at].in_loop and stations[at].loop_length > 0,
+    entered: entering_time(stations, train, arrivals, at),
     cleared: clearing_time(stations, train, arrivals, at),
     vacated: passing_time(stations, train, arrivals, at, train.length),
   }
@@ -117,6 +121,10 @@ fn visit_of(stations: [Station], train: Train, arrivals: [Minute], at: Int) -> V
 
 fn next_station(train: Train, at: Int) -> Int {
   if train.runs_down() { at + 1 } else { at - 1 }
+}
+
+fn previous_station(train: Train, at: Int) -> Int {
+  if train.runs_down() { at - 1 } else { at + 1 }
 }
 
 fn distance(stations: [Station], from: Int, to: Int) -> Int {
@@ -142,6 +150,22 @@ fn arrival_times(stations: [Station], train: Train) -> List<Minute> {
   }
 
   arrivals
+}
+
+// Before it arrives, a train draws in by its own length, or by as much as the station has room for.
+// It can't begin to until it has left the station before.
+fn entering_time(stations: [Station], train: Train, arrivals: [Minute], station: Int) -> Minute {
+  proved require is_in_order(stations) and runs_on(train, stations.size)
+  proved require arrivals.size == stations.size and is_on_run(train, station)
+  claim enters_on_time(stations, train, arrivals, station, result)
+
+  if station == train.origin { return arrivals[station] }
+  meters = min(train.length, stations[station].loop_length)
+  before = previous_station(train, station)
+  max(
+    arrivals[station] - meters * 60 / (train.speed * 1000),
+    arrivals[before] + train.calls[before].minutes,
+  )
 }
 
 // A train that fits in a station leaves the stretch behind it as it arrives. A longer one hangs out

@@ -11,6 +11,7 @@ pub spec fn is_journey_of(journey: Journey, stations: [Station], train: Train) -
     and first.arrival == train.start
     and keeps_its_calls(journey, stations, train)
     and runs_at_full_speed(journey, stations, train)
+    and draws_its_head_in(journey, stations, train)
     and draws_its_tail_clear(journey, stations, train)
 }
 
@@ -64,6 +65,38 @@ pub proof fn running_time_is_unique(minutes: Int, other: Int, meters: Int, speed
       and is_running_time(other, meters, speed) {
     minutes == other
   }
+}
+
+// A train takes its track at its origin as it starts, and at any other station as it draws in.
+pub spec fn draws_its_head_in(journey: Journey, stations: [Station], train: Train) -> Bool {
+  journey.visits.size == stations.size and every at in 0..stations.size {
+    if journey.visits[at] is some(visit) {
+      before = if train.origin < train.destination { at - 1 } else { at + 1 }
+      if at == train.origin {
+        visit.entered == visit.arrival
+      } else {
+        0 <= before < stations.size
+          and journey.visits[before] is some(left)
+          and is_entering_minute(visit.entered, left.departure, visit.arrival, stations[at], train)
+      }
+    }
+  }
+}
+
+// It's the earliest minute, from when the train left the station before, that's no farther from its
+// arrival than it needs to go its own length, or the loop's if that's shorter.
+pub spec fn is_entering_minute(
+  minute: Int,
+  left: Int,
+  arrival: Int,
+  station: Station,
+  train: Train,
+) -> Bool {
+  opaque
+  meters = min(train.length, station.loop_length)
+  left <= minute
+    and (arrival - minute) * train.speed * 1000 <= meters * 60
+    and (minute == left or meters * 60 < (arrival - minute + 1) * train.speed * 1000)
 }
 
 // A train that fits in a station clears the stretch behind it as it arrives, and a longer one when
@@ -138,6 +171,32 @@ pub spec fn is_last_short_of(
 pub spec fn is_passing_minute(minute: Int, meters: Int, speed: Int) -> Bool {
   opaque
   minute * speed * 1000 <= meters * 60 < (minute + 1) * speed * 1000
+}
+
+// `entering_time`'s part of `draws_its_head_in`.
+spec fn enters_on_time(
+  stations: [Station],
+  train: Train,
+  arrivals: [Minute],
+  at: Int,
+  entered: Int,
+) -> Bool {
+  before = if train.origin < train.destination { at - 1 } else { at + 1 }
+  0 <= at < stations.size
+    and arrivals.size == stations.size
+    and train.calls.size == stations.size
+    and if at == train.origin {
+      entered == arrivals[at]
+    } else {
+      0 <= before < stations.size
+        and is_entering_minute(
+          entered,
+          arrivals[before] + train.calls[before].minutes,
+          arrivals[at],
+          stations[at],
+          train,
+        )
+    }
 }
 
 // `clearing_time`'s part of `draws_its_tail_clear`.
@@ -283,7 +342,7 @@ pub proof fn never_frees_track_under_its_tail(
 }
 
 // The same harm, in a station. Wherever a train stands with some of its length not yet out of
-// station `at`, it holds its track there from its arrival until it has had time to draw that out.
+// station `at`, it holds its track there from its entry until it has had time to draw that out.
 pub proof fn never_frees_station_under_its_tail(
   journey: Journey,
   stations: [Station],
@@ -297,7 +356,7 @@ pub proof fn never_frees_station_under_its_tail(
   claim journey.visits[at] is some(visit)
     and journey.visits[head] is some(standing)
     and journey.hold(if visit.in_loop { :passing_loop(at) } else { :main_line(at) }) is some(held)
-    and held.first == visit.arrival
+    and held.first == visit.entered
     and (held.last + 1 - standing.departure) * train.speed * 1000
       > (train.length - (stations[head].position - stations[at].position).abs()) * 60
 

@@ -212,4 +212,27 @@ pub proof fn sends_no_train_into_a_taken_loop(
       and is_in_station(proposal.after, other, wait.station, minute) {
     proposal.after.journeys[other].visit(wait.station) is some(visit) and not visit.in_loop
   }
+
+  if Proposal.checked(before, waits) returns some(proposal) {
+    prove has_loop_to_itself(proposal.after, wait)
+    holds_its_track(proposal.after, wait.train, wait.station, minute)
+    holds_its_track(proposal.after, other, wait.station, minute)
+    prove if is_in_station(proposal.after, wait.train, wait.station, minute)
+        and other < proposal.after.journeys.size {
+      not holds(proposal.after.journeys[other].value, :passing_loop(wait.station), minute)
+    }
+  }
+}
+
+proof fn holds_its_track(day: Schedule, train: Size, station: Size, minute: Minute) {
+  claim if is_in_station(day, train, station, minute) {
+    day.journeys[train].visit(station) is some(visit) and visit.entered <= minute <= visit.vacated
+  }
+
+  if train < day.journeys.size {
+    (run, booked) = (day.journeys[train].value, day.plan.trains[train].value)
+    if is_drawing_in(run, day.plan.stations, booked, station, minute) {
+      journey.never_frees_station_under_its_head(run, day.plan.stations, booked, station, minute)
+    }
+  }
 }

@@ -1,5 +1,5 @@
 import random
-import ./fixtures { Loop, Sketch, railway, service, sketched, stopping }
+import ./fixtures { Loop, Sketch, railway, service, sketched, stopping, uneven_railway }
 import ./plan { LoopLength }
 import ./sample
 
@@ -128,6 +128,10 @@ test "the search's waits pass the check on any railway" (
       wait => found.after.plan.trains[wait.train].calls[wait.station].minutes > 0
     )
   }
+}
+
+test "they pass it for any distances, lengths and speeds" (seed: u64) {
+  _ = propose(Schedule.of(uneven_railway(seed)), 0, effort: 200_000)
 }
 
 // A day of up to six trains that's known to have a solution. Trains are added one at a time, each
