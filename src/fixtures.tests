@@ -39,6 +39,24 @@ pub fn railway(loops: [LoopLength], trains: [Train]) -> Plan {
   )
 }
 
+// A local and a freight that leave opposite ends five minutes apart, and both want the middle loop.
+pub fn crossing(station_names: [Text], train_names: [Text], start: TimeOfDay) -> Plan {
+  local = stopping(service(train_names[0], 0, 2, start), 1, 5, true)
+  freight = stopping(service(train_names[1], 2, 0, start + 5), 1, 10, true)
+  unnamed = railway([800, 800, 800], [local, Train { ..freight, length: 750, speed: 40 }])
+  var stations = copy unnamed.stations
+  for at, name in station_names { stations[at].name = name }
+  Plan.new(stations, unnamed.trains)
+}
+
+pub fn highland_crossing() -> Plan {
+  crossing(
+    ["Inverness", "Georgemas Junction", "Kyle of Lochalsh"],
+    ["2H83 Morning local", "6S99 Timber empties"],
+    600,
+  )
+}
+
 // What a generated railway is made from. The ranges are narrow so that trains often meet.
 pub type Stop = Int where 0 <= it <= 4
 

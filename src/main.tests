@@ -3,6 +3,7 @@ import sockets { FakeSignals }
 import system { FakeDisk, FakeEnv, FakeLog, FakeStdin, FakeStdout }
 import tasks
 import unix { FakeTerminal }
+import ./fixtures { highland_crossing }
 import ./schedule { Schedule }
 
 with Env = FakeEnv.new(),
@@ -52,6 +53,19 @@ test "the freight is fitted in and saved, and is there the next time" {
   expect run_typing(["p\rs", "q"]) == 0 and saved_conflicts() == 0
   expect io.read_text("railway/timetables.txt").starts_with("Port Ellery (km 0)")
   expect run_typing(["p", "q"]) == 0 and Stdout.out.contains("no waits are needed")
+}
+
+test "the saved timetables have whole names, even after t has shortened them" {
+  var store = storage.open("railway").0
+  store.save(Schedule.of(highland_crossing()))
+  io.remove("railway/timetables.txt")
+  expect run_typing(["t", "ts", "q"]) == 0
+  expect io.read_text("railway/timetables.txt").contains("""
+    Georgemas Junction (km 10)
+    Arrives  Departs  Train                From              To                Track
+    10:10    10:15    2H83 Morning local   Inverness         Kyle of Lochalsh  loop   conflict
+    10:20    10:30    6S99 Timber empties  Kyle of Lochalsh  Inverness         loop   conflict
+    """)
 }
 
 // The first three columns of Port Ellery's saved timetable.

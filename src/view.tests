@@ -1,5 +1,7 @@
 // A Session runs the view with no terminal.
-import ./fixtures { Loop, Sketch, Trip, of_trips, railway, service, sketched, stopping }
+import ./fixtures {
+  Loop, Sketch, Trip, crossing, highland_crossing, of_trips, railway, service, sketched, stopping,
+}
 import ./plan { Plan, TimeOfDay, Train }
 import ./sample
 import ./timetable
@@ -322,6 +324,35 @@ test "t shows the rows that are saved, in the same order" (trips: List<Trip>) {
     expect dialog_lines(desk.press("t")) == section.lines()[1..].map(line => "{line}")
     _ = desk.press("t" + down)
   }
+}
+
+test "t shortens From and To, to keep the track and the conflict in sight" {
+  var desk = Desk(highland_crossing())
+  expect dialog_lines(desk.press("t")) == [
+    "Arrives  Departs  Train                From     To      Track",
+    "10:10    10:15    2H83 Morning local   Invern…  Kyle …  loop   conflict",
+    "10:20    10:30    6S99 Timber empties  Kyle o…  Inver…  loop   conflict",
+  ]
+}
+
+test "and then the train's name" {
+  stations = ["A", "B", "C"].map(letter => letter.repeat(60))
+  var desk = Desk(crossing(stations, ["L".repeat(60), "F".repeat(60)], 1430))
+  expect dialog_lines(desk.press("t")) == [
+    "Arrives  Departs  Train                       From  To  Track",
+    "00:00+1  00:05+1  LLLLLLLLLLLLLLLLLLLLLLLLL…  AAA…  C…  loop   conflict",
+    "00:10+1  00:20+1  FFFFFFFFFFFFFFFFFFFFFFFFF…  CCC…  A…  loop   conflict",
+  ]
+}
+
+test "an open timetable follows the terminal's width" {
+  var desk = Desk(highland_crossing(), (120, 24))
+  whole = "6S99 Timber empties  Kyle of Lochalsh  Inverness         loop   conflict"
+  expect desk.press("t").contains(whole)
+  desk.session.resize((80, 24))
+  expect desk.press("").count("…  loop   conflict") == 2
+  desk.session.resize((120, 24))
+  expect desk.press("").contains(whole)
 }
 
 // Single keys, and a few whole edits that random keys would seldom spell.
