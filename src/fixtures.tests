@@ -177,3 +177,24 @@ pub fn of_trips(trips: [Trip]) -> Plan {
 
   railway([500, 500, 500], trains)
 }
+
+// The same plan with names of any length up to 70 letters. Some letters are two columns wide, and
+// some are made of several characters.
+pub fn renamed(original: Plan, seed: u64) -> Plan {
+  var rng = random.new(seed), stations = copy original.stations, trains = List<Frozen<Train>>()
+  longest = [8, 20, 70][rng.below(3)]
+  for edit station in stations { station.name = "{station.name}{letters(edit rng, longest)}" }
+  for train in original.trains {
+    trains.push(Frozen.of(Train {
+      ..train.value,
+      name: "{train.name}{letters(edit rng, longest)}",
+    }))
+  }
+
+  Plan.new(stations, trains)
+}
+
+fn letters(edit rng: random.Rng, most: Size) -> Text {
+  alphabet = ["a", "W", " b", "e\u{301}", "東", "👍🏽"]
+  List.filled_by(rng.below(most), _ => "{alphabet[rng.below(alphabet.size)]}").join("")
+}

@@ -1,6 +1,8 @@
 // A Session runs the view with no terminal.
+import unicode
 import ./fixtures {
-  Loop, Sketch, Trip, crossing, highland_crossing, of_trips, railway, service, sketched, stopping,
+  Loop, Sketch, Trip, crossing, highland_crossing, of_trips, railway, renamed, service, sketched,
+  stopping,
 }
 import ./plan { Plan, TimeOfDay, Train }
 import ./sample
@@ -353,6 +355,58 @@ test "an open timetable follows the terminal's width" {
   expect desk.press("").count("…  loop   conflict") == 2
   desk.session.resize((120, 24))
   expect desk.press("").contains(whole)
+}
+
+// The lines of a timetable as cells, each cut from under its heading. The last has any "conflict".
+fn under_headings(lines: [Text]) -> List<List<Text>> {
+  starts = ["Arrives", "Departs", "Train", "From", "To", "Track"].filter_map(
+    heading => lines[0].find_bytes(heading)
+  )
+  expect starts.size == 6
+  lines.map(line => {
+    var cells = List.filled(6, Text()), column = 0
+    for letter in unicode.graphemes(line) {
+      cells[starts.count(start => start <= column) - 1].add(letter)
+      column += tui.display_width(letter)
+    }
+
+    cells.map(cell => "{cell.trim()}")
+  })
+}
+
+fn is_whole_or_shortened(shown: Str, name: Str) -> Bool {
+  shown == name or (shown.strip_suffix("…") is some(beginning) and name.starts_with(beginning))
+}
+
+// A sheet of more than 16 rows has a scroll bar.
+test "at 80 columns or more, t shortens nothing but names, and From and To first" (
+  trips: List<Trip>,
+  names: u64,
+  extra_columns: u8,
+) {
+  columns = each(80, 80 + extra_columns % 100)
+  var desk = Desk(renamed(of_trips(trips), names), (columns, 24))
+  _ = desk.press(up + up + down)
+  file = timetable.of_all_stations(desk.app.day())
+  saved = file.split_text("\n\n").list().last_items(2)[0].lines()[1..].map(line => "{line}")
+  screen = desk.press("t")
+  shown = dialog_lines(screen.replace("┃", " "))
+  expect min(saved.size, 17) <= shown.size <= saved.size
+  if saved == ["No trains."] { return }
+
+  // A row has the dialog's width, less a margin on each side and the scroll bar's column.
+  bottom = screen.lines().first_where(line => line.contains("╰")) else panic("it has a border")
+  room = bottom.count("─") - 3
+  widest = saved[1..].map(line => tui.display_width(line)).max() else 0
+  if widest <= room { expect shown == saved[..shown.size] }
+
+  wholes = under_headings(saved)
+  for at, cells in under_headings(shown) {
+    whole = wholes[at]
+    expect (cells[0], cells[1], cells[5]) == (whole[0], whole[1], whole[5])
+    for name in 2..5 { expect is_whole_or_shortened(cells[name], whole[name]) }
+    if cells[2] != whole[2] { expect shown[0].ends_with("From  To  Track") }
+  }
 }
 
 // Single keys, and a few whole edits that random keys would seldom spell.
