@@ -20,6 +20,7 @@
 8. Every train that reaches a station is in its timetable exactly once, and no other train is.
 9. The timetable on the screen and the saved one have the same rows in the same order.
 10. A station's track is never counted as free while a train is drawing into it.
+11. At 80 columns or more, no name pushes a time, a track or a conflict off the timetable.
 
 ## Other rules
 - A stretch is the track between two neighboring stations, whether or not they have loops. So one
@@ -61,6 +62,8 @@
   run through a new station without stopping.
 - If two rows of a timetable have the same first time, the last time that each shows decides, and a
   row with one time uses it for both. After that, the train that was added first comes first.
+- If a timetable is too wide for the screen, the wider of From and To is shortened first, until
+  they're as narrow as their headings. Only then is the train's name, at most down to its heading.
 - A plan with conflicts can be saved. Its timetables are then marked as a draft.
 - If plan.json has changed since it was opened or saved, `s` refuses and `S` replaces it.
 - After a save that fails, even just for the timetables, the plan is unsaved until one succeeds.

@@ -41,7 +41,9 @@ A plan is for one day and doesn't repeat. **A train that runs past midnight isn'
 plan's early trains,** so if you run the same plan on the next day, check those yourself.
 
 A station's timetable is in order of the first time that each row shows. A time after midnight, such
-as 00:10+1, comes after every time of the plan's own day.
+as 00:10+1, comes after every time of the plan's own day. Where the screen is too narrow, names are
+shortened and end in "…", to keep the times, the track and any "conflict" in sight. timetables.txt
+has every name whole.
 
 ## How sure it is
 **Proved**
@@ -82,6 +84,8 @@ as 00:10+1, comes after every time of the plan's own day.
 - That the search finds waits, and prefers small delays. It's bounded, so it can miss a solution or
   the best one. The tests have it clear some 2,600 days of up to six trains that are known to have a
   solution. In one run on a million such days it left conflicts on 10. Busier days may fare worse.
+- That at 80 columns or more, a timetable shows its times, tracks and conflicts whole, under the
+  right headings, whatever the names. Of that, just the sharing of columns among the names is proved.
 - The forms and route edits, and writing the files, including a full disk and a power cut. So is
   asking before you quit with unsaved changes, or after a save has failed.
 

@@ -8,7 +8,7 @@ import ./proposal { Proposal, Wait }
 import ./schedule { Schedule }
 import ./search
 import ./storage { SaveError }
-import ./timetable
+import ./timetable { Sheet }
 import ./viewport { Scale }
 import ./words
 
@@ -23,7 +23,7 @@ pub type Mode =
   | confirming_quit
   | previewing(Preview)
   | editing(Form)
-  | reading(lines: Frozen<List<Text>>)
+  | reading(Frozen<Sheet>)
 
 // A line for the planner, which stays until the next key.
 pub type Notice = news(Text) | problem(Text)
@@ -205,8 +205,7 @@ fn App.change(edit self, plan: Plan, label: Str) {
 }
 
 pub fn App.open_timetable(edit self) {
-  @mode =
-    :reading(Frozen.of(timetable.of_station(@day(), @focus.station).lines().map(line => "{line}")))
+  @mode = :reading(Frozen.of(Sheet.of(@day(), @focus.station)))
 }
 
 pub fn App.edit_train(edit self) {

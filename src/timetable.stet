@@ -102,31 +102,113 @@ spec fn is_true_to_its_train(row: Row, day: Schedule, station: Size) -> Bool {
   }
 }
 
-// Every train that's at this station, in order of the times that are shown.
-pub fn of_station(day: Schedule, station: Size) -> Text {
-  plan = day.plan
-  rows = rows_at(day, station)
-  if rows.is_empty() { return "No trains.\n" }
+// A row as it's printed.
+data Line {
+  arrives: Text,
+  departs: Text,
+  train: Text,
+  from: Text,
+  to: Text,
+  track: Text,
+  has_conflict: Bool = false,
+}
 
+const heading = Line {
+  arrives: "Arrives",
+  departs: "Departs",
+  train: "Train",
+  from: "From",
+  to: "To",
+  track: "Track",
+}
+
+// One station's timetable, before it's laid out in columns.
+pub type Sheet { lines: List<Line> }
+
+// Every train that's at this station, in order of the times that are shown.
+pub fn Sheet.of(day: Schedule, station: Size) -> Sheet {
+  plan = day.plan
   in_conflict = Set.of(day.conflicts.flat_map(conflict => [conflict.train, conflict.other]))
-  var lines: List<List<Text>> = [["Arrives", "Departs", "Train", "From", "To", "Track"]]
-  for row in rows {
+  lines = rows_at(day, station).map(row => {
     train = plan.trains[row.train]
     (arrives, departs) = row.times.cells()
-    var cells: List<Text> = [
+    Line {
       arrives,
       departs,
-      train.name,
-      plan.stations[train.origin].name,
-      plan.stations[train.destination].name,
-      if row.in_loop { "loop" } else { "main" },
-    ]
-    if in_conflict.has(row.train) { cells.push("conflict") }
-    lines.push(cells)
+      train: train.name,
+      from: plan.stations[train.origin].name,
+      to: plan.stations[train.destination].name,
+      track: if row.in_loop { "loop" } else { "main" },
+      has_conflict: in_conflict.has(row.train),
+    }
+  })
+
+  Sheet { lines }
+}
+
+// The heading, and then the rows.
+pub fn Sheet.text(self) -> Text {
+  if @lines.is_empty() { return "No trains.\n" }
+  unicode.format_table([heading.cells()] + @lines.map(line => line.cells()), [])
+}
+
+fn Line.cells(self) -> List<Text> {
+  var cells: List<Text> = [@arrives, @departs, @train, @from, @to, @track]
+  if @has_conflict { cells.push("conflict") }
+  cells
+}
+
+// Shortens names until the rows fit in this many columns, or no name is wider than its heading.
+pub fn Sheet.fitted(self, columns: Int) -> Sheet {
+  widest = @text().lines()[1..].map(row => unicode.display_width(row)).max() else return self
+  if widest <= columns { return self }
+
+  least = NameWidths.of([heading])
+  room = NameWidths.of([heading] + @lines).narrowed(widest - columns, least)
+  lines = @lines.map(line => Line {
+    ..line,
+    train: unicode.truncate(line.train, room.train),
+    from: unicode.truncate(line.from, room.from),
+    to: unicode.truncate(line.to, room.to),
+  })
+
+  Sheet { lines }
+}
+
+// How many terminal columns each column of names takes.
+data NameWidths { train: Size, from: Size, to: Size }
+
+fn NameWidths.of(lines: [Line]) -> NameWidths {
+  var widths = NameWidths { train: 0, from: 0, to: 0 }
+  for line in lines {
+    widths.train = max(widths.train, unicode.display_width(line.train))
+    widths.from = max(widths.from, unicode.display_width(line.from))
+    widths.to = max(widths.to, unicode.display_width(line.to))
   }
 
-  unicode.format_table(lines, [])
+  widths
 }
+
+fn NameWidths.total(self) -> Int { @train + @from + @to }
+
+// Gives up `excess` columns, as far as `least` allows. Of From and To, the wider gives way first.
+fn NameWidths.narrowed(self, excess: Size, least: NameWidths) -> NameWidths {
+  require least.train <= @train, least.from <= @from, least.to <= @to
+  claim result.total() == max(@total() - excess, least.total())
+  claim least.train <= result.train <= @train
+    and least.from <= result.from <= @from
+    and least.to <= result.to <= @to
+
+  // The train's name is shortened only once From and To have nothing left to give.
+  claim if result.train < @train { result.from == least.from and result.to == least.to }
+
+  // From has half of what's left for the two, or as near to half as both of their limits allow.
+  ends = max(@from + @to - excess, least.from + least.to)
+  from = ends.ceil_div(2).clamp(max(least.from, ends - @to), min(@from, ends - least.to))
+  NameWidths { train: max(@total() - excess - ends, least.train), from, to: ends - from }
+}
+
+fn of_station(day: Schedule, station: Size) -> Text { Sheet.of(day, station).text() }
 
 // A plan that still has conflicts says so at the top, so that nobody takes it for a finished one.
 pub fn of_all_stations(day: Schedule) -> Text {

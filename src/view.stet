@@ -6,6 +6,7 @@ import ./chart
 import ./schedule { Schedule }
 import ./status
 import ./storage { SaveError }
+import ./timetable { Sheet }
 
 const chart_hints: [(Str, Str)] = [
   ("?", "help"),
@@ -84,7 +85,7 @@ pub fn show(edit app: App, save: fn(Schedule, Bool) fails SaveError) {
     :confirming_quit => quit_dialog(edit app, day => save(day, false))
     :previewing(_) => preview_keys(edit app)
     :editing(_) => form_dialog(edit app)
-    :reading(lines) => timetable_dialog(edit app, copy lines)
+    :reading(sheet) => timetable_dialog(edit app, copy sheet)
     :help => help_dialog(edit app)
   }
 }
@@ -157,11 +158,17 @@ fn form_dialog(edit app: App) {
   if is_canceled { app.mode = :charting }
 }
 
-fn timetable_dialog(edit app: App, lines: Frozen<List<Text>>) {
+fn timetable_dialog(edit app: App, sheet: Frozen<Sheet>) {
   title = "{app.day().plan.stations[app.focus.station].name} (↑↓ scroll, Esc closes this)"
   ui.dialog("timetable", title, width: :percent(96), height: :percent(85), () => {
-    ui.label(lines.value[0], style: Style { bold: true })
-    ui.scroll_list("rows", lines.value.size - 1, at => ui.label(lines.value[at + 1]))
+    ui.with_size((columns, _) => {
+      // The list keeps a column for its scroll bar. The heading has none, and may be one wider.
+      text = sheet.value.fitted(columns - 1).text()
+      lines = text.lines()
+      ui.label(lines[0], style: Style { bold: true })
+      ui.scroll_list("rows", lines.size - 1, at => ui.label(lines[at + 1]))
+    })
+
     if ui.is_pressed(:escape) or is_typed('t') or is_typed('q') { app.mode = :charting }
   })
 }

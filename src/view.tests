@@ -95,7 +95,8 @@ test "? shows the keys" {
 }
 
 test "a screen of any size can be drawn" (columns: u8, rows: u8) {
-  _ = Desk(sample.railway(), (columns, rows % 64))
+  var desk = Desk(sample.railway(), (columns, rows % 64))
+  _ = desk.press("t")
 }
 
 test "a conflict goes out as a train is moved clear, and lights up as it's moved back" {
@@ -345,6 +346,21 @@ test "and then the train's name" {
     "00:00+1  00:05+1  LLLLLLLLLLLLLLLLLLLLLLLLL…  AAA…  C…  loop   conflict",
     "00:10+1  00:20+1  FFFFFFFFFFFFFFFFFFFFFFFFF…  CCC…  A…  loop   conflict",
   ]
+}
+
+test "a sheet that just fits is left whole, and one letter more is shortened" {
+  (letters, shown) = each((37, "L".repeat(37)), (38, "L".repeat(36) + "…"))
+  var desk = Desk(railway([0, 0], [service("L".repeat(letters), 0, 1, 600)]))
+  expect dialog_lines(desk.press("t")) == [
+    "Arrives  Departs  Train                                  From  To  Track",
+    "starts   10:00    {shown}  A     B   main",
+  ]
+}
+
+test "a long timetable still scrolls to its last row" {
+  trains = List.filled_by(40, at => service("T{at} {"x".repeat(60)}", 0, 1, at * 20))
+  var desk = Desk(railway([0, 0], trains))
+  expect dialog_lines(desk.press("t" + down.repeat(40))).last()?.contains("13:00    T39 x") == true
 }
 
 test "an open timetable follows the terminal's width" {
