@@ -1,10 +1,7 @@
 # Notes
 
 ## Open questions
-- Should a train that's too long for its origin hold the stretch behind it? Today its tail is taken
-  to be in the sidings. So a 750 m train can start in a 400 m loop in the middle of the line, and
-  stand there while another passes, unflagged. A proposal never makes it wait there. Holding that
-  stretch would also affect every train that starts at a station with no loop.
+None.
 
 ## Rules that must always hold
 1. Two trains on the same piece of single track in the same minute are always flagged.
@@ -40,7 +37,7 @@
   proposal won't.
 - A train comes from sidings at its start time, and goes into sidings after its last stop. It holds
   nothing before, and afterward only what its tail is still clearing. It never holds the stretch
-  behind its origin.
+  behind its origin, since any of it that's behind there stays in the sidings.
 - Conflicts that fall in one cell of the chart share a sign. That's an X if any of them is in sight,
   and otherwise the earliest one's arrow.
 - A train's name or a wait's minutes are left off the chart if there's no room for all of it.

@@ -45,6 +45,9 @@ as 00:10+1, comes after every time of the plan's own day. Where the screen is to
 shortened and end in "…", to keep the times, the track and any "conflict" in sight. timetables.txt
 has every name whole.
 
+Saving replaces plan.json and then timetables.txt, each whole. **A power cut in the middle of a save
+may leave the old timetables beside the new plan.** Saving again mends that.
+
 ## How sure it is
 **Proved**
 - A train starts when it's told to, and stops for as long. It takes the fewest whole minutes over

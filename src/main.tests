@@ -55,6 +55,18 @@ test "the freight is fitted in and saved, and is there the next time" {
   expect run_typing(["p", "q"]) == 0 and Stdout.out.contains("no waits are needed")
 }
 
+test "saving again mends timetables that are older than the plan" {
+  expect run_typing(["s", "q"]) == 0
+  stale = io.read_text("railway/timetables.txt")
+  expect run_typing(["p\rs", "q"]) == 0
+  fresh = io.read_text("railway/timetables.txt")
+
+  // This is what a power cut between the two files leaves.
+  io.save("railway/timetables.txt", stale)
+  expect run_typing(["s", "q"]) == 0
+  expect io.read_text("railway/timetables.txt") == fresh and fresh != stale
+}
+
 test "the saved timetables have whole names, even after t has shortened them" {
   var store = storage.open("railway").0
   store.save(Schedule.of(highland_crossing()))
