@@ -216,7 +216,6 @@ pub proof fn sends_no_train_into_a_taken_loop(
   if Proposal.checked(before, waits) returns some(proposal) {
     prove has_loop_to_itself(proposal.after, wait)
     holds_its_track(proposal.after, wait.train, wait.station, minute)
-    holds_its_track(proposal.after, other, wait.station, minute)
     prove if is_in_station(proposal.after, wait.train, wait.station, minute)
         and other < proposal.after.journeys.size {
       not holds(proposal.after.journeys[other].value, :passing_loop(wait.station), minute)
