@@ -1,7 +1,8 @@
 # Notes
 
 ## Open questions
-None.
+- May a wait make a stop last over a day? For now it can't, since a wait counts as part of the stop.
+  So `g` doesn't count a run that would need such a stop as a path.
 
 ## Rules that must always hold
 1. Two trains on the same piece of single track in the same minute are always flagged.
@@ -10,14 +11,19 @@ None.
    from when it begins to draw in until it has drawn out.
 4. A proposal never creates a conflict, and changes nothing but the waits that it lists. If the
    search finds nothing, it says so.
-5. Any change can be undone, and an accepted proposal is undone in one step.
-6. A saved plan comes back as it was, and a save that fails leaves the earlier plan whole.
+5. Any change can be undone, and an accepted proposal or path is undone in one step.
+6. A saved plan comes back as it was, with its waits and its own stops told apart, and a save that
+   fails leaves the earlier plan whole.
 7. Reading down a station's timetable, the first time on a row is never earlier than the first time
    on the row above.
 8. Every train that reaches a station is in its timetable exactly once, and no other train is.
 9. The timetable on the screen and the saved one have the same rows in the same order.
 10. A station's track is never counted as free while a train is drawing into it.
 11. At 80 columns or more, no name pushes a time, a track or a conflict off the timetable.
+12. An accepted path leaves its train in no conflict, keeps its own stops, and changes no other
+    train.
+13. `g` never says that there's no path when there is one, and no offer waits longer than its start
+    needs.
 
 ## Other rules
 - A stretch is the track between two neighboring stations, whether or not they have loops. So one
@@ -50,6 +56,22 @@ None.
 - A train's previewed delay is how much later it ends its last stop. So a wait at its destination
   counts, though its arrival there doesn't change.
 - A proposed wait may add no minutes, if a train that already stops only has to take the loop.
+- A path is a start from the earliest to the latest that the planner gives, and waits of at most so
+  many minutes in all, from 0 to 600. Conflicts among other trains don't prevent one.
+- On a path, a train makes all of its own stops, and a wait adds to its stop there. It waits only in
+  a loop that's long enough, and at least its own length from the station before. It never waits at
+  its origin or destination.
+- On a path, a train keeps its own track at each station, unless it takes the loop to wait or to
+  avoid a conflict. It may take any loop that's long enough, even at an end or without stopping.
+- `g` takes each start's path with the least waiting. It leaves out a start if a later one arrives as
+  soon or sooner. Of those left, where consecutive minutes wait as long, it offers only the first.
+- What an accepted `p` or `g` adds to a train, both minutes and a change of track, is kept apart from
+  the train's own stop. Everywhere but in `g` and the station's line, it counts as part of the stop.
+- `g` searches from the train's own stops and tracks. An accepted path replaces all of its waits,
+  even those at stations that it no longer reaches.
+- `+`, `-` or `l` makes the whole stop at that station, and its track, the train's own. If the key is
+  refused, a wait stays a wait.
+- In a plan that was saved before waits were kept apart, all stops are the trains' own.
 - Trains start from 00:00 to 23:59, stop for at most a day, run at 1 to 600 km/h and are at most
   10 km long, as are loops. Stations are within 10,000 km of km 0, on either side.
 - A train's start is when it appears at its origin, and it leaves after any stop there. Its stops
