@@ -153,7 +153,7 @@ pub fn App.lengthen_stop(edit self, extra: Int) {
     if extra < 0 { "It doesn't stop here." } else { "A stop can't last over a day." }
   )
 
-  @change_call(Call { ..call, minutes }, "stop {minutes} min")
+  @change_call(minutes, call.in_loop, "stop {minutes} min")
 }
 
 // Moves the selected train between the main line and the loop.
@@ -162,7 +162,8 @@ pub fn App.switch_track(edit self) {
   station = @day().plan.stations[@focus.station]
   if station.loop_length == 0 { return @warn("{station.name} has no loop.") }
   @change_call(
-    Call { ..call, in_loop: not call.in_loop },
+    call.minutes,
+    not call.in_loop,
     if call.in_loop { "take the main line" } else { "take the loop" },
   )
 }
@@ -175,9 +176,10 @@ fn App.selected_call(edit self) -> Call? {
   none
 }
 
-fn App.change_call(edit self, call: Call, action: Str) {
+// What the planner sets by hand is all the train's own, even if some of it was a wait.
+fn App.change_call(edit self, minutes: StopMinutes, in_loop: Bool, action: Str) {
   var train = @train() else panic("a call belongs to a train")
-  train.calls[@focus.station] = call
+  train.calls[@focus.station] = Call { minutes, in_loop }
   label = "make {train.name} {action} at {@day().plan.stations[@focus.station].name}"
   @change_train(train, label)
 }

@@ -138,6 +138,20 @@ pub fn uneven_railway(seed: u64) -> Plan {
   Plan.new(stations, trains)
 }
 
+// The same stops and tracks, but some of what's in the loops is now waits.
+pub fn partly_waits(original: Plan, seed: u64) -> Plan {
+  var rng = random.stream(seed, 2), trains = original.trains.map(train => train.value)
+  for edit train in trains {
+    for edit call in train.calls {
+      if not call.in_loop { continue }
+      extra = rng.below(call.minutes + 1)
+      call = Call { minutes: call.minutes - extra, in_loop: rng.below(2) == 0 }.with_wait(extra)
+    }
+  }
+
+  Plan.new(original.stations, trains.map(train => Frozen.of(train)))
+}
+
 // What a generated timetable is made from. All times are multiples of ten minutes, so that they
 // often tie, and a train may stand anywhere, even at the ends of its run.
 pub data Trip { ends: Ends, start: Start, stops: [Pause; 3] }

@@ -24,7 +24,37 @@ fn is_name(text: Str) -> Bool {
 pub data Station { name: Name, position: Position, loop_length: LoopLength }
 
 // What a train does at one station. By default it runs through on the main line.
-pub data Call { minutes: StopMinutes = 0, in_loop: Bool = false }
+pub data Call {
+  // The whole stop and its track, with any wait.
+  minutes: StopMinutes = 0,
+  in_loop: Bool = false,
+  // How many of those minutes are a wait, and not the train's own stop.
+  waiting: StopMinutes = 0,
+  // Whether a wait has put it in the loop, where its own track is the main line.
+  is_diverted: Bool = false,
+} where waiting <= minutes and (in_loop or (waiting == 0 and not is_diverted))
+
+// The train's own stop and track, without any wait.
+pub fn Call.own(self) -> Call {
+  Call {
+    minutes: @minutes - @waiting,
+    in_loop: @in_loop and not @is_diverted,
+    waiting: 0,
+    is_diverted: false,
+  }
+}
+
+// The train takes the loop, and stands there for `extra` minutes more.
+pub fn Call.with_wait(self, extra: StopMinutes) -> Call {
+  claim result.in_loop and result.minutes == @minutes + extra and result.own() == @own()
+
+  Call {
+    minutes: @minutes + extra,
+    in_loop: true,
+    waiting: @waiting + extra,
+    is_diverted: @is_diverted or not @in_loop,
+  }
+}
 
 pub data Train {
   name: Name,

@@ -25,6 +25,12 @@ test "a train runs between two stations of the route" {
   )
 }
 
+test "no number of waits changes a train's own stop" (minutes: u8, in_loop: Bool, extra: (u8, u8)) {
+  own = Call { minutes, in_loop }
+  call = own.with_wait(extra.0).with_wait(extra.1)
+  expect call.own() == own and call.in_loop and call.minutes == own.minutes + extra.0 + extra.1
+}
+
 fn both_ways() -> Plan {
   railway([0, 0, 0], [stopping(service("Down", 0, 2, 0), 1, 5), service("Up", 2, 0, 0)])
 }

@@ -3,7 +3,7 @@
 part proposal_delay
 
 import ./journey { Journey, Minute, Span, holds, is_drawing_in, is_journey_of, is_on_run }
-import ./plan { Call, Plan, Station, StopMinutes, Train }
+import ./plan { Plan, Station, StopMinutes, Train }
 import ./schedule { Schedule }
 
 // A train stands in a station's loop, for `extra` minutes more than it would have stopped there.
@@ -102,11 +102,7 @@ fn with_waits(plan: Plan, waits: [Wait]) -> Plan {
     }
 
     var train = copy trains[wait.train].value
-    train.calls[wait.station] = Call {
-      minutes: train.calls[wait.station].minutes + wait.extra,
-      in_loop: true,
-    }
-
+    train.calls[wait.station] = train.calls[wait.station].with_wait(wait.extra)
     trains[wait.train] = Frozen.of(train)
   }
 
@@ -141,7 +137,7 @@ pub spec fn changes_only(before: Plan, after: Plan, waits: [Wait]) -> Bool {
 }
 
 // Each stop grows by just the extra minutes that are listed for it, and all but the listed calls
-// are as they were.
+// are as they were. None of that becomes the train's own.
 pub spec fn differs_only(before: Train, after: Train, train: Int, waits: [Wait]) -> Bool {
   Train { ..after, calls: before.calls } == before
     and after.calls.size == before.calls.size
@@ -149,6 +145,7 @@ pub spec fn differs_only(before: Train, after: Train, train: Int, waits: [Wait])
       after.calls[station].minutes
           == before.calls[station].minutes + extra_at(waits, train, station)
         and after.calls[station].minutes >= before.calls[station].minutes
+        and after.calls[station].own() == before.calls[station].own()
         and (after.calls[station] == before.calls[station]
           or any wait in waits { wait.train == train and wait.station == station })
     }

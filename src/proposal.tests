@@ -1,5 +1,5 @@
 import ./fixtures { railway, route, service, stopping }
-import ./plan { LoopLength }
+import ./plan { Call, LoopLength }
 
 // West reaches B at 10, and East at 14.
 fn meeting(loop_length: LoopLength, others: [Train] = []) -> Schedule {
@@ -13,7 +13,8 @@ fn west_waits(extra: StopMinutes) -> List<Wait> { [Wait { train: 0, station: 1, 
 test "a wait that clears the conflict passes" {
   proposal = Proposal.checked(meeting(200), west_waits(5)) else panic("it's safe")
   expect proposal.after.conflicts.is_empty()
-  expect proposal.after.plan.trains[0].calls[1] == Call { minutes: 5, in_loop: true }
+  expect proposal.after.plan.trains[0].calls[1]
+    == Call { minutes: 5, in_loop: true, waiting: 5, is_diverted: true }
 }
 
 test "waits that don't clear a conflict are rejected" {

@@ -1,5 +1,7 @@
 import random
-import ./fixtures { Loop, Sketch, railway, service, sketched, stopping, uneven_railway }
+import ./fixtures {
+  Loop, Sketch, partly_waits, railway, service, sketched, stopping, uneven_railway,
+}
 import ./plan { LoopLength }
 import ./sample
 
@@ -132,6 +134,17 @@ test "the search's waits pass the check on any railway" (
 
 test "they pass it for any distances, lengths and speeds" (seed: u64) {
   _ = propose(Schedule.of(uneven_railway(seed)), 0, effort: 200_000)
+}
+
+test "earlier waits count as stops, and make no difference to what's proposed" (
+  loops: [Loop; 5],
+  sketches: List<Sketch>,
+  seed: u64,
+) {
+  plan = each(sketched(loops, sketches), uneven_railway(seed))
+  (own, waited) = (Schedule.of(plan), Schedule.of(partly_waits(plan, seed)))
+  expect waited.journeys == own.journeys
+  expect propose(waited, 0, effort: 200_000)?.waits == propose(own, 0, effort: 200_000)?.waits
 }
 
 // A day of up to six trains that's known to have a solution. Trains are added one at a time, each

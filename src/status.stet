@@ -63,6 +63,7 @@ pub fn selected_station(app: App) {
   line([
     Run { text: "▸{station.name} ", style: Style { bold: true } },
     Run { text: call_text(app) },
+    Run { text: wait_text(app) },
     Run { text: "  km {words.kilometers(station.position)}, {room}", style: muted },
     Run { text: if is_too_long { " (too short)" } else { "" }, style: bad },
   ])
@@ -74,6 +75,14 @@ fn call_text(app: App) -> Text {
   track = if visit.in_loop { "in the loop" } else { "on the main line" }
   if visit.arrival == visit.departure { return "{words.clock(visit.arrival)}, no stop, {track}" }
   "{words.period(visit.arrival, visit.departure)}, {visit.departure - visit.arrival} min {track}"
+}
+
+fn wait_text(app: App) -> Text {
+  train = app.train() else return ""
+  if not train.reaches(app.focus.station) { return "" }
+  call = train.calls[app.focus.station]
+  if call.waiting > 0 { return " ({call.waiting} waiting)" }
+  if call.is_diverted { " (diverted)" } else { "" }
 }
 
 // Lists conflicts from the one that the planner has stepped to, or else the selected train's first.

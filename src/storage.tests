@@ -1,5 +1,7 @@
 import system { FakeDisk }
-import ./fixtures { Loop, Sketch, railway, service, sketched, uneven_railway }
+import ./fixtures {
+  Loop, Sketch, partly_waits, railway, service, sketched, stopping, uneven_railway,
+}
 import ./plan { Name }
 import ./sample
 
@@ -24,6 +26,28 @@ test "so does one with any distances, stops and name" (seed: u64, name: Text) {
   station = Station { ..plan.stations[0], name: Name.of(name) else `Ås "Nord" \ 駅` }
   renamed = plan.with_station(0, station) catch _ { plan }  // Another station has that name.
   expect decode(encode(renamed).bytes) == renamed
+}
+
+test "waits read back as waits" (seed: u64) {
+  plan = partly_waits(uneven_railway(seed), seed)
+  expect decode(encode(plan).bytes) == plan
+}
+
+// As it was written before waits were kept apart.
+const earlier_file = concat([
+  `{"stations":[{"name":"A","position":0,"loop_length":0},`,
+  `{"name":"B","position":10000,"loop_length":500}],`,
+  `"trains":[{"name":"X","origin":0,"destination":1,"start":0,"length":200,"speed":60,`,
+  `"priority":3,"calls":[{"minutes":0,"in_loop":false},{"minutes":7,"in_loop":true}]}]}`,
+])
+
+test "in a plan that was saved earlier, every stop is the train's own" {
+  expect decode(earlier_file) == railway([0, 500], [stopping(service("X", 0, 1, 0), 1, 7, true)])
+}
+
+test "a wait that's longer than its stop, or isn't in the loop, is refused" {
+  bad = each(`true,"waiting":8`, `false,"waiting":1`, `false,"is_diverted":true`)
+  expect decode(earlier_file.replace("true", bad)) fails plan.Refusal { .. }
 }
 
 test "saving makes the folder, the plan and the timetables" {

@@ -4,7 +4,7 @@ import ./fixtures {
   Loop, Sketch, Trip, crossing, highland_crossing, of_trips, railway, renamed, service, sketched,
   stopping,
 }
-import ./plan { Plan, TimeOfDay, Train }
+import ./plan { Call, Plan, TimeOfDay, Train }
 import ./sample
 import ./timetable
 import ./words
@@ -246,6 +246,40 @@ test "the preview shows just the waits and delays that accepting adds" (
 
 fn departure(day: Schedule, train: Size, station: Size) -> Int {
   day.journeys[train].visit(station)?.departure else panic("it's on the train's run")
+}
+
+// West has a stop of its own on B's main line, and `p` has made it wait there for East.
+fn after_waiting(own_minutes: plan.StopMinutes) -> Desk {
+  west = stopping(service("West", 0, 2, 600), 1, own_minutes)
+  var desk = Desk(railway([0, 500, 0], [west, service("East", 2, 0, 604)]))
+  _ = desk.press("p\r")
+  desk
+}
+
+test "the station's line says how much of a stop is waiting, also after undo and redo" {
+  var desk = after_waiting(2)
+  expect desk.press("").contains("▸B 10:10-10:15, 5 min in the loop (3 waiting)  km 10")
+  expect desk.press("u").contains("▸B 10:10-10:12, 2 min on the main line  km 10")
+  expect desk.press("r").contains("▸B 10:10-10:15, 5 min in the loop (3 waiting)  km 10")
+}
+
+test "it says so if a wait has only changed the track" {
+  var desk = after_waiting(5)
+  expect desk.press("").contains("▸B 10:10-10:15, 5 min in the loop (diverted)  km 10")
+}
+
+test "+, - or l makes the whole stop and its track the train's own" {
+  var desk = after_waiting(2)
+  (key, minutes, in_loop) = each(("+", 6, true), ("-", 4, true), ("l", 5, false))
+  expect not desk.press(key).contains("waiting")
+  expect desk.app.day().plan.trains[0].calls[1] == Call { minutes, in_loop }
+  expect desk.press("u").contains("(3 waiting)")
+}
+
+test "a wait stays a wait when its train is moved or edited, or the route changes" {
+  var desk = after_waiting(2)
+  _ = desk.press(each(">", "e2\r", "E2\r", "AMoor\r" + up, up + "+" + down))
+  expect desk.app.history.past.size == 2 and desk.press("").contains("(3 waiting)")
 }
 
 test "it says so if the search finds nothing" {
