@@ -212,3 +212,11 @@ fn letters(edit rng: random.Rng, most: Size) -> Text {
   alphabet = ["a", "W", " b", "e\u{301}", "東", "👍🏽"]
   List.filled_by(rng.below(most), _ => "{alphabet[rng.below(alphabet.size)]}").join("")
 }
+
+// A 600 m train that takes 20 minutes from each station to the next, from A at 09:40 to C.
+pub fn freight() -> Train {
+  Train { ..service("Freight", 0, 2, 580), length: 600, speed: 30 }
+}
+
+// It leaves C for A at 10:00, and passes B at 10:10.
+pub fn express() -> Train { Train { ..service("Express", 2, 0, 600), priority: 1 } }
