@@ -6,6 +6,7 @@ import unicode
 pub const max_length = 10_000
 pub const max_speed = 600
 pub const lowest_priority = 5
+pub const max_stop = 24 * 60
 
 pub type Position = Int where -10_000_000 <= it <= 10_000_000  // meters along the line
 pub type LoopLength = Int where 0 <= it <= max_length  // meters, or 0 for a station with no loop
@@ -13,7 +14,7 @@ pub type TrainLength = Int where 1 <= it <= max_length  // meters
 pub type Speed = Int where 1 <= it <= max_speed  // km/h
 pub type Priority = Int where 1 <= it <= lowest_priority  // 1 is the most important
 pub type TimeOfDay = Int where 0 <= it < 24 * 60  // minutes after midnight
-pub type StopMinutes = Int where 0 <= it <= 24 * 60
+pub type StopMinutes = Int where 0 <= it <= max_stop
 
 pub type Name = Text where is_name(it), "must be printable text that isn't blank"
 

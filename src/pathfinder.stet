@@ -1,0 +1,155 @@
+// Finds the path with the least waiting for each start of one train. It misses none.
+//
+// A train only waits with its tail clear of the station before, so a wait changes nothing behind
+// it, and moves everything ahead by just its minutes. So all that matters about a train's past is
+// its shift: how much later it is than if it had started at 00:00 and never waited. The search
+// works back from the destination, and finds the best that can follow each shift at each station.
+import ./journey { Journey, Minute, Span, Track }
+import ./path { Limits }
+import ./plan { Station, Train }
+import ./schedule { Schedule }
+
+// A track that the train would hold with no shift, and the times when other trains hold it.
+data Need { held: Span, taken: List<Span> }
+
+// How long the train could wait on the track, up to `most`. It's none if it can't even pass.
+fn Need.room(self, shift: Size, most: Size) -> Size? {
+  var room = Int(most)
+  for span in @taken {
+    if span.last >= @held.first + shift { room = min(room, span.first - 1 - @held.last - shift) }
+  }
+
+  Size.of(room)
+}
+
+fn Need.is_free(self, shift: Size) -> Bool { @room(shift, 0) is not none }
+
+// One station of the run.
+data Stage {
+  station: Size,
+  // The stretch that it comes by. There's none at its origin.
+  approach: Need?,
+  own_track: Need,
+  // There's none unless it's long enough.
+  passing_loop: Need?,
+  longest_wait: Size,
+}
+
+// The longest that a train which comes with this shift could wait. It's none if it can't come then.
+fn Stage.room(self, shift: Size) -> Size? {
+  if @approach is some(stretch) and not stretch.is_free(shift) { return none }
+  if @passing_loop?.room(shift, @longest_wait) is some(minutes) { return minutes }
+  if @own_track.is_free(shift) { 0 } else { none }
+}
+
+// For each shift at some point of the run, the least waiting from there on, if there's a way.
+type Outlook = List<Size?>
+
+// A wait at one station, and the total from there on.
+data Choice { wait: Size, total: Size }
+
+fn Stage.best_choice(self, shift: Size, onward: Outlook) -> Choice? {
+  var best: Choice? = none
+  for wait in 0..min(try @room(shift) + 1, onward.size - shift) {
+    total = wait + (onward[shift + wait] else continue)
+    if best is some(known) and known.total <= total { continue }
+    best = Choice { wait, total }
+  }
+
+  best
+}
+
+pub type Pathfinder {
+  // The train without its waits.
+  own: Train,
+  limits: Limits,
+  // From the origin to the destination.
+  stages: List<Stage>,
+  // One for coming to each stage, and a last for the end of the run.
+  outlooks: List<Outlook>,
+}
+
+pub fn Pathfinder.new(day: Schedule, train: Size, limits: Limits) -> Pathfinder {
+  booked = day.plan.trains[train].value
+  own = Train { ..booked, start: 0, calls: booked.calls.map(call => call.own()) }
+  stages = stages_of(day, train, own, limits.most_waiting)
+  shift_count = limits.latest + limits.most_waiting + 1
+  Pathfinder { own, limits, stages, outlooks: outlooks_of(stages, shift_count) }
+}
+
+// It's none if no path has this start.
+pub fn Pathfinder.least_waiting(self, start: Size) -> Size? {
+  if not @limits.earliest <= start <= @limits.latest { return none }
+  total = try @outlooks[0][start]
+  if total <= @limits.most_waiting { total } else { none }
+}
+
+// The train on its path with the least waiting, for a start that has one.
+pub fn Pathfinder.run(self, start: Size) -> Train {
+  require @least_waiting(start) is not none
+
+  var run = Train { ..@own, start }, shift = start
+  for step, stage in @stages {
+    choice = stage.best_choice(shift, @outlooks[step + 1]) else panic("its outlook has a way")
+    if choice.wait > 0 or not stage.own_track.is_free(shift) {
+      run.calls[stage.station] = run.calls[stage.station].with_wait(choice.wait)
+    }
+
+    shift += choice.wait
+  }
+
+  run
+}
+
+fn outlooks_of(stages: [Stage], shift_count: Size) -> List<Outlook> {
+  var outlooks = List.filled(stages.size + 1, List.filled(shift_count, some(Size(0))))
+  for step in reverse 0..stages.size {
+    outlooks[step] = List.filled_by(shift_count, shift => {
+      stages[step].best_choice(shift, outlooks[step + 1])?.total
+    })
+  }
+
+  outlooks
+}
+
+fn stages_of(day: Schedule, train: Size, own: Train, most_waiting: Size) -> List<Stage> {
+  stations = day.plan.stations
+  unshifted = Journey.of(stations, own)
+  List.filled_by((own.destination - own.origin).abs() + 1, step => {
+    at = if own.runs_down() { own.origin + step } else { own.origin - step }
+    visit = unshifted.visit(at) else panic("it's on the train's run")
+    stay = Span { first: visit.entered, last: visit.vacated }
+    loop_need = Need { held: stay, taken: taken(day, train, :passing_loop(at)) }
+    Stage {
+      station: at,
+      approach: if step == 0 {
+        none
+      } else {
+        stretch = Track.stretch(if own.runs_down() { at - 1 } else { at })
+        held = unshifted.hold(stretch) else panic("it's on the train's run")
+        Need { held, taken: taken(day, train, stretch) }
+      },
+      own_track: if visit.in_loop {
+        loop_need
+      } else {
+        Need { held: stay, taken: taken(day, train, :main_line(at)) }
+      },
+      passing_loop: if path.can_take_loop(stations, own, at) { loop_need } else { none },
+      longest_wait: if path.can_wait(stations, own, at) {
+        min(most_waiting, plan.max_stop - own.calls[at].minutes)
+      } else {
+        0
+      },
+    }
+  })
+}
+
+// When the trains other than `train` hold the track.
+fn taken(day: Schedule, train: Size, track: Track) -> List<Span> {
+  var spans = List<Span>()
+  for other, journey in day.journeys {
+    if other != train and journey.hold(track) is some(span) { spans.push(span) }
+  }
+
+  spans
+}
