@@ -9,6 +9,35 @@ import ./path { Limits }
 import ./plan { Station, Train }
 import ./schedule { Schedule }
 
+// The train on each path that's worth offering, in order of start.
+pub fn offers(day: Schedule, train: Size, limits: Limits) -> List<Train> {
+  finder = Pathfinder(day, train, limits)
+  waiting = List.filled_by(limits.latest + 1, start => finder.least_waiting(start))
+  first_of_each_kind(unbeaten(waiting)).map(start => finder.run(start))
+}
+
+// Takes each start's waiting, and leaves out a start if a later one arrives as soon or sooner. The
+// rest of the run takes as long from any start, so it's enough to compare start plus waiting.
+fn unbeaten(waiting: [Size?]) -> List<Size?> {
+  var left = copy waiting, soonest: Int? = none
+  for start in reverse 0..waiting.size {
+    arrival = start + (waiting[start] else continue)
+    if soonest is some(later) and later <= arrival { left[start] = none } else { soonest = arrival }
+  }
+
+  left
+}
+
+// The starts that have a path, but for those that wait just as long as the minute before.
+fn first_of_each_kind(waiting: [Size?]) -> List<Size> {
+  var starts = List<Size>()
+  for start, minutes in waiting {
+    if minutes is not none and (start == 0 or waiting[start - 1] != minutes) { starts.push(start) }
+  }
+
+  starts
+}
+
 // A track that the train would hold with no shift, and the times when other trains hold it.
 data Need { held: Span, taken: List<Span> }
 
@@ -59,7 +88,7 @@ fn Stage.best_choice(self, shift: Size, onward: Outlook) -> Choice? {
   best
 }
 
-pub type Pathfinder {
+type Pathfinder {
   // The train without its waits.
   own: Train,
   limits: Limits,
@@ -69,7 +98,7 @@ pub type Pathfinder {
   outlooks: List<Outlook>,
 }
 
-pub fn Pathfinder.new(day: Schedule, train: Size, limits: Limits) -> Pathfinder {
+fn Pathfinder.new(day: Schedule, train: Size, limits: Limits) -> Pathfinder {
   booked = day.plan.trains[train].value
   own = Train { ..booked, start: 0, calls: booked.calls.map(call => call.own()) }
   stages = stages_of(day, train, own, limits.most_waiting)
@@ -78,14 +107,14 @@ pub fn Pathfinder.new(day: Schedule, train: Size, limits: Limits) -> Pathfinder 
 }
 
 // It's none if no path has this start.
-pub fn Pathfinder.least_waiting(self, start: Size) -> Size? {
+fn Pathfinder.least_waiting(self, start: Size) -> Size? {
   if not @limits.earliest <= start <= @limits.latest { return none }
   total = try @outlooks[0][start]
   if total <= @limits.most_waiting { total } else { none }
 }
 
 // The train on its path with the least waiting, for a start that has one.
-pub fn Pathfinder.run(self, start: Size) -> Train {
+fn Pathfinder.run(self, start: Size) -> Train {
   require @least_waiting(start) is not none
 
   var run = Train { ..@own, start }, shift = start

@@ -4,6 +4,8 @@ import ./fixtures {
 }
 import ./path { Path }
 import ./plan { Call, LoopLength, Plan }
+import ./sample
+import ./words
 
 const any_time = Limits { earliest: 0, latest: 1439, most_waiting: 600 }
 
@@ -148,4 +150,57 @@ test "and for any train, limits, distances, lengths and speeds" (seed: u64) {
   earliest = rng.below(40)
   limits = Limits { earliest, latest: earliest + rng.below(12), most_waiting: rng.below(8) }
   _ = expect_least_waiting(day, rng.below(day.plan.trains.size), limits)
+}
+
+fn arrival(day: Schedule, run: Train) -> Minute {
+  Journey.of(day.plan.stations, run).visit(run.destination)?.arrival else panic("it gets there")
+}
+
+// What's offered from the train's own start, with an hour's waiting.
+fn offered(plan: Plan, train: Size = 0) -> List<Text> {
+  day = Schedule.of(plan)
+  limits = Limits { earliest: plan.trains[train].start, latest: 1439, most_waiting: 60 }
+  offers(day, train, limits)
+    .map(run => "{words.clock(run.start)} → {words.clock(arrival(day, run))} ({waiting(run)})")
+}
+
+test "the sample's freight is offered five paths" {
+  expect offered(sample.railway(), 25) == [
+    "10:27 → 12:57 (58)",
+    "13:32 → 15:49 (45)",
+    "15:27 → 17:00 (1)",
+    "21:27 → 23:00 (1)",
+    "22:25 → 23:57 (0)",
+  ]
+}
+
+test "a path with a wait is offered only if the loop is long enough" {
+  trains = [freight(), express()]
+  expect offered(railway([800, each(800, 600), 800], trains))
+    == ["09:49 → 10:31 (2)", "10:21 → 11:01 (0)"]
+  expect offered(railway([800, 599, 800], trains)) == ["10:21 → 11:01 (0)"]
+}
+
+test "the offers are just what the ticket's three rules leave" (seed: u64) {
+  var rng = random.stream(seed, 1)
+  day = Schedule.of(each(cramped_railway(seed), uneven_railway(seed)))
+  limits = Limits {
+    earliest: rng.below(10),
+    latest: 10 + rng.below(60),
+    most_waiting: rng.below(40),
+  }
+
+  found = Pathfinder(day, 0, limits)
+  best = List
+    .filled_by(limits.latest + 1, start => start)
+    .filter(start => found.least_waiting(start) is not none)
+    .map(start => found.run(start))
+  left = best.filter(
+    run => not best.any(
+      later => later.start > run.start and arrival(day, later) <= arrival(day, run)
+    )
+  )
+  expect offers(day, 0, limits) == left.filter(
+    run => not left.any(before => before.start == run.start - 1 and waiting(before) == waiting(run))
+  )
 }
