@@ -2,8 +2,9 @@
 import extra/tui { Color, Frame, Style }
 import ./dots { Dots }
 import ./journey { Journey, Minute }
+import ./path { Path }
 import ./plan { Station }
-import ./proposal { Proposal }
+import ./proposal { Proposal, Wait }
 import ./schedule { Schedule }
 import ./viewport { Area, Direction, Marker, Scale, Viewport }
 import ./words
@@ -34,7 +35,23 @@ pub fn margin(stations: [Station], columns: Size) -> Size {
 
 // With a proposal, it draws the proposed day, over a shadow of where the delayed trains were.
 pub fn draw(edit frame: Frame, booked: Schedule, focus: Focus, proposed: Frozen<Proposal>? = none) {
-  day = if proposed is some(proposal) { proposal.after } else { booked }
+  proposal = proposed else return draw_day(edit frame, booked, focus, [], [])
+  shadows = proposal.delays().map(((train, _)) => booked.journeys[train])
+  draw_day(edit frame, proposal.after, focus, shadows, proposal.waits)
+}
+
+// Draws the day with a train on a path, over a shadow of where it was.
+pub fn draw_path(edit frame: Frame, booked: Schedule, focus: Focus, offered: Path) {
+  draw_day(edit frame, offered.after, focus, [booked.journeys[offered.train]], offered.waits())
+}
+
+fn draw_day(
+  edit frame: Frame,
+  day: Schedule,
+  focus: Focus,
+  shadows: [Frozen<Journey>],
+  waits: [Wait],
+) {
   stations = day.plan.stations
   left = margin(stations, frame.columns)
   columns = viewport.Extent.of(frame.columns - left) else return
@@ -48,11 +65,7 @@ pub fn draw(edit frame: Frame, booked: Schedule, focus: Focus, proposed: Frozen<
   }
 
   var dots = Dots.new(columns, rows)
-  if proposed is some(proposal) {
-    for (train, _) in proposal.delays() {
-      trace_train(edit dots, view, booked.journeys[train].value, shadow)
-    }
-  }
+  for journey in shadows { trace_train(edit dots, view, journey.value, shadow) }
 
   for train, journey in day.journeys {
     if train != focus.train {
@@ -77,7 +90,7 @@ pub fn draw(edit frame: Frame, booked: Schedule, focus: Focus, proposed: Frozen<
   markers = conflict_markers(view, day)
   var room = Room.new(view, markers)
   draw_names(edit plot, edit room, view, dots, day, focus.train)
-  if proposed is some(proposal) { draw_waits(edit plot, edit room, view, dots, proposal.value) }
+  draw_waits(edit plot, edit room, view, dots, day, waits)
 
   // Conflicts come last, so that nothing can cover them.
   draw_conflicts(edit plot, dots, markers)
@@ -259,12 +272,19 @@ fn name_places(view: Viewport, journey: Journey, width: Size) -> List<(Int, Int)
 }
 
 // Each wait lights up its stay in the loop, and has its extra minutes after it if there's room.
-fn draw_waits(edit plot: Frame, edit room: Room, view: Viewport, dots: Dots, proposal: Proposal) {
+fn draw_waits(
+  edit plot: Frame,
+  edit room: Room,
+  view: Viewport,
+  dots: Dots,
+  day: Schedule,
+  waits: [Wait],
+) {
   proved require viewport.has_row_for_each_stretch(view.station_rows)
 
   var in_sight = List<(Area, Int)>()
-  for wait in proposal.waits {
-    marker = view.marker(:passing_loop(wait.station), proposal.stay(wait))
+  for wait in waits {
+    marker = view.marker(:passing_loop(wait.station), wait.stay(day))
     if marker.beyond is none { in_sight.push((marker.area, wait.extra)) }
   }
 

@@ -1,5 +1,6 @@
 import random
 import ./fixtures { Loop, Sketch, railway, service, sketched, stopping, uneven_railway }
+import ./path { Limits }
 import ./schedule { Conflict }
 import ./search
 
@@ -186,6 +187,20 @@ test "a preview writes each wait's extra minutes just after its stay" {
   // West is in B's loop from minute 10 to 15, which is 3 minutes more than it had.
   after_stay = margin(day.plan.stations, 50) + 16
   expect frame.text().lines()[3].char_list()[after_stay..after_stay + 2] == ['+', '3']
+}
+
+test "a path is drawn just as a proposal with the same wait is" {
+  day = Schedule.of(
+    railway([0, 500, 0], [stopping(service("West", 0, 2, 0), 1, 2), service("East", 2, 0, 4)])
+  )
+  proposal = search.propose(day, 0) else panic("West can wait at B")
+  limits = Limits { earliest: 0, latest: 0, most_waiting: 3 }
+  offered =
+    Path.checked(day, 0, limits, proposal.after.plan.trains[0].value) else panic("it's clear")
+  var expected = Frame.new((50, 6)), frame = Frame.new((50, 6))
+  draw(edit expected, day, Focus { middle: 0, scale: 1 }, Frozen.of(proposal))
+  draw_path(edit frame, day, Focus { middle: 0, scale: 1 }, offered)
+  expect frame.runs() == expected.runs() and frame.text().contains("+3")
 }
 
 test "a wait's minutes aren't cut short by the edge of the chart" {

@@ -9,6 +9,12 @@ import ./schedule { Schedule }
 // A train stands in a station's loop, for `extra` minutes more than it would have stopped there.
 pub data Wait { train: Size, station: Size, extra: StopMinutes }
 
+// When the train stands in the loop, including any stop that it already had there.
+pub fn Wait.stay(self, after: Schedule) -> Span {
+  visit = after.journeys[@train].visit(@station) else panic("a train waits on its own run")
+  Span { first: visit.arrival, last: visit.departure }
+}
+
 pub type Proposal { pub readonly waits: List<Wait>, pub readonly after: Schedule }
 
 // Returns none unless the waits are safe, and clear at least one conflict.
@@ -65,12 +71,6 @@ pub fn Proposal.delays(self) -> List<(Size, Int)> {
     .map((train, minutes) => (train, minutes))
     .filter(each => each.1 > 0)
     .sorted_by(each => -each.1)
-}
-
-// When the train stands in the loop, including any stop that it already had there.
-pub fn Proposal.stay(self, wait: Wait) -> Span {
-  visit = @after.journeys[wait.train].visit(wait.station) else panic("a train waits on its own run")
-  Span { first: visit.arrival, last: visit.departure }
 }
 
 fn is_usable(after: Schedule, wait: Wait) -> Bool {

@@ -138,7 +138,7 @@ pub fn proposed_waits(preview: Preview, rows: Size) {
     }
 
     wait = proposal.waits[at]
-    stay = proposal.stay(wait)
+    stay = wait.stay(proposal.after)
     late = delays.first_where(each => each.0 == wait.train)?.1 else 0
     line([
       Run {
