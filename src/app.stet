@@ -3,6 +3,8 @@ import ./chart { Focus }
 import ./form { Form }
 import ./history { History, has_gained }
 import ./journey { Minute }
+import ./path { Limits, Path }
+import ./pathfinder
 import ./plan { Call, Plan, StopMinutes, TimeOfDay, Train }
 import ./proposal { Proposal, Wait }
 import ./schedule { Schedule }
@@ -17,11 +19,16 @@ const scales: [Scale] = [1, 2, 3, 5, 10, 15, 20, 30, 60]
 // A proposal that's on show, and which of its waits is selected. The plan hasn't changed yet.
 pub data Preview { proposal: Frozen<Proposal>, wait: Size = 0 }
 
+// The runs that are offered for the selected train, and the path of the one that's on show. The
+// plan hasn't changed yet.
+pub data Offers { limits: Limits, runs: Frozen<List<Train>>, shown: Size, path: Frozen<Path> }
+
 pub type Mode =
   | charting
   | help
   | confirming_quit
   | previewing(Preview)
+  | choosing(Offers)
   | editing(Form)
   | reading(Frozen<Sheet>)
 
@@ -55,7 +62,11 @@ pub fn App.new(plan: Plan) -> App {
 
 // The day that's on show, which during a preview is the proposed one.
 pub fn App.day(self) -> read Schedule {
-  if @mode is :previewing(preview) { preview.proposal.after } else { @history.present.value }
+  match @mode {
+    :previewing(preview) => preview.proposal.after
+    :choosing(offers) => offers.path.after
+    else => @history.present.value
+  }
 }
 
 // This is none only if the plan has no trains.
@@ -200,7 +211,9 @@ pub spec fn is_one_change(before: History, after: History, plan: Plan) -> Bool {
 }
 
 fn App.change(edit self, plan: Plan, label: Str) {
-  claim if old @mode is not :previewing(_) { is_one_change(old @history, @history, plan) }
+  claim if not (old @mode is :previewing(_) | :choosing(_)) {
+    is_one_change(old @history, @history, plan)
+  }
 
   if plan != @day().plan { @history.change(plan, label) }
   @refocus()
@@ -245,14 +258,24 @@ pub fn App.delete_station(edit self) {
 // A form that's refused stays open, to be corrected.
 pub fn App.submit_form(edit self) {
   :editing(typed) = edit @mode else return
+  if typed.subject is :limits {
+    limits = typed.limits() catch e {
+      typed.problem = e.reason
+      return
+    }
+
+    return @find_paths(limits)
+  }
+
   outcome = typed.apply(@history.present.plan) catch e {
     typed.problem = e.reason
     return
   }
 
-  match typed.subject {
-    :train(_) => @focus.train = outcome.index
-    :station(_) => @focus.station = outcome.index
+  if typed.subject is :train(_) {
+    @focus.train = outcome.index
+  } else {
+    @focus.station = outcome.index
   }
 
   @mode = :charting
@@ -297,6 +320,67 @@ pub fn App.accept_proposal(edit self) {
   waits = preview.proposal.waits.size.with_noun("proposed wait", "proposed waits")
   @change(preview.proposal.after.plan, "accept {waits}")
   @tell("Accepted {waits}. Press u to undo.")
+}
+
+pub fn App.ask_for_path(edit self) {
+  if @train() is some(train) { @mode = :editing(form.for_path(train)) }
+}
+
+fn App.find_paths(edit self, limits: Limits) {
+  // It changes nothing yet, and it either shows a path or says that there's none.
+  claim @history == old @history
+  claim @mode is :choosing(_) or @notice is not none
+
+  @mode = :charting
+  runs = pathfinder.offers(@day(), @focus.train, limits)
+  if runs.is_empty() {
+    return @warn(
+      "There's no path for {@day().plan.trains[@focus.train].name}. Try other starts, or more waiting."
+    )
+  }
+
+  @show_offer(limits, Frozen.of(runs), 0)
+}
+
+pub fn App.step_offer(edit self, step: Int) {
+  :choosing(offers) = copy @mode else return
+  @show_offer(offers.limits, offers.runs, (offers.shown + step).floor_mod(offers.runs.size))
+}
+
+// Centers the chart on the path. If that doesn't all fit, it keeps the first wait in sight.
+fn App.show_offer(edit self, limits: Limits, runs: Frozen<List<Train>>, shown: Size) {
+  run = runs.value[shown]
+  found = Path.checked(@history.present.value, @focus.train, limits, run)
+    else panic("the search only finds runs that are paths")
+  span = found.after.journeys[@focus.train].span
+  @focus.middle = (span.first + span.last) / 2
+  @focus.station = found.waits().first()?.station
+    else @focus.station.clamp(min(run.origin, run.destination), max(run.origin, run.destination))
+  @mode = :choosing(Offers { limits, runs, shown, path: Frozen.of(found) })
+  @select_train(@focus.train)
+}
+
+pub fn App.accept_path(edit self) {
+  // The plan becomes the one that was previewed, and one undo takes the whole path back.
+  claim if old @mode is :choosing(offered) {
+    is_one_change(old @history, @history, offered.path.after.plan)
+  } else {
+    @history == old @history
+  }
+
+  :choosing(offers) = replace(edit @mode, :charting) else return
+  after = offers.path.after.plan
+  train = after.trains[offers.path.train]
+  if after == @day().plan { return @tell("{train.name} is already on that path.") }
+  label = "the {words.clock(train.start)} path for {train.name}"
+  @change(after, "accept {label}")
+  @tell("Accepted {label}. Press u to undo.")
+}
+
+// The offers may have been hours away, so the chart goes back to the train.
+pub fn App.discard_paths(edit self) {
+  @mode = :charting
+  @follow_train()
 }
 
 pub fn App.undo(edit self) {

@@ -1,10 +1,11 @@
 // Turns a part of the plan into fields of text, and what the planner typed back into a plan.
 import unicode
+import ./path { Limits }
 import ./plan { Call, Name, Plan, Station, TimeOfDay, Train, refusal }
 import ./words
 
-// What's being edited. A new one has no index yet.
-pub type Subject = train(Size?) | station(Size?)
+// What's being edited. A new one has no index yet. The limits of a path aren't part of the plan.
+pub type Subject = train(Size?) | station(Size?) | limits
 
 pub data Field { label: Text, text: Text }
 pub data Form { title: Text, subject: Subject, fields: List<Field>, problem: Text = "" }
@@ -85,6 +86,25 @@ fn station_fields(name: Str, position: Int, loop_length: Int) -> List<Field> {
   ]
 }
 
+pub fn for_path(train: Train) -> Form {
+  Form {
+    title: "Find a path for {train.name}",
+    subject: :limits,
+    fields: [
+      Field { label: "Earliest start", text: words.clock(train.start) },
+      Field { label: "Latest start", text: "23:59" },
+      Field { label: "Most waiting (min)", text: "60" },
+    ],
+  }
+}
+
+pub fn Form.limits(self) -> Limits {
+  [from, until, most_waiting] = @fields else panic("a path has three limits")
+  (earliest, latest) = (from.time(), until.time())
+  if latest < earliest { fail refusal("{until.label} can't be before the earliest.") }
+  Limits { earliest, latest, most_waiting: most_waiting.number(0, path.max_waiting) }
+}
+
 pub fn Form.apply(self, plan: Plan) -> Outcome {
   match @subject {
     :train(some(at)) => {
@@ -107,6 +127,7 @@ pub fn Form.apply(self, plan: Plan) -> Outcome {
         label: "add {station.name}",
       }
     }
+    :limits => panic("a path's limits are read by `limits`, and change no plan")
   }
 }
 
@@ -116,8 +137,7 @@ fn Form.train(self, stations: [Station], calls: [Call]) -> Train {
     name: name.name(),
     origin: from.station(stations),
     destination: to.station(stations),
-    start: words.read_time(start.text.trim())
-      else fail refusal("Start must be a time from 00:00 to 23:59."),
+    start: start.time(),
     length: length.number(1, plan.max_length),
     speed: speed.number(1, plan.max_speed),
     priority: priority.number(1, plan.lowest_priority),
@@ -137,6 +157,10 @@ fn Form.station(self) -> Station {
 
 fn Field.name(self) -> Name {
   Name.of(unicode.trim(@text)) else fail refusal("{@label} must be printable, and not blank.")
+}
+
+fn Field.time(self) -> TimeOfDay {
+  words.read_time(@text.trim()) else fail refusal("{@label} must be a time from 00:00 to 23:59.")
 }
 
 fn Field.number(self, low: Int, high: Int) -> Int {

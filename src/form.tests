@@ -72,3 +72,27 @@ test "a station can be changed, but not moved past its neighbors" {
 test "whatever is typed for a station is accepted or refused" (field: u8, text: Text) {
   _ = edited_station([(field % 3, text)]) catch _ {}
 }
+
+fn asked(texts: [(Size, Str)]) -> Limits {
+  filled(for_path(sample.railway().trains[25].value), texts).limits()
+}
+
+test "a path may start from the train's own start to the end of the day, and wait for an hour" {
+  expect asked([]) == Limits { earliest: 560, latest: 1439, most_waiting: 60 }
+  expect asked([(0, "0:00"), (1, " 00:00"), (2, "0")])
+    == Limits { earliest: 0, latest: 0, most_waiting: 0 }
+  expect asked([(2, "600")]).most_waiting == 600
+}
+
+test "a path's limits are checked" {
+  expect asked([(0, "")]) fails refusal("Earliest start must be a time from 00:00 to 23:59.")
+  expect asked([(1, "24:00")]) fails refusal("Latest start must be a time from 00:00 to 23:59.")
+  expect asked([(1, "09:19")]) fails refusal("Latest start can't be before the earliest.")
+  expect asked([(2, each("-1", "601", "1h"))]) fails refusal(
+    "Most waiting (min) must be a whole number from 0 to 600."
+  )
+}
+
+test "whatever is typed for a path is accepted or refused" (field: u8, text: Text) {
+  _ = asked([(field % 3, text)]) catch _ {}
+}

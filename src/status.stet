@@ -1,7 +1,7 @@
 // The lines of text above and below the chart.
 import extra/term_ui as ui
 import extra/tui { Run, Style }
-import ./app { App, Preview }
+import ./app { App, Offers, Preview }
 import ./chart
 import ./plan { Plan }
 import ./schedule { Conflict }
@@ -15,7 +15,7 @@ fn line(take runs: List<Run>) { ui.styled_text(runs, wraps: false) }
 
 // The count comes first, so that a narrow screen still shows it.
 pub fn heading(app: App) {
-  count = app.day().conflicts.size
+  (count, booked) = (app.day().conflicts.size, app.history.present.conflicts.size)
   line([
     if count == 0 {
       Run { text: " No conflicts ", style: good }
@@ -23,8 +23,8 @@ pub fn heading(app: App) {
       Run { text: " {count.with_noun("conflict", "conflicts")} ", style: chart.alarm }
     },
     Run {
-      text: if app.mode is :previewing(_) {
-        " if accepted, down from {app.history.present.conflicts.size} "
+      text: if app.mode is :previewing(_) | :choosing(_) {
+        if count < booked { " if accepted, down from {booked} " } else { " if accepted " }
       } else {
         ""
       },
@@ -152,6 +152,21 @@ pub fn proposed_waits(preview: Preview, rows: Size) {
       Run { text: ", ends {late} min late", style: muted },
     ])
   }
+}
+
+// The numbers come before the name, so that a long name can't hide them.
+pub fn offered_path(offers: Offers) {
+  (train, day) = (offers.path.train, offers.path.after)
+  run = day.plan.trains[train]
+  arrives = day.journeys[train].visit(run.destination) else panic("a train visits its destination")
+  waiting = run.calls.sum(call => call.waiting)
+  line([
+    Run { text: " Path {offers.shown + 1} of {offers.runs.size} ", style: chart.waiting },
+    Run {
+      text: " {words.clock(run.start)} → {words.clock(arrives.arrival)}, {waiting} min waiting  ",
+    },
+    Run { text: run.name, style: Style { color: chart.train_color(train) } },
+  ])
 }
 
 // Shows the notice, or if there's none, as many of these keys as fit, and what they do.

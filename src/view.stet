@@ -17,6 +17,7 @@ const chart_hints: [(Str, Str)] = [
   ("p", "propose"),
   ("s", "save"),
   ("q", "quit"),
+  ("g", "path"),
   ("z x", "zoom"),
   ("l", "loop"),
   ("u", "undo"),
@@ -32,6 +33,15 @@ const preview_hints: [(Str, Str)] = [
   ("[ ]", "scroll"),
 ]
 
+const path_hints: [(Str, Str)] = [
+  ("Enter", "accept"),
+  ("Esc", "discard"),
+  ("Tab", "next path"),
+  ("↑↓", "station"),
+  ("z x", "zoom"),
+  ("[ ]", "scroll"),
+]
+
 const help_lines: [(Str, Str)] = [
   ("Tab n, N", "select the next train, or the one before"),
   ("↑ ↓", "select a station"),
@@ -39,6 +49,7 @@ const help_lines: [(Str, Str)] = [
   ("+ -", "lengthen or shorten its stop at the station"),
   ("l", "put it in the station's loop, or back on the main line"),
   ("p", "propose waits at passing loops, and preview them"),
+  ("g", "find a path for the train, and move no other train"),
   ("e a d", "edit, add or delete a train"),
   ("E A D", "edit, add or delete a station"),
   ("u r", "undo or redo"),
@@ -60,14 +71,22 @@ pub fn show(edit app: App, save: fn(Schedule, Bool) fails SaveError) {
   ui.with_size((columns, rows) => {
     app.columns = columns - chart.margin(app.day().plan.stations, columns)
     status.heading(app)
-    proposed = if app.mode is :previewing(preview) { some(preview.proposal) } else { none }
-    ui.canvas(
-      (edit frame) => chart.draw(edit frame, app.history.present.value, app.focus, proposed)
-    )
+    booked = app.history.present.value
+    ui.canvas((edit frame) => match app.mode {
+      :previewing(preview) => chart.draw(edit frame, booked, app.focus, preview.proposal)
+      :choosing(offers) => chart.draw_path(edit frame, booked, app.focus, offers.path.value)
+      else => chart.draw(edit frame, booked, app.focus)
+    })
+
     list_rows = (rows / 8).clamp(1, 5)
     if app.mode is :previewing(preview) {
       status.proposed_waits(preview, list_rows + 1)
       status.footer(app, preview_hints, columns)
+    } else if app.mode is :choosing(offers) {
+      status.offered_path(offers)
+      status.selected_station(app)
+      status.conflicts(app, list_rows)
+      status.footer(app, path_hints, columns)
     } else {
       status.selected_train(app)
       status.selected_station(app)
@@ -84,6 +103,7 @@ pub fn show(edit app: App, save: fn(Schedule, Bool) fails SaveError) {
     }
     :confirming_quit => quit_dialog(edit app, day => save(day, false))
     :previewing(_) => preview_keys(edit app)
+    :choosing(_) => path_keys(edit app)
     :editing(_) => form_dialog(edit app)
     :reading(sheet) => timetable_dialog(edit app, copy sheet)
     :help => help_dialog(edit app)
@@ -104,6 +124,7 @@ fn chart_keys(edit app: App) {
   if is_typed('-') { app.lengthen_stop(-1) }
   if is_typed('l') { app.switch_track() }
   if is_typed('p') { app.propose() }
+  if is_typed('g') { app.ask_for_path() }
   if is_typed('e') { app.edit_train() }
   if is_typed('a') { app.add_train() }
   if is_typed('d') { app.delete_train() }
@@ -126,6 +147,14 @@ fn preview_keys(edit app: App) {
   if ui.is_pressed(:tab, mods: :shift) or is_typed('N') { app.step_wait(-1) }
   if ui.is_pressed(:enter) { app.accept_proposal() }
   if ui.is_pressed(:escape) or is_typed('q') { app.mode = :charting }
+}
+
+fn path_keys(edit app: App) {
+  looking_keys(edit app)
+  if ui.is_pressed(:tab) or is_typed('n') { app.step_offer(1) }
+  if ui.is_pressed(:tab, mods: :shift) or is_typed('N') { app.step_offer(-1) }
+  if ui.is_pressed(:enter) { app.accept_path() }
+  if ui.is_pressed(:escape) or is_typed('q') { app.discard_paths() }
 }
 
 fn looking_keys(edit app: App) {

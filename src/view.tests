@@ -90,7 +90,7 @@ test "f fits the whole day" {
 
 test "? shows the keys" {
   var desk = Desk(meeting())
-  expect desk.press("?").contains("next conflict")
+  expect desk.press("?").contains(each("next conflict", "g           find a path"))
   expect not desk.press(escape).contains("next conflict")
 }
 
@@ -287,6 +287,82 @@ test "it says so if the search finds nothing" {
   expect desk.press("p").contains("The search found no waits") and desk.app.mode is :charting
 }
 
+// The keys that ask for a path with this latest start and this much waiting.
+fn asking(latest: Str, most_waiting: Int = 60) -> Text {
+  "g{down}{clear}{latest}{down}{clear}{most_waiting}\r"
+}
+
+// Goes once round the offers, and returns what the screen says of each.
+fn Desk.offers(edit self) -> List<Text> {
+  :choosing(offers) = copy @app.mode else return []
+  var shown = List<Text>()
+  for number in 1..=offers.runs.size {
+    after_count =
+      @press("").cut_text(" Path {number} of {offers.runs.size}  ").1 else panic("it's numbered")
+    shown.push(after_count.cut_text(" min waiting").0)
+    _ = @press("\t")
+  }
+
+  shown
+}
+
+test "g fits the sample's freight in, moves no other train, and is undone in one step" {
+  var desk = Desk(sample.railway())
+  expect desk.press("g").contains(each("Find a path for Stone 77", "09:20", "23:59"))
+  expect desk.press("\r").contains("No conflicts  if accepted, down from 3")
+  expect desk.offers() == [
+    "10:27 → 12:57, 58",
+    "13:32 → 15:49, 45",
+    "15:27 → 17:00, 1",
+    "21:27 → 23:00, 1",
+    "22:25 → 23:57, 0",
+  ]
+
+  expect desk.press("\t\t\r").contains(each("No conflicts", "Port Ellery 15:27 → Highmoor 17:00"))
+  expect desk.app.day().plan.trains[..25] == sample.railway().trains[..25]
+  expect desk.press("u").contains(each(" 3 conflicts ", "Port Ellery 09:20 → "))
+  expect desk.app.day().plan == sample.railway()
+}
+
+test "g says so if there's no path, and changes nothing" {
+  var desk = Desk(sample.railway())
+  expect desk.press(asking("12:20", 57)).contains("There's no path for Stone 77.")
+  expect desk.press("u").contains("nothing to undo")
+  _ = desk.press(asking("12:20", 58))
+  expect desk.offers() == ["10:27 → 12:57, 58"]
+}
+
+test "a bad limit is refused, and the form stays open" {
+  var desk = Desk(sample.railway())
+  (keys, reason) =
+    each((asking("09:19"), "can't be before the earliest"), (asking("23:59", 601), "from 0 to 600"))
+  expect desk.press(keys).contains(reason) and desk.app.mode is :editing(_)
+}
+
+test "Tab and Shift-Tab go round the offers, and Esc discards them" {
+  var desk = Desk(sample.railway())
+  expect desk.press("g\r\x1b[Z").contains("Path 5 of 5")
+  expect desk.press("\t").contains("Path 1 of 5")
+
+  // The keys that change the plan do nothing during a preview.
+  _ = desk.press("\t\t>+ludpg")
+  expect desk.press(escape).count("Stone 77") >= 2
+    and not desk.press("").contains(each("◀", "Path"))
+  expect desk.app.day().plan == sample.railway() and desk.press("u").contains("nothing to undo")
+}
+
+test "each offer is brought into sight at any zoom, with its first wait marked" {
+  var desk = Desk(sample.railway())
+  _ = desk.press(each("", "zz", "xx") + "g\r")
+  for _ in 0..4 {
+    :choosing(offers) = copy desk.app.mode else panic("it's previewing")
+    expect desk.press("").contains("+{offers.path.waits()[0].extra}")
+    _ = desk.press("\t")
+  }
+
+  expect desk.press("").count("Stone 77") == 2
+}
+
 test "a train's speed is edited in a form, which stays open until it's right" {
   var desk = Desk(meeting())
   expect desk.press("e" + down.repeat(5) + clear + "0\r").contains("must be a whole number")
@@ -304,7 +380,7 @@ test "trains can be added, and all of them deleted" {
   var desk = Desk(meeting())
   expect desk.press("a\r").contains("Freight 1  A 10:10 → C 10:30")
   expect desk.press("ddd").contains("There are no trains yet.")
-  _ = desk.press("de>+l\tpcfz")
+  _ = desk.press("de>+l\tpgcfz")
   expect desk.press("uuu").contains("3 trains")
 }
 
@@ -461,9 +537,9 @@ test "at 80 columns or more, t shortens nothing but names, and From and To first
 
 // Single keys, and a few whole edits that random keys would seldom spell.
 fn moves() -> List<List<Text>> {
-  singles = "\tN<>+-lczxf[]p\ruredED7t?".char_list().map(char => "{char}")
+  singles = "\tN<>+-lczxf[]pg\ruredED7t?".char_list().map(char => "{char}")
     + [up, down, left, right, escape].map(key => "{key}")
-  edits = ["p\r", "a\r", "AP\r", "AQ\r", "e2\r", "E2\r"]
+  edits = ["p\r", "g\r", "g\r\r", "g\r\t\r", "a\r", "AP\r", "AQ\r", "e2\r", "E2\r"]
   singles.map(key => List.filled(1, key))
     + edits.map(keys => keys.char_list().map(char => "{char}"))
 }
