@@ -4,6 +4,7 @@ import system { FakeDisk, FakeEnv, FakeLog, FakeStdin, FakeStdout }
 import tasks
 import unix { FakeTerminal }
 import ./fixtures { highland_crossing }
+import ./plan
 import ./schedule { Schedule }
 
 with Env = FakeEnv.new(),
@@ -53,6 +54,23 @@ test "the freight is fitted in and saved, and is there the next time" {
   expect run_typing(["p\rs", "q"]) == 0 and saved_conflicts() == 0
   expect io.read_text("railway/timetables.txt").starts_with("Port Ellery (km 0)")
   expect run_typing(["p", "q"]) == 0 and Stdout.out.contains("no waits are needed")
+}
+
+fn saved_train(name: Str) -> plan.Train {
+  saved = storage.open("railway").1 else panic("it has been saved")
+  saved.trains.first_where(train => train.name == name)?.value else panic("it's in the sample")
+}
+
+test "waits are still waits after reopening, so g searches without them" {
+  expect run_typing(["p\rs", "q"]) == 0
+  expect saved_train("Stone 77").calls.sum(call => call.waiting) == 83
+  expect saved_train("Stone 77").calls[0].in_loop
+
+  // It reopens on Mail 51, and Stone 77 is the ninth to start.
+  expect run_typing(["\t".repeat(8) + "g\r", "\rs", "q"]) == 0
+  expect Stdout.out.contains(each("Path 1 of 6", "10:27 → 12:15, 16 min waiting"))
+  expect saved_train("Stone 77").start == 627 and saved_train("Stone 77").calls[0] == plan.Call {}
+  expect saved_train("Timber 62").calls.sum(call => call.waiting) == 2 and saved_conflicts() == 0
 }
 
 test "saving again mends timetables that are older than the plan" {

@@ -5,6 +5,7 @@ import ./fixtures {
 import ./path { Path }
 import ./plan { Call, LoopLength, Plan }
 import ./sample
+import ./search
 import ./words
 
 const any_time = Limits { earliest: 0, latest: 1439, most_waiting: 600 }
@@ -172,6 +173,12 @@ test "the sample's freight is offered five paths" {
     "21:27 → 23:00 (1)",
     "22:25 → 23:57 (0)",
   ]
+}
+
+test "and six once a proposal has been accepted, whose waits it ignores" {
+  proposal = search.propose(Schedule.of(sample.railway()), 25) else panic("there's room")
+  found = offered(proposal.after.plan, 25)
+  expect found.size == 6 and found[..2] == ["10:27 → 12:15 (16)", "11:25 → 12:59 (2)"]
 }
 
 test "a path with a wait is offered only if the loop is long enough" {

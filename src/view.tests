@@ -1,8 +1,8 @@
 // A Session runs the view with no terminal.
 import unicode
 import ./fixtures {
-  Loop, Sketch, Trip, crossing, highland_crossing, of_trips, railway, renamed, service, sketched,
-  stopping,
+  Loop, Sketch, Trip, crossing, express, freight, highland_crossing, of_trips, partly_waits,
+  uneven_railway, railway, renamed, service, sketched, stopping,
 }
 import ./plan { Call, Plan, TimeOfDay, Train }
 import ./sample
@@ -96,7 +96,7 @@ test "? shows the keys" {
 
 test "a screen of any size can be drawn" (columns: u8, rows: u8) {
   var desk = Desk(sample.railway(), (columns, rows % 64))
-  _ = desk.press("t")
+  _ = desk.press(each("t", "g", "g\r"))
 }
 
 test "a conflict goes out as a train is moved clear, and lights up as it's moved back" {
@@ -361,6 +361,114 @@ test "each offer is brought into sight at any zoom, with its first wait marked" 
   }
 
   expect desk.press("").count("Stone 77") == 2
+}
+
+// The first train is selected, and so is station B.
+fn desk_at_b(trains: [Train]) -> Desk {
+  var desk = Desk(railway([800, 800, 800], trains))
+  desk.app.focus.train = 0
+  _ = desk.press(up + up + down)
+  desk
+}
+
+test "an offer shows its wait in the loop" {
+  var desk = desk_at_b([freight(), express()])
+  expect desk.press("g\r").contains(each("▸B 10:09-10:11, 2 min in the loop (2 waiting)", "+2"))
+  expect desk.offers() == ["09:49 → 10:31, 2", "10:21 → 11:01, 0"]
+}
+
+test "a stop that one path has moved to the loop is back on the main line in the next" {
+  var desk = desk_at_b([stopping(freight(), 1, 5), express()])
+  _ = desk.press("g\r")
+  expect desk.offers() == ["09:46 → 10:31, 0", "10:21 → 11:06, 0"]
+  expect desk.press("\r").contains("▸B 10:06-10:11, 5 min in the loop (diverted)")
+  expect desk.press("g\r\t\r").contains("▸B 10:41-10:46, 5 min on the main line  km")
+}
+
+test "a wait goes when its cause has, unless the planner has made it the train's own" {
+  var desk = desk_at_b([freight(), express()])
+  _ = desk.press(asking("09:40"))
+  expect desk.offers() == ["09:40 → 10:31, 11"]
+  expect desk.press("\r\td").contains("Deleted Express.")
+  (keys, offer, at_b) = each(
+    ("", "09:40 → 10:20, 0", "▸B 10:00, no stop, on the main line  km"),
+    ("+", "09:40 → 10:32, 0", "▸B 10:00-10:12, 12 min in the loop  km"),
+  )
+  expect desk.press(keys + asking("09:40")).contains(at_b) and desk.offers() == [offer]
+}
+
+test "a path may run through a loop without stopping" {
+  var desk = desk_at_b([freight(), stopping(service("Parcels", 1, 2, 540), 1, 120)])
+  expect desk.press(asking("09:40", 0)).contains("▸B 10:00, no stop, in the loop (diverted)")
+  expect desk.offers() == ["09:40 → 10:20, 0"]
+}
+
+test "a path may run past midnight, and other trains' conflicts stay flagged" {
+  var desk = desk_at_b([
+    Train { ..freight(), start: 1410 },
+    Train { ..express(), start: 1430 },
+    service("First", 0, 2, 900),
+    service("Second", 0, 2, 905),
+  ])
+  flag = each(
+    " 2 conflicts ",
+    "◀",
+    "X 15:05-15:10 First and Second between A and B",
+    "X 15:15-15:20 First and Second between B and C",
+  )
+  expect desk.press("g\r").contains(flag) and desk.offers() == ["23:39 → 00:21+1, 2"]
+  expect desk.press("\r").contains(flag) and desk.app.day().plan.trains[0].start == 1419
+}
+
+test "accepting the path that a train is already on leaves nothing to undo" {
+  var desk = desk_at_b([freight()])
+  expect desk.press("g\r").starts_with(" No conflicts  if accepted  1 train")
+  expect desk.press("\r").contains("Freight is already on that path.")
+  expect desk.press("u").contains("nothing to undo")
+}
+
+test "a path replaces even the waits at stations that the train no longer reaches" {
+  var desk = Desk(sample.railway())
+  _ = desk.press("p\r")
+  desk.app.focus.train = 25
+  _ = desk.press("e{down}{clear}Tarn\r")
+  expect desk.app.day().plan.trains[25].calls[0].waiting > 0
+  _ = desk.press("g\r\r")
+  expect desk.app.day().plan.trains[25].calls[0] == Call {}
+}
+
+// The numbers are worked out here from the two plans, and not taken from the offer.
+test "any offer that's accepted is as it was shown, is clear, and changes only that train's waits" (
+  seed: u64,
+  presses: u8,
+) {
+  before = partly_waits(uneven_railway(seed), seed)
+  var desk = Desk(before)
+  at = desk.app.focus.train
+  screen = desk.press("g\r" + "\t".repeat(presses % 4))
+  _ = desk.press("\r")
+  after = desk.app.day()
+  if screen.contains("There's no path") {
+    expect after.plan == before
+    return
+  }
+
+  train = after.plan.trains[at].value
+  expect after.plan == before.with_train(at, Train {
+    ..before.trains[at].value,
+    start: train.start,
+    calls: train.calls,
+  })
+
+  expect train.calls.map(call => call.own()) == before.trains[at].calls.map(call => call.own())
+  expect not after.conflicts.any(conflict => conflict.involves(at))
+
+  arrival = departure(after, at, train.destination) - train.calls[train.destination].minutes
+  waiting =
+    train.calls.sum(call => call.minutes) - before.trains[at].calls.sum(call => call.own().minutes)
+  expect screen.contains(
+    "{words.clock(train.start)} → {words.clock(arrival)}, {waiting} min waiting"
+  )
 }
 
 test "a train's speed is edited in a form, which stays open until it's right" {
