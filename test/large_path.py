@@ -1,0 +1,96 @@
+#!/usr/bin/env python3
+"""Times `g` in the built program, $PROGRAM, with 200 trains on 30 stations.
+
+It searches the whole day with the most waiting that's allowed, which has to take under two seconds.
+Then it accepts the first offer and saves, and checks that only that train has changed.
+"""
+import fcntl
+import json
+import os
+import pty
+import random
+import struct
+import subprocess
+import termios
+import threading
+import time
+
+STATIONS, TRAINS = 30, 200
+DOWN, CLEAR = b"\x1b[B", b"\x15"
+
+
+def train(name, origin, destination, start):
+    return {
+        "name": name,
+        "origin": origin,
+        "destination": destination,
+        "start": start,
+        "length": 300,
+        "speed": random.choice([80, 100, 120]),
+        "priority": 3,
+        "calls": [{"minutes": 0, "in_loop": False, "waiting": 0, "is_diverted": False}] * STATIONS,
+    }
+
+
+def search(folder, others):
+    stations = [
+        {"name": f"S{at}", "position": at * 2000, "loop_length": 800} for at in range(STATIONS)
+    ]
+
+    # The program opens on the earliest conflict's lesser train, which is Extra.
+    extra = {**train("Extra", 0, STATIONS - 1, 0), "priority": 5}
+    trains = [extra, train("First", 0, 1, 0)] + others
+    os.mkdir(folder)
+    with open(f"{folder}/plan.json", "w") as file:
+        json.dump({"stations": stations, "trains": trains}, file)
+
+    keyboard, terminal = pty.openpty()
+    fcntl.ioctl(terminal, termios.TIOCSWINSZ, struct.pack("4H", 50, 200, 0, 0))
+    program = subprocess.Popen([os.environ["PROGRAM"], folder], stdin=terminal, stdout=terminal)
+    os.close(terminal)
+    watchdog = threading.Timer(25, program.kill)
+    watchdog.daemon = True
+    watchdog.start()
+
+    def press(keys, until):
+        os.write(keyboard, keys)
+        screen = b""
+        while until not in screen:
+            screen += os.read(keyboard, 65536)
+
+    press(b"", b"conflict")
+    press(b"g" + DOWN + DOWN + CLEAR + b"600", b"Latest")
+    began = time.monotonic()
+    press(b"\r", b"Path 1 of")
+    seconds = time.monotonic() - began
+    print(f"{folder}: {seconds:.2f} s")
+    assert seconds < 2
+
+    os.write(keyboard, b"\rsq")
+    try:
+        while os.read(keyboard, 65536):
+            pass
+    except OSError:
+        pass  # Linux reports the closed terminal as an error.
+
+    assert program.wait() == 0
+    with open(f"{folder}/plan.json") as file:
+        saved = json.load(file)["trains"]
+    assert saved[0] != trains[0] and saved[1:] == trains[1:]
+    with open(f"{folder}/timetables.txt") as file:
+        rows = [line for line in file if "Extra" in line]
+    assert len(rows) == STATIONS and not any("conflict" in row for row in rows)
+
+
+random.seed(1)
+numbers = range(TRAINS - 2)
+ends = [(0, STATIONS - 1), (STATIONS - 1, 0)]
+search("mixed", [
+    train(f"T{number}", *random.sample(range(STATIONS), 2), random.randrange(5, 24 * 60))
+    for number in numbers
+])
+
+# Every train is on every track, and every loop is free for as long as it's wanted.
+search("through", [
+    train(f"T{number}", *random.choice(ends), random.randrange(5, 24 * 60)) for number in numbers
+])
