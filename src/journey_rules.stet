@@ -99,6 +99,27 @@ pub spec fn is_entering_minute(
     and (minute == left or meters * 60 < (arrival - minute + 1) * train.speed * 1000)
 }
 
+// So a train that comes later takes just as long to draw in.
+pub proof fn drawing_in_is_unique(
+  station: Station,
+  train: Train,
+  other: Train,
+  visit: Visit,
+  later: Visit,
+  left: Minute,
+) {
+  require other.length == train.length, other.speed == train.speed
+  require is_entering_minute(visit.entered, left, visit.arrival, station, train)
+  require is_entering_minute(
+    later.entered,
+    left + later.arrival - visit.arrival,
+    later.arrival,
+    station,
+    other,
+  )
+  claim later.arrival - later.entered == visit.arrival - visit.entered
+}
+
 // A train that fits in a station clears the stretch behind it as it arrives, and a longer one when
 // it has moved on by the difference. It's out of the station when it has moved on by its length.
 pub spec fn draws_its_tail_clear(journey: Journey, stations: [Station], train: Train) -> Bool {

@@ -4,9 +4,13 @@
 // it, and moves everything ahead by just its minutes. So all that matters about a train's past is
 // its shift: how much later it is than if it had started at 00:00 and never waited. The search
 // works back from the destination, and finds the best that can follow each shift at each station.
-import ./journey { Journey, Minute, Span, Track }
-import ./path { Limits }
-import ./plan { Station, Train }
+part pathfinder_shift
+
+import ./journey {
+  Journey, Minute, Span, Track, is_journey_of, is_last_short_of, is_that_far_past, still_to_go,
+}
+import ./path { Limits, only_adds_waits }
+import ./plan { Station, Train, is_in_order, runs_on }
 import ./schedule { Schedule }
 
 // The train on each path that's worth offering, in order of start.
