@@ -298,6 +298,12 @@ pub spec fn holds(journey: Journey, track: Track, minute: Minute) -> Bool {
   journey.hold(track) is some(span) and span.first <= minute <= span.last
 }
 
+// A train that holds a track at all holds it for at least a minute.
+pub proof fn holds_for_a_while(journey: Journey, stations: [Station], train: Train, track: Track) {
+  require is_journey_of(journey, stations, train), is_in_order(stations)
+  claim if journey.hold(track) is some(span) { span.first <= span.last }
+}
+
 pub spec fn has_time_between(
   journey: Journey,
   stations: [Station],

@@ -28,7 +28,7 @@ spec fn is_shifted(
 ) -> Bool {
   is_in_order(stations)
     and own.start == 0
-    and own.calls.all(call => call.waiting == 0)
+    and own.calls.all(call => call.waiting == 0 and not call.is_diverted)
     and only_adds_waits(stations, own, run)
     and is_journey_of(unshifted, stations, own)
     and is_journey_of(shifted, stations, run)
@@ -133,7 +133,7 @@ spec fn holds_later(
     and now.vacated == was.vacated + after
 }
 
-pub proof fn visit_is_shifted(
+proof fn visit_is_shifted(
   stations: [Station],
   own: Train,
   unshifted: Journey,
