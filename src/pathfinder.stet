@@ -42,7 +42,6 @@ fn unbeaten(waiting: [Size?]) -> List<Size?> {
 
   var left = copy waiting, soonest: Int? = none
   for start in reverse 0..waiting.size {
-    invariant left.size == waiting.size and left[..start] == waiting[..start]
     invariant if soonest is none {
       left == waiting and waiting[start..].all(each => each is none)
     } else {

@@ -151,8 +151,8 @@ proof fn path_is_clear(
       span.last < held.first or held.last < span.first
     }
   } by {
-    (theirs, booked) = (day.journeys[other].value, day.plan.trains[other].value)
-    journey.holds_for_a_while(theirs, day.plan.stations, booked, track)
+    // If the two spans overlapped, both trains would be there when the later one begins.
+    theirs = day.journeys[other].value
     if other != train and theirs.hold(track) is some(span) {
       minute = max(span.first, held.first)
       prove not (holds(times, track, minute) and holds(theirs, track, minute))

@@ -155,6 +155,7 @@ proof fn visit_is_shifted(
   was = unshifted.visits[at] else return
   now = shifted.visits[at] else return
   if step > 0 {
+    // It left the station before just as much later as it comes to this one.
     stop_is_shifted(stations, own, unshifted, run, shifted, step - 1)
     left = unshifted.visits[station_at(run, step - 1)] else return
     journey.drawing_in_is_unique(stations[at], own, run, was, now, left.departure)
