@@ -2,7 +2,8 @@
 
 A time and distance chart for planning a day on a single-track railway. Time runs across, stations
 run down, and each train is a colored line. Conflicts light up as you move trains, and one key
-proposes waits at passing loops and previews how the delay spreads.
+proposes waits at passing loops and previews how the delay spreads. Another finds a path for one
+train, and leaves every other train alone.
 
     stet build
     tmp/main                  # opens ./railway, or the sample if there's no plan there yet
@@ -20,6 +21,7 @@ Enter to accept it, and `s` to save plan.json and timetables.txt in the folder.
 | `+` `-` | Lengthen or shorten its stop at the station |
 | `l` | Put it in the station's loop, or back on the main line |
 | `p` | Propose waits. Then Tab visits each, Enter accepts them all and Esc discards them |
+| `g` | Find paths for the train. Then Tab goes round them, Enter accepts one and Esc discards them |
 | `e` `a` `d` | Edit, add or delete a train |
 | `E` `A` `D` | Edit, add or delete a station |
 | `u` `r` | Undo or redo |
@@ -36,6 +38,17 @@ line, or in its loop. So for two trains to cross, exactly one has to be in the l
 its track in a station from when it begins to draw in until its whole length has drawn out. So a
 slow one can be in a conflict there some minutes before its arrival. One that arrives at a station
 that's too short for it also holds the stretch behind, until its tail clears.
+
+`g` asks for the train's earliest and latest start, and the most that it may wait in all. A path is a
+start and some waits in loops that leave the train in no conflict. Each offer has the least waiting
+for its start. A start is left out if a later one arrives as soon, or if the minute before it is left
+in and waits just as long. In the preview, ↑ and ↓ show what the train does at each station. NOTES.md
+says where a train may wait.
+
+What an accepted `p` or `g` adds is remembered as a wait, apart from the train's own stop. The
+station's line then says "(3 waiting)" for those minutes, or "(diverted)" if only the track has
+changed. `g` ignores a train's waits, and its path replaces them. To keep one, press `+`, `-` or `l`
+there, which makes the whole stop and its track the train's own.
 
 A plan is for one day and doesn't repeat. **A train that runs past midnight isn't checked against the
 plan's early trains,** so if you run the same plan on the next day, check those yourself.
@@ -65,25 +78,39 @@ may leave the old timetables beside the new plan.** Saving again mends that.
   arrow that points that way. Each marker gets a sign, and an X never gives way to an arrow. Making
   a marker for every conflict, painting it, and placing the station names and times are only tested.
 - A proposal lengthens each stop by just the minutes that it lists, and changes nothing else but
-  those stops' tracks. Each train then ends its last stop later by just its previewed delay.
-  Writing those numbers on the screen is only tested.
+  those stops' tracks. None of that becomes a train's own. Each train then ends its last stop later
+  by just its previewed delay. Writing those numbers on the screen is only tested.
 - Proposing leaves the plan alone, and either shows a proposal or leaves a message. Accepting makes
   the previewed plan the present one, in one step of the history.
+- If a train has any path within the limits, the search for `g` finds an offer, and no path with an
+  offer's start waits less. A run that would **stop somewhere for over a day,** with its wait, doesn't
+  count as a path. Reading the limits from the form, and showing the answer, are only tested.
+- Searching for a path leaves the plan alone, and either shows one or leaves a message. Accepting
+  makes the previewed plan the present one, in one step of the history, unless it already was.
 - The history keeps the earlier plan at every change, and undo and redo bring back exactly the plans
   that it kept. That each other key makes one change, and none during a preview, is only tested.
 - A station's timetable has one row for each train that reaches it, and no others. Each row has
   that train's own times and track there. The rows are in order of their first time, then their
   last, and then the plan's order of trains. Printing the rows, and that the screen and the saved
   file agree, are only tested.
-- The text that's written for a plan never reads back as a different plan. That it isn't refused is
-  only tested.
+- The text that's written for a plan never reads back as a different plan, or with a wait taken for
+  a train's own stop. That it isn't refused, and that earlier versions' plans open, are only tested.
 
 **Checked on every proposal,** by a check that's proved to let nothing else through
 - Each wait is in a loop that's long enough. No other train is in that loop, or drawing into or out
   of it, from when the waiting train begins to draw in until it has drawn out.
 - There are fewer conflicts, and each one that's left was there before, in the same place and minutes.
 
+**Checked on every path that's shown,** in the same way
+- Its train is in no conflict and keeps its own stops, and no other train changes.
+- Its start and its waiting are within the limits. It sends the train only into loops that are long
+  enough. It waits only between the ends of the run, at least its length from the station before.
+
 **Only tested**
+- That `g`'s offers always pass that check, and that a train leaves its own track only to wait or to
+  avoid a conflict. The tests compare the search with a trial of every run, on small railways.
+- Which starts `g` leaves out, and that it takes under two seconds for 200 trains on 30 stations.
+- That `+`, `-` and `l` make a wait the train's own, and that other edits leave it a wait.
 - That the search finds waits, and prefers small delays. It's bounded, so it can miss a solution or
   the best one. The tests have it clear some 2,600 days of up to six trains that are known to have a
   solution. In one run on a million such days it left conflicts on 10. Busier days may fare worse.
