@@ -42,8 +42,8 @@ that's too short for it also holds the stretch behind, until its tail clears.
 `g` asks for the train's earliest and latest start, and the most that it may wait in all. A path is a
 start and some waits in loops that leave the train in no conflict. Each offer has the least waiting
 for its start. A start is left out if a later one arrives as soon, or if the minute before it is left
-in and waits just as long. In the preview, ↑ and ↓ show what the train does at each station. NOTES.md
-says where a train may wait.
+in and waits just as long. In the preview, ↑ and ↓ show what the train does at each station.
+NOTES.md says where a train may wait.
 
 What an accepted `p` or `g` adds is remembered as a wait, apart from the train's own stop. The
 station's line then says "(3 waiting)" for those minutes, or "(diverted)" if only the track has
