@@ -445,7 +445,8 @@ test "any offer that's accepted is as it was shown, is clear, and changes only t
   before = partly_waits(uneven_railway(seed), seed)
   var desk = Desk(before)
   at = desk.app.focus.train
-  screen = desk.press("g\r" + "\t".repeat(presses % 4))
+  var screen = desk.press(each("g\r", asking(words.clock(before.trains[at].start), 5)))
+  if desk.app.mode is :choosing(_) { screen = desk.press("\t".repeat(presses % 4)) }
   _ = desk.press("\r")
   after = desk.app.day()
   if screen.contains("There's no path") {
