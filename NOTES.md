@@ -1,12 +1,13 @@
 # Notes
 
 ## Open questions
-- May a wait make a stop last over a day? For now it can't, since a wait counts as part of the stop.
-  So `g` doesn't count a run that would need such a stop as a path.
+- Should a preview draw every train that a proposal delays, even outside the chosen priorities? For
+  now it doesn't. Their waits and delays are still listed below the chart, and Tab visits every wait,
+  which selects its train and so draws it.
 
 ## Rules that must always hold
 1. Two trains on the same piece of single track in the same minute are always flagged.
-2. No zoom or scroll hides a conflict.
+2. No zoom, scroll or choice of priorities hides a conflict.
 3. A proposed wait is in a loop that's long enough for the train, and that no other train uses
    from when it begins to draw in until it has drawn out.
 4. A proposal never creates a conflict, and changes nothing but the waits that it lists. If the
@@ -24,6 +25,8 @@
     train.
 13. `g` never says that there's no path when there is one, and no offer waits longer than its start
     needs.
+14. Choosing priorities never changes the plan, its undo history, a timetable or what's saved.
+15. Tab reaches every train of the chosen priorities.
 
 ## Other rules
 - A stretch is the track between two neighboring stations, whether or not they have loops. So one
@@ -47,6 +50,13 @@
 - Conflicts that fall in one cell of the chart share a sign. That's an X if any of them is in sight,
   and otherwise the earliest one's arrow.
 - A train's name or a wait's minutes are left off the chart if there's no room for all of it.
+- A train that's left off the chart has no gray line or yellow wait there in a preview, since a wait
+  with no line would be read as the passing train's.
+- `1` to `5` also work in a preview, as the zoom keys do.
+- `c`, `p` and `g` take every train into account, whatever priorities are chosen. `c`, a preview,
+  or deleting a train may select one of another priority.
+- While the heading names priorities, it leaves out the minutes per column if it's too wide for the
+  screen, to make room for "unsaved".
 - A proposal covers the whole day, and begins with the selected train's conflicts. It may clear only
   some, and the preview says how many are left.
 - The search clears all the conflicts between two trains, or leaves them. So it may find nothing
@@ -61,6 +71,7 @@
 - On a path, a train makes all of its own stops, and a wait adds to its stop there. It waits only in
   a loop that's long enough, and at least its own length from the station before. It never waits at
   its origin or destination.
+- A wait may not make a stop last over a day, and a run that would need one isn't a path.
 - On a path, a train keeps its own track at each station, unless it takes the loop to wait or to
   avoid a conflict. It may take any loop that's long enough, even at an end or without stopping.
 - `g` takes each start's path with the least waiting. It leaves out a start if a later one arrives as
