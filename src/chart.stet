@@ -3,14 +3,26 @@ import extra/tui { Color, Frame, Style }
 import ./dots { Dots }
 import ./journey { Journey, Minute }
 import ./path { Path }
-import ./plan { Station }
+import ./plan { Priority, Station, lowest_priority }
 import ./proposal { Proposal, Wait }
 import ./schedule { Schedule }
 import ./viewport { Area, Direction, Marker, Scale, Viewport }
 import ./words
 
 // The part of the chart that the planner is looking at, and what's selected in it.
-pub data Focus { train: Size = 0, station: Size = 0, middle: Minute, scale: Scale }
+pub data Focus {
+  train: Size = 0,
+  station: Size = 0,
+  middle: Minute,
+  scale: Scale,
+  // The planner has chosen the priorities from 1 down to this one.
+  down_to: Priority = lowest_priority,
+}
+
+// The selected train is drawn whatever its priority.
+fn Focus.draws(self, day: Schedule, train: Size) -> Bool {
+  train == @train or day.plan.trains[train].is_chosen(@down_to)
+}
 
 // The first minute of a chart with this many columns.
 pub fn Focus.start(self, columns: Size) -> Minute {
@@ -36,8 +48,11 @@ pub fn margin(stations: [Station], columns: Size) -> Size {
 // With a proposal, it draws the proposed day, over a shadow of where the delayed trains were.
 pub fn draw(edit frame: Frame, booked: Schedule, focus: Focus, proposed: Frozen<Proposal>? = none) {
   proposal = proposed else return draw_day(edit frame, booked, focus, [], [])
-  shadows = proposal.delays().map(((train, _)) => booked.journeys[train])
-  draw_day(edit frame, proposal.after, focus, shadows, proposal.waits)
+  shadows = proposal.delays()
+    .filter(((train, _)) => focus.draws(booked, train))
+    .map(((train, _)) => booked.journeys[train])
+  waits = proposal.waits.filter(wait => focus.draws(booked, wait.train))
+  draw_day(edit frame, proposal.after, focus, shadows, waits)
 }
 
 // Draws the day with a train on a path, over a shadow of where it was.
@@ -68,7 +83,7 @@ fn draw_day(
   for journey in shadows { trace_train(edit dots, view, journey.value, shadow) }
 
   for train, journey in day.journeys {
-    if train != focus.train {
+    if train != focus.train and focus.draws(day, train) {
       trace_train(edit dots, view, journey.value, Style { color: train_color(train) })
     }
   }
@@ -87,9 +102,10 @@ fn draw_day(
   draw_grid(edit plot, view)
   dots.paint(edit plot)
 
+  // Every conflict is marked, even between trains that aren't drawn.
   markers = conflict_markers(view, day)
   var room = Room.new(view, markers)
-  draw_names(edit plot, edit room, view, dots, day, focus.train)
+  draw_names(edit plot, edit room, view, dots, day, focus)
   draw_waits(edit plot, edit room, view, dots, day, waits)
 
   // Conflicts come last, so that nothing can cover them.
@@ -218,17 +234,21 @@ fn Room.write(edit self, edit plot: Frame, column: Int, row: Int, word: Str, sty
   plot.put(column, row, word, style)
 }
 
-// Writes each train's name beside its line, where there's room. The selected train goes first, and
-// is named even if that covers other lines.
+// Writes each drawn train's name beside its line, where there's room. The selected train goes
+// first, and is named even if that covers other lines.
 fn draw_names(
   edit plot: Frame,
   edit room: Room,
   view: Viewport,
   dots: Dots,
   day: Schedule,
-  selected: Size,
+  focus: Focus,
 ) {
-  order = List.filled_by(day.journeys.size, at => at).sorted_by(train => train != selected)
+  selected = focus.train
+  order = List
+    .filled_by(day.journeys.size, at => at)
+    .filter(train => focus.draws(day, train))
+    .sorted_by(train => train != selected)
   for train in order {
     name = day.plan.trains[train].name
     width = tui.display_width(name)

@@ -1,6 +1,7 @@
 import random
-import ./fixtures { Loop, Sketch, railway, service, sketched, stopping, uneven_railway }
+import ./fixtures { Loop, Sketch, railway, reranked, service, sketched, stopping, uneven_railway }
 import ./path { Limits }
+import ./plan { Plan, Train }
 import ./schedule { Conflict }
 import ./search
 
@@ -263,4 +264,52 @@ test "the names and times that a sign is read against are in their places" (seed
     first = focus.start(frame.columns - left) + (column - left) * focus.scale
     expect first <= minute < first + focus.scale
   }
+}
+
+// Each train runs alone in its own hour, so there are no conflicts.
+fn hourly(priorities: [Priority]) -> List<Train> {
+  List.filled_by(min(priorities.size, 12), at => Train {
+    ..service("T{at}", 2 * (at % 2), 2 - 2 * (at % 2), 60 * at),
+    priority: priorities[at],
+  })
+}
+
+test "a thinned chart looks as if the plan had just the chosen trains and the selected one" (
+  priorities: List<Priority>,
+  down_to: Priority,
+  pick: u8,
+) {
+  trains = hourly(priorities)
+  if trains.is_empty() { return }
+  selected = Int(pick) % trains.size
+  kept = trains.filter(train => train.priority <= down_to or train == trains[selected])
+  place = kept.find(trains[selected]) else panic("it's kept")
+  focus = Focus { middle: 0, scale: 10 }
+  thinned = drawn(
+    Schedule.of(railway([0, 0, 0], trains)),
+    Focus { ..focus, train: selected, down_to },
+    (90, 12),
+  )
+  expected = drawn(Schedule.of(railway([0, 0, 0], kept)), Focus { ..focus, train: place }, (90, 12))
+  expect thinned.text() == expected.text()
+}
+
+test "each conflict keeps its sign, whichever trains are left off" (seed: u64, down_to: Priority) {
+  day = Schedule.of(reranked(uneven_railway(seed), seed))
+  (whole, size) = drawn_view(seed, day)
+  expect_signs(day, whole, drawn(day, Focus { ..whole, down_to }, size))
+}
+
+test "a train that's left off has no shadow or wait in a preview, until it's selected" {
+  east = Train { ..service("East", 2, 0, 4), priority: 1 }
+  day = Schedule.of(railway([0, 500, 0], [east, service("West", 0, 2, 0)]))
+  proposal = Frozen.of(search.propose(day, 1) else panic("West can wait at B"))
+  focus = Focus { middle: 0, scale: 1, down_to: 1 }
+  var thinned = Frame.new((50, 8)), selected = Frame.new((50, 8)), whole = Frame.new((50, 8))
+  draw(edit thinned, day, focus, proposal)
+  expect thinned.runs() == drawn(Schedule.of(railway([0, 500, 0], [east])), focus, (50, 8)).runs()
+
+  draw(edit selected, day, Focus { ..focus, train: 1 }, proposal)
+  draw(edit whole, day, Focus { ..focus, train: 1, down_to: 5 }, proposal)
+  expect selected.runs() == whole.runs() and selected.text().contains("+5")
 }

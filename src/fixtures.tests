@@ -152,6 +152,14 @@ pub fn partly_waits(original: Plan, seed: u64) -> Plan {
   Plan.new(original.stations, trains.map(train => Frozen.of(train)))
 }
 
+// The same plan with trains of any priority.
+pub fn reranked(original: Plan, seed: u64) -> Plan {
+  var rng = random.stream(seed, 3)
+  trains =
+    original.trains.map(train => Frozen.of(Train { ..train.value, priority: 1 + rng.below(5) }))
+  Plan.new(original.stations, trains)
+}
+
 // What a generated timetable is made from. All times are multiples of ten minutes, so that they
 // often tie, and a train may stand anywhere, even at the ends of its run.
 pub data Trip { ends: Ends, start: Start, stops: [Pause; 3] }

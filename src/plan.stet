@@ -77,6 +77,9 @@ pub fn Train.reaches(self, station: Int) -> Bool {
   min(@origin, @destination) <= station <= max(@origin, @destination)
 }
 
+// Whether it has one of the priorities from 1 down to this one.
+pub fn Train.is_chosen(self, down_to: Priority) -> Bool { @priority <= down_to }
+
 // Why a plan or a change can't be accepted, in words for the planner.
 pub data Refusal { reason: Text }
 
