@@ -5,7 +5,7 @@ import ./history { History, has_gained }
 import ./journey { Minute }
 import ./path { Limits, Path }
 import ./pathfinder
-import ./plan { Call, Plan, StopMinutes, TimeOfDay, Train }
+import ./plan { Call, Plan, Priority, StopMinutes, TimeOfDay, Train }
 import ./proposal { Proposal, Wait }
 import ./schedule { Schedule }
 import ./search
@@ -110,13 +110,20 @@ pub fn App.next_conflict(edit self) {
   trains = @day().plan.trains
   is_lesser = trains[conflict.train].priority > trains[conflict.other].priority
   @focus = Focus {
+    ..@focus,
     train: if is_lesser { conflict.train } else { conflict.other },
     station: conflict.track.station(),
     middle: conflict.span.first,
-    scale: @focus.scale,
   }
 
   @conflict = at
+}
+
+pub fn App.choose_priorities(edit self, down_to: Priority) {
+  // Nothing else changes: not the plan or its history, nor the selection, zoom or scroll.
+  claim identical(self, App { ..old self, focus: Focus { ..old @focus, down_to } })
+
+  @focus.down_to = down_to
 }
 
 // A step of -1 zooms in, on the selected train if that's in sight, and 1 zooms out.

@@ -3,7 +3,7 @@ import extra/term_ui as ui
 import extra/tui { Run, Style }
 import ./app { App, Offers, Preview }
 import ./chart
-import ./plan { Plan }
+import ./plan { Plan, Priority, lowest_priority }
 import ./schedule { Conflict }
 import ./words
 
@@ -14,9 +14,9 @@ pub const bad = Style { color: :numbered(203), bold: true }
 fn line(take runs: List<Run>) { ui.styled_text(runs, wraps: false) }
 
 // The count comes first, so that a narrow screen still shows it.
-pub fn heading(app: App) {
+pub fn heading(app: App, columns: Size) {
   (count, booked) = (app.day().conflicts.size, app.history.present.conflicts.size)
-  line([
+  counts: List<Run> = [
     if count == 0 {
       Run { text: " No conflicts ", style: good }
     } else {
@@ -30,10 +30,24 @@ pub fn heading(app: App) {
       },
       style: chart.waiting,
     },
-    Run { text: " {app.day().plan.trains.size.with_noun("train", "trains")}", style: muted },
-    Run { text: " · {app.focus.scale} min per column", style: muted },
-    Run { text: if app.has_unsaved_changes() { " · unsaved" } else { "" } },
-  ])
+    Run { text: " {trains_text(app.day().plan, app.focus.down_to)}", style: muted },
+  ]
+
+  zoom = Run { text: " · {app.focus.scale} min per column", style: muted }
+  unsaved = Run { text: if app.has_unsaved_changes() { " · unsaved" } else { "" } }
+
+  // In a preview at 80 columns, naming the priorities would push "unsaved" off the screen.
+  whole = counts + [zoom, unsaved]
+  is_crowded =
+    app.focus.down_to < lowest_priority and whole.sum(run => tui.display_width(run.text)) > columns
+  line(if is_crowded { counts + [unsaved] } else { whole })
+}
+
+fn trains_text(plan: Plan, down_to: Priority) -> Text {
+  all = plan.trains.size.with_noun("train", "trains")
+  if down_to == lowest_priority { return all }
+  priorities = if down_to == 1 { "1" } else { "1-{down_to}" }
+  "{plan.trains.count(train => train.is_chosen(down_to))} of {all}, priority {priorities}"
 }
 
 pub fn selected_train(app: App) {

@@ -3,6 +3,7 @@ import extra/term_ui as ui
 import extra/tui { Style }
 import ./app { App }
 import ./chart
+import ./plan { lowest_priority }
 import ./schedule { Schedule }
 import ./status
 import ./storage { SaveError }
@@ -57,6 +58,7 @@ const help_lines: [(Str, Str)] = [
   ("t", "read the station's timetable"),
   ("z x, f", "zoom in or out, or fit the whole day"),
   ("[ ]", "scroll earlier or later"),
+  ("1-5", "show the trains down to that priority; 5 shows them all"),
   ("s, q", "save the plan and the timetables, or quit"),
 ]
 
@@ -70,7 +72,7 @@ pub fn show(edit app: App, save: fn(Schedule, Bool) fails SaveError) {
 
   ui.with_size((columns, rows) => {
     app.columns = columns - chart.margin(app.day().plan.stations, columns)
-    status.heading(app)
+    status.heading(app, columns)
     booked = app.history.present.value
     ui.canvas((edit frame) => match app.mode {
       :previewing(preview) => chart.draw(edit frame, booked, app.focus, preview.proposal)
@@ -165,6 +167,9 @@ fn looking_keys(edit app: App) {
   if is_typed('f') { app.show_whole_day() }
   if is_typed('[') { app.scroll(-1) }
   if is_typed(']') { app.scroll(1) }
+  for priority in 1..=lowest_priority {
+    if is_typed(Char(u8('0' + priority))) { app.choose_priorities(priority) }
+  }
 }
 
 fn form_dialog(edit app: App) {

@@ -646,7 +646,7 @@ test "at 80 columns or more, t shortens nothing but names, and From and To first
 
 // Single keys, and a few whole edits that random keys would seldom spell.
 fn moves() -> List<List<Text>> {
-  singles = "\tN<>+-lczxf[]pg\ruredED7t?".char_list().map(char => "{char}")
+  singles = "\tN<>+-lczxf[]pg\ruredED1357t?".char_list().map(char => "{char}")
     + [up, down, left, right, escape].map(key => "{key}")
   edits = ["p\r", "g\r", "g\r\r", "g\r\t\r", "a\r", "AP\r", "AQ\r", "e2\r", "E2\r"]
   singles.map(key => List.filled(1, key))
@@ -688,4 +688,75 @@ test "a wider screen has more hints, and none is cut short" {
 test "the count of conflicts shows even if there's no room for the chart" {
   var desk = Desk(sample.railway(), (20, each(2..12)))
   expect desk.press("").contains("3 conflicts")
+}
+
+// The sample, opened afresh with Stone 77 on its third path. Stone 77 is selected.
+fn fitted_in(size: (Int, Int) = (80, 24)) -> Desk {
+  var fitting = Desk(sample.railway())
+  _ = fitting.press("g\r\t\t\r")
+  var desk = Desk(fitting.app.day().plan, size)
+  expect desk.press("N".repeat(9)).contains("Stone 77  Port Ellery 15:27 → Highmoor 17:00")
+  desk
+}
+
+fn Desk.heading_after(edit self, keys: Str) -> Text { "{@press(keys).lines()[0].trim()}" }
+
+test "1 to 5 count the chosen trains in the heading, and change nothing" {
+  var desk = fitted_in()
+  at_first = desk.press("")
+  for (key, trains) in [
+    ("1", "6 of 26 trains, priority 1"),
+    ("2", "20 of 26 trains, priority 1-2"),
+    ("3", "23 of 26 trains, priority 1-3"),
+    ("4", "25 of 26 trains, priority 1-4"),
+    ("5", "26 trains"),
+  ] {
+    expect desk.heading_after(key) == "No conflicts  {trains} · 3 min per column"
+  }
+
+  expect desk.press("") == at_first and desk.press("u").contains("nothing to undo")
+}
+
+test "the choice outlasts every other key, and digits in a form are just typed" {
+  var desk = Desk(sample.railway())
+  _ = desk.press(
+    "2" + each("0", "6", "c", "\t", "fzx[]", ">ur", "d", "a\r", "p\r", "g\r\r", "s", "t1t", "?1?")
+  )
+  expect desk.press("e15\r").contains(" trains, priority 1-2 ")
+  expect desk.app.train()?.name.ends_with("15") == true
+}
+
+test "a conflict between trains that are left off is still counted, marked and listed" {
+  early = Train { ..service("Early", 0, 2, 540), priority: 1 }
+  var desk = desk_at_b([early, service("West", 0, 2, 600), service("East", 2, 0, 604)])
+  screen = desk.press("1")
+  expect screen.contains(each(" 1 conflict ", "X 10:10-10:14 West and East between B and C"))
+  expect screen.count("X") == 2 and screen.count("West") == 1 and screen.count("East") == 1
+
+  // Once it's selected, East is also named on the chart and on the line below.
+  expect desk.press("c").count("East") == 3
+}
+
+test "a preview lists and visits the waits of trains that are left off" {
+  var desk = Desk(knock_on())
+  expect desk.press(each("1p", "p1"))
+    .contains(each("0 of 3 trains", "Delay 9 min  West +5  Next +4"))
+  expect desk.press("\t").contains("▸2/2 10:22-10:26 Next waits in C loop, +4 min")
+}
+
+test "a preview's heading still says unsaved when it names priorities" {
+  var desk = Desk(sample.railway())
+  counts = "No conflicts  if accepted, down from 3  20 of 26 trains, priority 1-2"
+  expect desk.heading_after("eA\r2g\r") == "{counts} · unsaved"
+  desk.session.resize((99, 24))
+  expect desk.heading_after("") == "{counts} · 3 min per column · unsaved"
+}
+
+test "the help lists 1 to 5, and all of it fits 80 by 24" {
+  var desk = Desk(meeting())
+  screen = desk.press("?")
+  expect screen.contains(
+    each("Keys (Esc closes this)", "1-5         show the trains", "out of sight.", "╰")
+  )
+  for (_, action) in help_lines { expect screen.contains(action) }
 }
