@@ -9,6 +9,7 @@ import ./plan { Call, Plan, Priority, StopMinutes, TimeOfDay, Train }
 import ./proposal { Proposal, Wait }
 import ./schedule { Schedule }
 import ./search
+import ./selection { Step }
 import ./storage { SaveError }
 import ./timetable { Sheet }
 import ./viewport { Scale }
@@ -74,12 +75,10 @@ pub fn App.train(self) -> Train? {
   @day().plan.trains.get(@focus.train).map(train => train.value)
 }
 
-// Selects the train that starts next, or with a step of -1, the one before.
-pub fn App.step_train(edit self, step: Int) {
-  trains = @day().plan.trains
-  order = List.filled_by(trains.size, at => at).sorted_by(at => trains[at].start)
-  place = order.find(@focus.train) else return
-  @select_train(order[(place + step).floor_mod(order.size)])
+// Selects the chosen train that starts next, or with a step of -1, the one before.
+pub fn App.step_train(edit self, step: Step) {
+  next = selection.next_train(@day().plan.trains, @focus.down_to, @focus.train, step) else return
+  @select_train(next)
 }
 
 fn App.select_train(edit self, train: Size) {

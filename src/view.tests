@@ -2,9 +2,9 @@
 import unicode
 import ./fixtures {
   Loop, Sketch, Trip, crossing, express, freight, highland_crossing, of_trips, partly_waits,
-  uneven_railway, railway, renamed, service, sketched, stopping,
+  uneven_railway, railway, renamed, reranked, service, sketched, stopping,
 }
-import ./plan { Call, Plan, TimeOfDay, Train }
+import ./plan { Call, Plan, Priority, TimeOfDay, Train }
 import ./sample
 import ./timetable
 import ./words
@@ -13,6 +13,7 @@ const up = "\x1b[A"
 const down = "\x1b[B"
 const right = "\x1b[C"
 const left = "\x1b[D"
+const shift_tab = "\x1b[Z"
 const clear = "\x15"
 const escape = "\x1b"
 
@@ -759,4 +760,46 @@ test "the help lists 1 to 5, and all of it fits 80 by 24" {
     each("Keys (Esc closes this)", "1-5         show the trains", "out of sight.", "╰")
   )
   for (_, action) in help_lines { expect screen.contains(action) }
+}
+
+fn Desk.selected_after(edit self, keys: Str) -> Text {
+  _ = @press(keys)
+  @app.train()?.name else panic("the plan has trains")
+}
+
+test "Tab and Shift-Tab skip the trains of other priorities" {
+  var desk = fitted_in()
+  (forward, back) = each(("\t", shift_tab), ("n", "N"))
+  expect desk.selected_after("2" + forward) == "Express 5"
+  expect desk.selected_after("3" + back) == "School 42"
+  expect desk.selected_after(back) == "Local 30"
+}
+
+// Many of these trains start together, and the one that's selected at first may not be chosen.
+test "Tab goes round every chosen train, in order of start and then of the plan" (
+  trips: List<Trip>,
+  seed: u64,
+  down_to: Priority,
+  pick: u8,
+) {
+  ranked = reranked(of_trips(trips.first_items(8)), seed)
+  trains = ranked.trains
+  if trains.is_empty() { return }
+  var desk = Desk(ranked, (50, 16))
+  desk.app.focus.train = Int(pick) % trains.size
+  order = List.filled_by(trains.size, at => at).sorted_by(at => trains[at].start)
+  place = order.find(desk.app.focus.train) else panic("every train is in the order")
+  _ = desk.press("{down_to}")
+
+  (key, step) = each(("\t", 1), (shift_tab, -1))
+  for count in 1..=trains.size {
+    train = trains[order[(place + count * step).floor_mod(order.size)]]
+    if train.priority <= down_to { expect desk.selected_after(key) == train.name }
+  }
+}
+
+test "Tab does nothing if no train is chosen, or there are none at all" {
+  var desk = Desk(each(meeting(), sample.bare_line()))
+  screen = desk.press("1]]]")
+  expect desk.press(each("\t", shift_tab)) == screen
 }
