@@ -73,6 +73,17 @@ test "waits are still waits after reopening, so g searches without them" {
   expect saved_train("Timber 62").calls.sum(call => call.waiting) == 2 and saved_conflicts() == 0
 }
 
+test "choosing priorities changes nothing that's saved, and is forgotten on reopening" {
+  expect run_typing(["g\r\t\t\rs", "q"]) == 0
+  before = (io.read_text("railway/plan.json"), io.read_text("railway/timetables.txt"))
+  io.remove("railway/timetables.txt")
+  expect run_typing(["N".repeat(9) + "1", "s", "q"]) == 0 and Stdout.out.contains("of 26 trains")
+  expect (io.read_text("railway/plan.json"), io.read_text("railway/timetables.txt")) == before
+
+  drawn_earlier = Stdout.out.size
+  expect run_typing(["q"]) == 0 and Stdout.out[drawn_earlier..].contains(" 26 trains · ")
+}
+
 test "saving again mends timetables that are older than the plan" {
   expect run_typing(["s", "q"]) == 0
   stale = io.read_text("railway/timetables.txt")

@@ -803,3 +803,64 @@ test "Tab does nothing if no train is chosen, or there are none at all" {
   screen = desk.press("1]]]")
   expect desk.press(each("\t", shift_tab)) == screen
 }
+
+// Compares the screen, below its heading, with that of a plan which has no other trains.
+fn Desk.draws_just(edit self, names: [Text]) -> Bool {
+  whole = copy @app.day().plan
+  kept = whole.trains.filter(train => names.has(train.name))
+  selected = kept.find(whole.trains[@app.focus.train]) else return false
+  var bare = Desk(Plan.new(whole.stations, kept))
+  bare.app.focus = chart.Focus { ..@app.focus, train: selected, down_to: 5 }
+  @press("").lines()[1..23] == bare.press("").lines()[1..23]
+}
+
+fn expresses(numbers: [Int] = [1, 2, 3, 4, 5, 6]) -> List<Text> {
+  numbers.map(number => "Express {number}")
+}
+
+test "after 1, the freight is drawn with the expresses until Tab leaves it" {
+  var desk = fitted_in()
+  expect desk.selected_after("1f") == "Stone 77" and desk.draws_just(expresses() + ["Stone 77"])
+  expect desk.selected_after("\t") == "Express 5" and desk.draws_just(expresses())
+  expect not desk.press("").contains("Stone 77")
+  expect desk.selected_after("\t") == "Express 6"
+  expect desk.selected_after("\t") == "Express 1"
+}
+
+test "a train that's edited to another priority stays until it's left, and undo brings it back" {
+  var desk = fitted_in()
+  expect desk.press("1\te{down.repeat(6)}{clear}3\r").contains(" 5 of 26 trains, priority 1 ")
+  expect desk.selected_after("") == "Express 5" and desk.draws_just(expresses())
+  expect desk.selected_after("\t") == "Express 6" and desk.draws_just(expresses([1, 2, 3, 4, 6]))
+  expect not desk.draws_just(expresses())
+  expect desk.press("u").contains(" 6 of 26 trains, priority 1 ") and desk.draws_just(expresses())
+}
+
+test "so does a train that's just been added" {
+  var desk = fitted_in()
+  expect desk.press("1fa{down.repeat(3)}{clear}23:00\r").contains(" 6 of 27 trains, priority 1 ")
+  expect desk.draws_just(expresses() + ["Freight 1"])
+  expect desk.selected_after("\t") == "Express 1" and desk.draws_just(expresses())
+}
+
+test "f fits the same hours, whichever trains are chosen" {
+  var thinned = fitted_in(), whole = fitted_in()
+  expect thinned.press("1f5") == whole.press("f")
+}
+
+test "if no train is chosen, just the selected one is drawn" {
+  trains = [service("First", 0, 2, 480), service("Second", 0, 2, 840)]
+  var desk = Desk(railway([0, 0, 0], trains.map(train => Train { ..train, priority: 4 })))
+  expect desk.press("1f").contains(" 0 of 2 trains, priority 1 ") and desk.draws_just(["First"])
+  expect desk.selected_after("\t") == "First"
+  expect desk.press("4").contains(" 2 of 2 trains, priority 1-4 ")
+    and not desk.draws_just(["First"])
+  expect desk.selected_after("\t") == "Second"
+}
+
+test "a timetable still has the trains that are left off the chart" {
+  var desk = fitted_in((80, 40))
+  screen = desk.press("1" + down + down + "t")
+  expect screen.contains("Otterby (↑↓ scroll") and dialog_lines(screen).size == 1 + 26
+  for train in sample.railway().trains { expect screen.contains(train.name) }
+}

@@ -52,8 +52,8 @@ screen = b""
 while b"conflicts" not in screen:
     screen += os.read(keyboard, 65536)
 
-# Fit the whole day, propose, accept, undo, redo, save and quit.
-os.write(keyboard, b"fp\rursq")
+# Fit the whole day, propose, accept, undo, redo, thin out the chart, Tab, save and quit.
+os.write(keyboard, b"fp\rur2\tsq")
 try:
     while os.read(keyboard, 65536):
         pass
