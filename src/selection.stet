@@ -102,7 +102,8 @@ proof fn gets_nearer(
 
   if presses > 0 and selected[presses] != wanted {
     gets_nearer(trains, down_to, step, selected, wanted, presses - 1)
-    prove is_next(trains, down_to, step, selected[presses - 1], selected[presses])
+
+    // The last press didn't go past the wanted train, so it stopped on the way there.
     prove not is_passed(trains, step, selected[presses - 1], selected[presses], wanted)
     passes_fewer(trains, step, selected[presses - 1], selected[presses], wanted, trains.size)
   }
