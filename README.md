@@ -28,10 +28,17 @@ Enter to accept it, and `s` to save plan.json and timetables.txt in the folder.
 | `c` | Go to the next conflict |
 | `t` | Read the station's timetable |
 | `z` `x`, `f`, `[` `]` | Zoom in or out, fit the whole day, scroll |
+| `1` to `5` | Show just the trains down to that priority. `5` shows them all |
 | `s`, `q`, `?` | Save, quit, list the keys |
 
 A red X marks a conflict, and ◀ ▶ ▲ ▼ point to those out of sight. A doubled line at a station is a
 stay in its loop. In a preview, waits are yellow, and a gray line shows where a train was before.
+
+To thin out a crowded chart, press `1` for the trains of priority 1, `2` for priorities 1 and 2, and
+so on. Tab then goes only to those, and the heading counts them. The selected train is always drawn,
+and every conflict is still marked, counted and listed, so an X may have no line under it. A preview
+still lists every wait and delay, and Tab there still visits them all. The choice isn't saved, and
+undo and redo leave it alone.
 
 A conflict is two trains in the same minute on one stretch between stations, on a station's main
 line, or in its loop. So for two trains to cross, exactly one has to be in the loop. A train holds
@@ -89,6 +96,11 @@ may leave the old timetables beside the new plan.** Saving again mends that.
   makes the previewed plan the present one, in one step of the history, unless it already was.
 - The history keeps the earlier plan at every change, and undo and redo bring back exactly the plans
   that it kept. That each other key makes one change, and none during a preview, is only tested.
+- Choosing priorities changes nothing else: not the plan or its history, nor the selection, zoom or
+  scroll. That the timetables and the saved files take no notice of the choice is only tested.
+- The train that's found for Tab is the next of the chosen priorities, in order of start and then of
+  the plan, and for Shift-Tab the one before. There's none only if no train is chosen. From any
+  train, going on either way reaches every chosen one. That the keys select it is only tested.
 - A station's timetable has one row for each train that reaches it, and no others. Each row has
   that train's own times and track there. The rows are in order of their first time, then their
   last, and then the plan's order of trains. Printing the rows, and that the screen and the saved
@@ -110,6 +122,7 @@ may leave the old timetables beside the new plan.** Saving again mends that.
 - That `g`'s offers always pass that check, and that a train leaves its own track only to wait or to
   avoid a conflict. The tests compare the search with a trial of every run, on small railways.
 - Which starts `g` leaves out, and that it takes under two seconds for 200 trains on 30 stations.
+- Which trains a thinned chart draws, that it still marks every conflict, and the heading's count.
 - That `+`, `-` and `l` make a wait the train's own, and that other edits leave it a wait.
 - That the search finds waits, and prefers small delays. It's bounded, so it can miss a solution or
   the best one. The tests have it clear some 2,600 days of up to six trains that are known to have a
