@@ -69,67 +69,68 @@ Saving replaces plan.json and then timetables.txt, each whole. **A power cut in 
 may leave the old timetables beside the new plan.** Saving again mends that.
 
 ## How sure it is
-**Proved**
-- A train starts when it's told to, and stops for as long. It takes the fewest whole minutes over
-  each stretch that its speed allows, so no timing needs more speed than it has.
-- A train holds each stretch from when it enters, and its track in each station from when it begins
-  to draw in, until its tail is out. Those times follow from its length, speed and stops, and the
-  loops' lengths. Drawing in is counted back from the arrival in **whole minutes, rounded down,** and
-  never to before the train leaves the last station. None of a train that's **behind the station
-  where it starts** is counted.
-- Every minute in which two trains hold the same track is in the list of conflicts, and in every
-  listed conflict both trains hold that track. That a train holds nothing more than the above is only
-  tested, against a minute-by-minute model.
-- At any zoom and scroll, a conflict's marker has at least one cell of the chart. It's on just the
-  rows of its track and the columns of its minutes, or else at the edge that it's beyond, with an
-  arrow that points that way. Each marker gets a sign, and an X never gives way to an arrow. Making
-  a marker for every conflict, painting it, and placing the station names and times are only tested.
-- A proposal lengthens each stop by just the minutes that it lists, and changes nothing else but
-  those stops' tracks. None of that becomes a train's own. Each train then ends its last stop later
-  by just its previewed delay. Writing those numbers on the screen is only tested.
-- Proposing leaves the plan alone, and either shows a proposal or leaves a message. Accepting makes
-  the previewed plan the present one, in one step of the history.
-- If a train has any path within the limits, the search for `g` finds an offer, and no path with an
-  offer's start waits less. A run that would **stop somewhere for over a day,** with its wait, doesn't
-  count as a path. Reading the limits from the form, and showing the answer, are only tested.
-- Searching for a path leaves the plan alone, and either shows one or leaves a message. Accepting
-  makes the previewed plan the present one, in one step of the history, unless it already was.
-- The history keeps the earlier plan at every change, and undo and redo bring back exactly the plans
-  that it kept. That each other key makes one change, and none during a preview, is only tested.
-- Choosing priorities changes nothing else: not the plan or its history, nor the selection, zoom or
-  scroll. That the timetables and the saved files take no notice of the choice is only tested.
-- The train that's found for Tab is the next of the chosen priorities, in order of start and then of
-  the plan, and for Shift-Tab the one before. There's none only if no train is chosen. From any
-  train, going on either way reaches every chosen one. That the keys select it is only tested.
-- A station's timetable has one row for each train that reaches it, and no others. Each row has
-  that train's own times and track there. The rows are in order of their first time, then their
-  last, and then the plan's order of trains. Printing the rows, and that the screen and the saved
-  file agree, are only tested.
-- The text that's written for a plan never reads back as a different plan, or with a wait taken for
-  a train's own stop. That it isn't refused, and that earlier versions' plans open, are only tested.
+The proofs cover what the program works out. **Reading the keys and forms, drawing the screen and
+writing the files are only tested,** for every rule below. The proofs also don't rule out a panic,
+where a step stops with an internal error.
 
-**Checked on every proposal,** by a check that's proved to let nothing else through
+**Proved**
+- A train starts when it's told to, and each stop lasts as long as the plan says. It takes the fewest
+  whole minutes over each stretch that its speed allows.
+- A train holds each stretch from when it enters, and its track in each station from when it begins
+  to draw in, until its tail is out. Drawing in is counted back from the arrival in **whole minutes,
+  rounded down,** and **never begins before it leaves the previous station.** Any part of a train
+  that's **behind the station where it starts** isn't counted. That a train holds no other track is
+  only tested.
+- Every minute in which two trains hold the same track is in the list of conflicts, and in every
+  listed conflict both trains hold that track.
+- At any zoom and scroll, a conflict's mark has a place on the chart: at its track and time, or else
+  at the edge that it's beyond, with an arrow that points that way. Marks in one cell share a sign,
+  and an arrow never replaces an X. That every conflict is given a mark is only tested.
+- A proposal lengthens each stop by just the minutes that it lists, and changes nothing else but
+  those stops' tracks. All of that is recorded as waits, apart from the trains' own stops. Each train
+  then ends its last stop later by just its previewed delay.
+- If a train has any path within the limits, `g` finds at least one offer, and no path with an
+  offer's start waits less. That each offer is itself a path is checked, as below. A run that would
+  **stop somewhere for over a day,** with its wait, doesn't count as a path.
+- Searching with `p` or `g` leaves the plan alone, and gives either a preview or a message. Accepting
+  gives just the previewed plan, and if that's a change, one undo takes it all back.
+- Undo and redo bring back exactly the plans from before and after a change. That each edit counts
+  as one change, and that nothing can be edited during a preview, are only tested.
+- Choosing priorities doesn't change the plan, its undo history, the selection, the zoom or the
+  scroll. That the timetables and the saved files take no notice of the choice is only tested.
+- Tab finds the next train of the chosen priorities, and Shift-Tab the one before. They go in order
+  of start, and in a tie, the train that was added first comes first. From any train, going on
+  either way reaches every chosen one. Selecting the train that's found is only tested.
+- A station's timetable has one row for each train that reaches it, and no others. Each row has the
+  train's times and track there, allowing for any waits. The rows are in order of their first time,
+  then their last, and then which train was added first. A row's names and its "conflict" mark, and
+  that the screen and the saved file agree, are only tested.
+- A saved plan's text never reads back as a different plan, or with a wait taken for a train's own
+  stop. That it does open again, and that earlier versions' plans open, are only tested.
+
+**Checked on every proposal before it's shown,** by a check that's proved to let nothing else through
 - Each wait is in a loop that's long enough. No other train is in that loop, or drawing into or out
   of it, from when the waiting train begins to draw in until it has drawn out.
 - There are fewer conflicts, and each one that's left was there before, in the same place and minutes.
 
-**Checked on every path that's shown,** in the same way
+**Checked on every path before it's shown,** in the same way
 - Its train is in no conflict and keeps its own stops, and no other train changes.
-- Its start and its waiting are within the limits. It sends the train only into loops that are long
-  enough. It waits only between the ends of the run, at least its length from the station before.
+- Its start and its waiting are within the limits. It waits only between the ends of the run, and at
+  least the train's length from the station before.
+- Any loop where it adds a wait, or that it diverts the train into, is long enough. If you've put the
+  train in a loop that's too short, it stays there.
 
 **Only tested**
-- That `g`'s offers always pass that check, and that a train leaves its own track only to wait or to
-  avoid a conflict. The tests compare the search with a trial of every run, on small railways.
+- That what `p` and `g` find always passes those checks. If it didn't, there would be a panic.
+- That on a path, a train leaves its own track only to wait or to avoid a conflict. The tests compare
+  `g` with a trial of every run, on small railways.
 - Which starts `g` leaves out, and that it takes under two seconds for 200 trains on 30 stations.
 - Which trains a thinned chart draws, that it still marks every conflict, and the heading's count.
 - That `+`, `-` and `l` make a wait the train's own, and that other edits leave it a wait.
-- That the search finds waits, and prefers small delays. It's bounded, so it can miss a solution or
+- That `p` finds waits, and prefers small delays. Its search is bounded, so it can miss a solution or
   the best one. The tests have it clear some 2,600 days of up to six trains that are known to have a
   solution. In one run on a million such days it left conflicts on 10. Busier days may fare worse.
 - That at 80 columns or more, a timetable shows its times, tracks and conflicts whole, under the
   right headings, whatever the names. Of that, just the sharing of columns among the names is proved.
 - The forms and route edits, and writing the files, including a full disk and a power cut. So is
   asking before you quit with unsaved changes, or after a save has failed.
-
-The proofs are about calls that return, and don't rule out a panic.
