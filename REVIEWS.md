@@ -58,3 +58,49 @@ README.md or NOTES.md names all but the last. Unless it says otherwise, stations
   Timber 62 without drawing it. That's NOTES.md's open question, and bug 2 bears on it.
 - **A plan.json that's a link to outside its folder** is refused, with advice about package.stet that
   a planner can't use. Nothing is lost. A linked folder works, and so does a link within the folder.
+
+## 2027-01-06, at 76b9979
+A second look, where the first didn't go. One bug, in the forms. I saw no panic, unflagged conflict
+or unsafe wait.
+
+### What I tried
+All of it was in the built program, in a terminal.
+- `p` on the sample, with Stone 77 at each of the day's 1,440 starts. It cleared all 1,115 that had
+  conflicts. With a separate model of NOTES.md's rules, I then tried shortening each of its waits.
+- Changing the route under accepted waits, on 500 random variations of the sample: `p`, up to four
+  station edits, additions or deletions, `p` again and `g`, saving and reopening in between. The
+  model agreed on the edited plans and the counts, and found no new conflict, or short or taken loop.
+- Editing keys in forms, Ctrl and function keys on the chart, odd numbers, a form at 60 by 10, and
+  scrolling a timetable and then opening another.
+- Odd and nested folder names, a file given as the folder, a folder removed while in use, `--empty`
+  on a saved plan, undoing past a save, and getting an unsaved-N.json back.
+- 1,000 changes and 1,000 undos, which gave back the first plan. With 1,000 trains on 100 stations,
+  `g` at its widest limits took under two seconds, and the saved plan reopened.
+
+### Bugs
+1. **An Alt key in a form throws the form away, and what's typed next runs as commands, which can
+   delete the train and save.**
+   - Input: on the saved sample, press `e` and then Alt-B, a shell's key for going back a word. Type
+     "Goods ", with the space.
+   - Right answer: the form stays open, whether it moves the cursor or ignores the key, and the plan
+     doesn't change. The form says that Enter applies and Esc cancels, and neither was pressed. It
+     takes a shell's Ctrl-U, Ctrl-W and Alt-←, so a planner has reason to try Alt-B.
+   - What it did: the form closed, the "d" deleted Stone 77, and the "s" saved plan.json and
+     timetables.txt without it. The space cleared the message, which left "No conflicts" and
+     "25 trains". `u` still brings the train back, but `q` quits without asking.
+   - Likewise, `e` and Alt-D (delete a word) says "Deleted Stone 77." And `a`, a name and
+     Alt-Backspace lose what was typed, with no message and nothing to undo.
+
+### Gaps for the owner to decide
+All are on the sample. README.md or NOTES.md allows the first three.
+- **`p` can hold a train for longer than its own proposal needs.** Start Stone 77 at 20:24, and `p`
+  has Ore 64 wait 75 minutes at Otterby. Accept that and press `-` 39 times, and there are still "No
+  conflicts". Of the 1,115 proposals, 34 had a wait that could be cut with no other change.
+- **Discarding a preview leaves its train selected.** `p`, Tab, Tab and Esc go from Stone 77 to
+  Timber 62, so the next key changes that one.
+- **A first save replaces any timetables.txt without asking.** In a folder with a file of my own by
+  that name, and no plan.json, `s` wrote the sample's timetables over it.
+- **A wait outlives a loop that's been shortened.** Accept `p`, and edit Port Ellery's loop to 100 m.
+  Stone 77, of 620 m, still waits 56 minutes in it while three trains use the station. There are "No
+  conflicts", and at 80 columns the station's "(too short)" is cut to "(to…". This is another way
+  into the first review's tail behind the origin. Shortening Otterby's loop does make a conflict.
