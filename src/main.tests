@@ -3,6 +3,7 @@ import sockets { FakeSignals }
 import system { FakeDisk, FakeEnv, FakeLog, FakeStdin, FakeStdout }
 import tasks
 import unix { FakeTerminal }
+import extra/tui
 import ./fixtures { highland_crossing }
 import ./plan
 import ./schedule { Schedule }
@@ -192,4 +193,45 @@ test "a file that isn't a plan is left alone" {
 test "--empty begins a railway in the folder that's named"
     with Env = FakeEnv { vars: Map(), arguments: ["--empty", "branch"] } {
   expect run_typing(["sq"]) == 0 and storage.open("branch").1 == sample.bare_line()
+}
+
+// Types as `run_typing` does, ends with Ctrl-C, and returns the screen after each group.
+fn screens_after(groups: [Str]) -> List<Text> {
+  drawn_earlier = Stdout.out.size
+  (exit_code, screens) = tasks.all(
+    () => run_typing(groups + ["\x03"]),
+    () => {
+      var pane = tui.Pane.new(80, 24, 0), seen = drawn_earlier, shown = List<Text>()
+      _ = tasks.sleep(500ms)
+      for _ in groups {
+        _ = tasks.sleep(1s)
+        _ = pane.push(Stdout.out[seen..])
+        seen = Stdout.out.size
+        shown.push(pane.frame(0).text())
+      }
+
+      shown
+    },
+  )
+
+  expect exit_code == 130
+  screens
+}
+
+const escape = "\x1b"
+
+test "Alt-B moves the cursor in a form, and what's typed next stays in the form" {
+  expect run_typing(["s", "q"]) == 0
+  before = (io.read_text("railway/plan.json"), io.read_text("railway/timetables.txt"))
+  screens = screens_after(["e", "\x1bb", "Goods ", escape, "u"])
+  expect screens[2].contains(each("Edit Stone 77", "Stone Goods 77"))
+  expect not screens[3].contains("Edit Stone 77")
+  expect screens[4].contains(each(" 3 conflicts  26 trains", "nothing to undo"))
+  expect (io.read_text("railway/plan.json"), io.read_text("railway/timetables.txt")) == before
+}
+
+test "Alt-D and Alt-Backspace leave a form open" {
+  (keys, alt_key, title) =
+    each(("e", "\x1bd", "Edit Stone 77"), ("aSand", "\x1b\x7f", "Add a train"))
+  expect screens_after([keys, alt_key])[1].contains(each(title, "26 trains"))
 }
