@@ -43,7 +43,7 @@ test "it says so if there's no terminal" {
 }
 
 // Runs the program, and types each group of keys a second after the one before.
-fn run_typing(groups: [Str]) -> u8 {
+fn run_typing(groups: [Text]) -> u8 {
   run_as_written()
   for at, keys in groups { Stdin.after(1s * (at + 1), keys) }
   main()
@@ -196,7 +196,7 @@ test "--empty begins a railway in the folder that's named"
 }
 
 // Types as `run_typing` does, ends with Ctrl-C, and returns the screen after each group.
-fn screens_after(groups: [Str]) -> List<Text> {
+fn screens_after(groups: [Text]) -> List<Text> {
   drawn_earlier = Stdout.out.size
   (exit_code, screens) = tasks.all(
     () => run_typing(groups + ["\x03"]),
@@ -234,4 +234,59 @@ test "Alt-D and Alt-Backspace leave a form open" {
   (keys, alt_key, title) =
     each(("e", "\x1bd", "Edit Stone 77"), ("aSand", "\x1b\x7f", "Add a train"))
   expect screens_after([keys, alt_key])[1].contains(each(title, "26 trains"))
+}
+
+// Alt with every key. Terminals send Esc and then the key, or for some keys a sequence of its own.
+fn alt_keys() -> List<Text> {
+  characters = List.filled_by(128, code => "{Char(u8(code))}") + ["é", "東"]
+  sequences = ["A", "B", "C", "D", "F", "H", "Z", "3~", "5~", "6~"].map(end => "\x1b[{end}")
+  own_sequences = ["1;3A", "1;3B", "1;3C", "1;3D", "1;4C", "1;7D", "3;3~", "6;3~", "13;3u", "27;3u"]
+  (characters + sequences).map(key => "{escape}{key}") + own_sequences.map(end => "\x1b[{end}")
+}
+
+fn has_saved() -> Bool {
+  io.exists("railway/plan.json") or io.exists("railway/timetables.txt")
+}
+
+// The chart is tried with a message on show, too.
+test "outside a form no Alt key does anything, and Esc still closes what's open" {
+  (opening, sign) = each(
+    ("", "Port Ellery 09:21"),
+    ("r", "nothing to redo"),
+    ("p", "next wait"),
+    ("g\r", "Path 1 of"),
+    ("t", "Esc closes this"),
+    ("?", "Esc closes this"),
+    ("q", "The plan has unsaved changes"),
+  )
+  keys = alt_keys()
+  screens = screens_after(["\x1b[C{opening}"] + keys + [escape, "u", "u"])
+  expect screens[0].contains(sign) and not has_saved()
+  for at, key in keys { expect (key, screens[at + 1]) == (key, screens[0]) }
+
+  [closed, undone, at_first] = screens.last_items(3) else panic("there are three")
+  expect closed.contains(each("Tab train", " 3 conflicts "))
+  expect undone.contains("Undone: start Stone 77 at 09:21.")
+    and at_first.contains("nothing to undo")
+}
+
+// The line of the first field, which is the one that the keys are typed in, is left out.
+fn around_field(screen: Str, label: Str) -> List<Text> {
+  expect screen.count("│ {label}") == 1
+  screen.lines().filter(line => not line.contains("│ {label}")).map(line => "{line}")
+}
+
+test "in a form, an Alt key edits the field or does nothing" {
+  (opening, label) =
+    each(("e", "Name"), ("a", "Name"), ("E", "Name"), ("A", "Name"), ("g", "Earliest start"))
+
+  // Each key is followed by a letter, which has to go into the same field.
+  keys = alt_keys().flat_map(key => [key, "d"])
+  screens = screens_after(["{opening}"] + keys + [escape, "u"])
+  for at, key in keys {
+    expect (key, around_field(screens[at + 1], label)) == (key, around_field(screens[0], label))
+  }
+
+  expect screens[keys.size + 2].contains(each(" 3 conflicts  26 trains", "nothing to undo"))
+  expect not has_saved()
 }
