@@ -27,6 +27,7 @@
     needs.
 14. Choosing priorities never changes the plan, its undo history, a timetable or what's saved.
 15. Tab reaches every train of the chosen priorities.
+16. An Alt key never closes anything, changes the plan or saves it.
 
 ## Other rules
 - A stretch is the track between two neighboring stations, whether or not they have loops. So one

@@ -31,6 +31,10 @@ Enter to accept it, and `s` to save plan.json and timetables.txt in the folder.
 | `1` to `5` | Show just the trains down to that priority. `5` shows them all |
 | `s`, `q`, `?` | Save, quit, list the keys |
 
+An Alt key edits the field in a form, as Alt-B, Alt-F and Alt-D do in a shell, or else does nothing.
+Most terminals send Alt as an Esc before the key, so **a key that comes within 50 ms of Esc is taken
+for Alt,** and that Esc closes nothing. Two Escs count as Alt-Esc only if they arrive together.
+
 A red X marks a conflict, and ◀ ▶ ▲ ▼ point to those out of sight. A doubled line at a station is a
 stay in its loop. In a preview, waits are yellow, and a gray line shows where a train was before.
 
@@ -132,5 +136,6 @@ where a step stops with an internal error.
   solution. In one run on a million such days it left conflicts on 10. Busier days may fare worse.
 - That at 80 columns or more, a timetable shows its times, tracks and conflicts whole, under the
   right headings, whatever the names. Of that, just the sharing of columns among the names is proved.
+- That no Alt key closes anything, changes the plan or saves it.
 - The forms and route edits, and writing the files, including a full disk and a power cut. So is
   asking before you quit with unsaved changes, or after a save has failed.

@@ -8,6 +8,7 @@ import system
 import terminal
 import extra/term_ui as ui
 import ./app { App }
+import ./keyboard
 import ./sample
 import ./storage { Store }
 import ./view
@@ -29,11 +30,12 @@ type State { app: App, store: Store }
 // Takes over the terminal, runs the view until it ends, and then puts the terminal back.
 fn run_on_screen(edit state: State) -> ui.Ending {
   (ending, received) = terminal.full_screen(time_to_stop, screen => with ScreenIo = screen.io() {
-    // Esc closes a dialog, so a quick key after it mustn't be read as Alt.
-    options = ui.Options { uses_mouse: false, uses_alt: false }
-    ui.run(edit state, options, (edit draft, edit provider) => with ui.View = edit provider {
-      view.show(edit draft.app, (day, overwrites) => draft.store.save(day, overwrites))
-    })
+    with ScreenIo = keyboard.WithoutAltEscape {} {
+      options = ui.Options { uses_mouse: false }
+      ui.run(edit state, options, (edit draft, edit provider) => with ui.View = edit provider {
+        view.show(edit draft.app, (day, overwrites) => draft.store.save(day, overwrites))
+      })
+    }
   })
 
   // If a signal stopped the program, it exits by that signal once main has returned.

@@ -290,3 +290,24 @@ test "in a form, an Alt key edits the field or does nothing" {
   expect screens[keys.size + 2].contains(each(" 3 conflicts  26 trains", "nothing to undo"))
   expect not has_saved()
 }
+
+test "a key within 50 ms of Esc is Alt, and a later one is a key of its own" {
+  (gap, next, shown) = each(
+    (45ms, "d", "Esc closes this"),
+    (55ms, "d", "Deleted Stone 77."),
+    (45ms, "\x1b[D", "Esc closes this"),
+  )
+  Stdin.after(2s + gap, next)
+  expect screens_after(["?", escape])[1].contains(shown)
+}
+
+test "Alt and an arrow is still one key if it arrives in two pieces" {
+  Stdin.after(2s + 10ms, "[D")
+  screens = screens_after(["?", escape + escape])
+  expect screens[1] == screens[0]
+}
+
+test "Alt-Esc just after Esc leaves the Esc to work" {
+  Stdin.after(2s + 10ms, escape + escape)
+  expect screens_after(["?", escape, "d"])[2].contains("Deleted Stone 77.")
+}

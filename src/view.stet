@@ -65,7 +65,9 @@ const help_lines: [(Str, Str)] = [
 // This runs again after every key, so the state changes only inside a handler. `save` is told
 // whether to replace a plan that has been changed elsewhere.
 pub fn show(edit app: App, save: fn(Schedule, Bool) fails SaveError) {
-  ui.intercept_keys(_ => {
+  ui.intercept_keys(event => {
+    // Only a form's fields have a use for Alt.
+    if event is :key(_, mods) and mods.has_alt { return app.mode is not :editing(_) }
     app.notice = none
     false
   })
