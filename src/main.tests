@@ -311,3 +311,22 @@ test "Alt-Esc just after Esc leaves the Esc to work" {
   Stdin.after(2s + 10ms, escape + escape)
   expect screens_after(["?", escape, "d"])[2].contains("Deleted Stone 77.")
 }
+
+test "a first save doesn't replace the planner's own timetables.txt, until S asks for that" {
+  io.make_folders("railway")
+  io.save("railway/timetables.txt", "my own")
+  screens = screens_after(["\x1b[Cs", "q", "s"])
+  expect screens[1].contains("The plan has unsaved changes")
+  for screen in [screens[0], screens[2]] {
+    expect screen.lines()[0].ends_with("unsaved")
+    expect screen.contains("Not saved") and screen.contains("timetables.txt")
+    expect screen.contains("Press S to replace it.")
+  }
+
+  expect io.read_text("railway/timetables.txt") == "my own" and not io.exists("railway/plan.json")
+
+  saves = screens_after(["\x1b[CsS", "\x1b[Cs"])
+  expect saves.all(screen => screen.contains("Saved plan.json and timetables.txt"))
+  expect saved_train("Stone 77").start == 562
+  expect io.read_text("railway/timetables.txt").contains("starts   09:22    Stone 77")
+}
