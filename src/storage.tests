@@ -114,3 +114,47 @@ test "a rescued plan replaces nothing" {
     and store.rescue(small()) == "unsaved-2.json"
   expect decode(io.read("line/unsaved-1.json")) == sample.railway() and saved_plan() == small()
 }
+
+// What anyone may do to the folder while it's open here.
+type Deed = save | save_anyway | write(File) | remove(File)
+
+table File   | file_name: Str {
+  plan       | "plan.json"
+  timetables | "timetables.txt"
+}
+
+fn contents(file: File) -> Text? {
+  io.read_text("line/{file.file_name}") catch io.Error { reason: :missing, .. } { return none }
+}
+
+test "a save replaces only its own plan, and timetables that lie beside one, unless it's told to" (
+  has_timetables: Bool,
+  deeds: List<Deed>,
+) {
+  io.make_folders("line")
+  if has_timetables { io.save("line/timetables.txt", "my own") }
+  var store = open("line").0, own_plan: Text? = none
+  for at, deed in deeds.first_items(12) {
+    match deed {
+      :write(file) => io.save("line/{file.file_name}", "someone else's")
+      :remove(file) => io.remove("line/{file.file_name}")
+      :save | :save_anyway => {
+        before = (contents(:plan), contents(:timetables))
+        day = Schedule.of(railway([0, 500], [service("X", 0, 1, at)]))
+        if deed is :save and before.0 is none and before.1 is not none {
+          expect store.save(day) fails _
+        } else if deed is :save and before.0 != own_plan {
+          expect store.save(day) fails :changed_elsewhere
+        } else {
+          store.save(day, overwrites: deed is :save_anyway)
+          expect saved_plan() == day.plan
+            and contents(:timetables) == timetable.of_all_stations(day)
+          own_plan = contents(:plan)
+          continue
+        }
+
+        expect (contents(:plan), contents(:timetables)) == before
+      }
+    }
+  }
+}
