@@ -69,6 +69,10 @@ as 00:10+1, comes after every time of the plan's own day. Where the screen is to
 shortened and end in "…", to keep the times, the track and any "conflict" in sight. timetables.txt
 has every name whole.
 
+If the folder has a timetables.txt and no plan.json, `s` refuses and writes neither, and `S` replaces
+that file. **Once the folder has a plan, every save replaces its timetables.txt without asking,** even
+if you've edited it.
+
 Saving replaces plan.json and then timetables.txt, each whole. **A power cut in the middle of a save
 may leave the old timetables beside the new plan.** Saving again mends that.
 
@@ -138,4 +142,5 @@ where a step stops with an internal error.
   right headings, whatever the names. Of that, just the sharing of columns among the names is proved.
 - That no Alt key closes anything, changes the plan or saves it.
 - The forms and route edits, and writing the files, including a full disk and a power cut. So is
-  asking before you quit with unsaved changes, or after a save has failed.
+  asking before you quit with unsaved changes, or after a save has failed, and refusing to save over
+  someone else's file.

@@ -415,6 +415,8 @@ pub fn App.save(edit self, write: fn(Schedule) fails SaveError) -> Bool {
     @warn(match e {
       :changed_elsewhere =>
         "Not saved, as plan.json has been changed elsewhere. Press S to replace it."
+      :foreign_timetables =>
+        "Not saved, as there's a timetables.txt here but no plan. Press S to replace it."
       :plan_not_saved(reason) => "Not saved: {reason}"
       :timetables_not_saved(reason) => "The plan was saved, but not the timetables: {reason}"
     })

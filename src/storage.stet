@@ -43,10 +43,19 @@ pub fn open(folder: Path) -> (Store, Plan?) {
   (store, plan)
 }
 
-pub type SaveError = changed_elsewhere | plan_not_saved(Text) | timetables_not_saved(Text)
+pub type SaveError =
+  | changed_elsewhere
+  | foreign_timetables
+  | plan_not_saved(Text)
+  | timetables_not_saved(Text)
 
 // Each file is replaced whole or not at all. The plan goes first, as the timetables follow from it.
 pub fn Store.save(edit self, day: Schedule, overwrites: Bool = false) {
+  if not overwrites {
+    is_foreign = @has_foreign_timetables() catch e { fail SaveError.plan_not_saved("{e}") }
+    if is_foreign { fail SaveError.foreign_timetables }
+  }
+
   @save_plan(day.plan, overwrites) catch e {
     fail if e.reason is :changed {
       SaveError.changed_elsewhere
@@ -58,6 +67,11 @@ pub fn Store.save(edit self, day: Schedule, overwrites: Bool = false) {
   io.save("{@folder}/timetables.txt", timetable.of_all_stations(day)) catch e {
     fail SaveError.timetables_not_saved("{e}")
   }
+}
+
+// A save writes the plan first, so timetables with no plan beside them may be anyone's.
+fn Store.has_foreign_timetables(self) -> Bool {
+  io.stat("{@folder}/plan.json") is none and io.stat("{@folder}/timetables.txt")?.kind == :file
 }
 
 fn Store.save_plan(edit self, plan: Plan, overwrites: Bool) {

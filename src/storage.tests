@@ -142,7 +142,7 @@ test "a save replaces only its own plan, and timetables that lie beside one, unl
         before = (contents(:plan), contents(:timetables))
         day = Schedule.of(railway([0, 500], [service("X", 0, 1, at)]))
         if deed is :save and before.0 is none and before.1 is not none {
-          expect store.save(day) fails _
+          expect store.save(day) fails :foreign_timetables
         } else if deed is :save and before.0 != own_plan {
           expect store.save(day) fails :changed_elsewhere
         } else {

@@ -63,7 +63,7 @@ const help_lines: [(Str, Str)] = [
 ]
 
 // This runs again after every key, so the state changes only inside a handler. `save` is told
-// whether to replace a plan that has been changed elsewhere.
+// whether to replace a file that someone else has written.
 pub fn show(edit app: App, save: fn(Schedule, Bool) fails SaveError) {
   ui.intercept_keys(event => {
     // Only a form's fields have a use for Alt.
