@@ -864,3 +864,26 @@ test "a timetable still has the trains that are left off the chart" {
   expect screen.contains("Otterby (↑↓ scroll") and dialog_lines(screen).size == 1 + 26
   for train in sample.railway().trains { expect screen.contains(train.name) }
 }
+
+test "undo selects the train that it brings back, and redo leaves another selected" {
+  var desk = Desk(sample.railway())
+  expect desk.selected_after("1f\td\tu") == "Express 3"
+  expect desk.selected_after("\t") == "Express 4" and desk.selected_after("r") == "Express 4"
+
+  var afresh = Desk(sample.railway())
+  expect afresh.selected_after("du") == "Stone 77"
+}
+
+test "the same goes for a station" {
+  var desk = Desk(sample.railway())
+  expect desk.press("{down.repeat(3)}D{down}u").contains("\n▸Fell Halt 10:05")
+  expect desk.press(down).contains("\n▸Skerrow 10:16")
+    and desk.press("r").contains("\n▸Skerrow 10:16")
+}
+
+test "undoing an addition leaves another station selected, and redo selects the new one" {
+  var desk = Desk(sample.railway())
+  expect desk.press("AQuay{down}{clear}6.5\r{down}").contains("\n▸Marram 09:36")
+  expect desk.press("u").contains("\n▸Marram 09:36")
+  expect desk.press("r").contains("\n▸Quay 09:28")
+}
