@@ -1,4 +1,5 @@
 // A Session runs the view with no terminal.
+import random
 import unicode
 import ./fixtures {
   Loop, Sketch, Trip, crossing, express, freight, highland_crossing, of_trips, partly_waits,
@@ -886,4 +887,53 @@ test "undoing an addition leaves another station selected, and redo selects the 
   expect desk.press("AQuay{down}{clear}6.5\r{down}").contains("\n▸Marram 09:36")
   expect desk.press("u").contains("\n▸Marram 09:36")
   expect desk.press("r").contains("\n▸Quay 09:28")
+}
+
+// A version's trains or stations, each by a number that it keeps whatever it's called.
+type Ids = List<Int>
+
+// Which of them should be selected, after undo or redo has gone from one version to the other.
+fn due_selection(before: Ids, after: Ids, selected: Size) -> Size {
+  if after.find_where(id => not before.has(id)) is some(brought_back) { return brought_back }
+  if before.is_empty() or after.is_empty() { return 0 }
+  after.find(before[selected]) else min(selected, after.size - 1)
+}
+
+// A deletion removes what was selected, and an addition selects what's new.
+fn after_editing(ids: Ids, count: Size, was_selected: Size, selected: Size, new_id: Int) -> Ids {
+  if count < ids.size { return ids[..was_selected] + ids[was_selected + 1..] }
+  if count > ids.size { ids[..selected] + [new_id] + ids[selected..] } else { ids }
+}
+
+// The new names are few, so that one may pass from one train or station to another.
+test "undo and redo select what they bring back, and otherwise keep what's selected" (seed: u64) {
+  trains = [service("P", 0, 4, 700), service("Q", 4, 0, 500), service("R", 0, 4, 600)]
+  var desk = Desk(railway([500, 500, 500, 500, 500], trains), (50, 16))
+  var versions: List<(Ids, Ids)> = [([-1, -2, -3], [-1, -2, -3, -4, -5])], present = 0
+  var rng = random.new(seed)
+  for at in 0..200 {
+    naming = "{clear}{Char(u8('P' + rng.below(3)))}\r{escape}"
+    moves: List<Text> = ["\t", "N", up, down, "d", "D", ">", "u", "u", "u", "r", "r"]
+    all = moves + ["a", "A", "e", "E"].map(key => "{key}{naming}")
+    keys = all[rng.below(all.size)]
+    (was, steps) = (desk.app.focus, desk.app.history.past.size)
+    _ = desk.press(keys)
+    if desk.app.history.past.size == steps { continue }
+
+    (now, plan) = (desk.app.focus, desk.app.day().plan)
+    (train_ids, station_ids) = copy versions[present]
+    present = desk.app.history.past.size
+    if keys == "u" or keys == "r" {
+      expect now.train == due_selection(train_ids, versions[present].0, was.train)
+      expect now.station == due_selection(station_ids, versions[present].1, was.station)
+    } else {
+      versions.truncate(present)
+      versions.push(
+        (
+          after_editing(train_ids, plan.trains.size, was.train, now.train, at),
+          after_editing(station_ids, plan.stations.size, was.station, now.station, at),
+        )
+      )
+    }
+  }
 }
