@@ -28,6 +28,8 @@
 14. Choosing priorities never changes the plan, its undo history, a timetable or what's saved.
 15. Tab reaches every train of the chosen priorities.
 16. An Alt key never closes anything, changes the plan or saves it.
+17. Undo and redo never select a train or a station that they didn't bring back, unless the selected
+    one is gone.
 
 ## Other rules
 - A stretch is the track between two neighboring stations, whether or not they have loops. So one
@@ -55,7 +57,7 @@
   with no line would be read as the passing train's.
 - `1` to `5` also work in a preview, as the zoom keys do.
 - `c`, `p` and `g` take every train into account, whatever priorities are chosen. `c`, a preview,
-  or deleting a train may select one of another priority.
+  or deleting a train or bringing one back may select one of another priority.
 - While the heading names priorities, it leaves out the minutes per column if it's too wide for the
   screen, to make room for "unsaved".
 - A proposal covers the whole day, and begins with the selected train's conflicts. It may clear only

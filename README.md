@@ -35,6 +35,9 @@ An Alt key edits the field in a form, as Alt-B, Alt-F and Alt-D do in a shell, o
 Most terminals send Alt as an Esc before the key, so **a key that comes within 50 ms of Esc is taken
 for Alt,** and that Esc closes nothing. Two Escs count as Alt-Esc only if they arrive together.
 
+If `u` or `r` brings back a train or a station, it selects that one. If it removes the selected one,
+the selection moves as it does after deleting. Otherwise the same train and station stay selected.
+
 A red X marks a conflict, and ◀ ▶ ▲ ▼ point to those out of sight. A doubled line at a station is a
 stay in its loop. In a preview, waits are yellow, and a gray line shows where a train was before.
 
@@ -140,6 +143,7 @@ where a step stops with an internal error.
   solution. In one run on a million such days it left conflicts on 10. Busier days may fare worse.
 - That at 80 columns or more, a timetable shows its times, tracks and conflicts whole, under the
   right headings, whatever the names. Of that, just the sharing of columns among the names is proved.
+- What undo and redo select. Of that, just finding the right name in the new list is proved.
 - That no Alt key closes anything, changes the plan or saves it.
 - The forms and route edits, and writing the files, including a full disk and a power cut. So is
   asking before you quit with unsaved changes, or after a save has failed, and refusing to save over

@@ -390,15 +390,25 @@ pub fn App.discard_paths(edit self) {
 }
 
 pub fn App.undo(edit self) {
+  before = @history.present
   label = @history.undo() else return @warn("There's nothing to undo.")
-  @refocus()
+  @carry_selection(before.plan)
   @tell("Undone: {label}.")
 }
 
 pub fn App.redo(edit self) {
+  before = @history.present
   label = @history.redo() else return @warn("There's nothing to redo.")
-  @refocus()
+  @carry_selection(before.plan)
   @tell("Redone: {label}.")
+}
+
+// Undo and redo may put a train or a station in or take one out, which shifts those after it.
+fn App.carry_selection(edit self, before: Plan) {
+  after = @history.present.plan
+  @focus.train = selection.carried(before.train_names(), after.train_names(), @focus.train)
+  @focus.station = selection.carried(before.station_names(), after.station_names(), @focus.station)
+  @refocus()
 }
 
 pub fn App.has_unsaved_changes(self) -> Bool {

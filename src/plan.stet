@@ -116,6 +116,10 @@ pub fn Plan.new(take stations: List<Station>, take trains: List<Frozen<Train>>) 
   Plan { stations, trains }
 }
 
+pub fn Plan.train_names(self) -> List<Text> { @trains.map(train => "{train.name}") }
+
+pub fn Plan.station_names(self) -> List<Text> { @stations.map(station => "{station.name}") }
+
 pub fn Plan.with_train(self, at: Size, train: Train) -> Plan {
   var trains = copy @trains
   trains[at] = Frozen.of(train)

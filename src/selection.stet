@@ -1,5 +1,24 @@
-// Which train Tab or Shift-Tab goes to.
+// Where the selection goes, at Tab or Shift-Tab, and at undo or redo.
 import ./plan { Priority, Train }
+
+// What to select among the trains, or the stations, once one step has changed their names from
+// `before` to `after`. A step that adds or removes one renames none, and any other step moves none.
+// If the selected one is gone, its place stays selected, which may now be past the end.
+pub fn carried(before: [Text], after: [Text], selected: Size) -> Size {
+  claim if after.size == before.size { result == selected }
+  claim if after.size > before.size { result < after.size and not before.has(after[result]) }
+  claim if after.size < before.size {
+    if after.has(before[selected]) {
+      result < after.size and after[result] == before[selected]
+    } else {
+      result == selected
+    }
+  }
+
+  if after.size == before.size { return selected }
+  if after.size < before.size { return after.find(before[selected]) else selected }
+  after.find_where(name => not before.has(name)) else panic("no two have the same name")
+}
 
 // Forward through the day, or back.
 pub type Step = Int where it == 1 or it == -1

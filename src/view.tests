@@ -877,9 +877,9 @@ test "undo selects the train that it brings back, and redo leaves another select
 
 test "the same goes for a station" {
   var desk = Desk(sample.railway())
-  expect desk.press("{down.repeat(3)}D{down}u").contains("\n▸Fell Halt 10:05")
-  expect desk.press(down).contains("\n▸Skerrow 10:16")
-    and desk.press("r").contains("\n▸Skerrow 10:16")
+  expect desk.press("{down.repeat(3)}D{down}u").contains("\n▸Fell Halt 10:06")
+  expect desk.press(down).contains("\n▸Skerrow 10:17")
+    and desk.press("r").contains("\n▸Skerrow 10:17")
 }
 
 test "undoing an addition leaves another station selected, and redo selects the new one" {
