@@ -220,3 +220,15 @@ test "no proposed wait could simply be left out" {
     }
   }
 }
+
+// The sample, whose last train is Stone 77.
+fn with_stone_at(start: plan.TimeOfDay) -> Schedule {
+  whole = sample.railway()
+  Schedule.of(whole.with_train(25, Train { ..whole.trains[25].value, start }))
+}
+
+test "Ore 64 waits no longer than it has to for a late Stone 77" {
+  (start, minutes) = each((20 * 60 + 24, [36, 7, 8]), (9 * 60 + 20, [56, 27, 2]))
+  found = propose(with_stone_at(start), 25) else panic("there's room")
+  expect found.after.conflicts.is_empty() and found.waits.map(wait => Int(wait.extra)) == minutes
+}
