@@ -232,3 +232,61 @@ test "Ore 64 waits no longer than it has to for a late Stone 77" {
   found = propose(with_stone_at(start), 25) else panic("there's room")
   expect found.after.conflicts.is_empty() and found.waits.map(wait => Int(wait.extra)) == minutes
 }
+
+// Tries the proposal without each wait, and with it at every shorter length. Returns the first wait
+// for which one of those causes no conflict that the proposal doesn't have.
+fn needless_wait(before: Schedule, found: Proposal) -> Wait? {
+  (stations, after) = (before.plan.stations, found.after)
+  for wait in found.waits {
+    booked = before.plan.trains[wait.train].calls[wait.station]
+    var train = copy after.plan.trains[wait.train].value, journeys = copy after.journeys
+    for call in List.filled_by(wait.extra, extra => booked.with_wait(extra)) + [booked] {
+      train.calls[wait.station] = call
+      journeys[wait.train] = Frozen.of(Journey.of(stations, train))
+      causes_conflict = any other in 0..journeys.size {
+        other != wait.train
+          and schedule.conflicts_between(
+            journeys,
+            min(wait.train, other),
+            max(wait.train, other),
+            stations.size,
+          ).any(conflict => not after.conflicts.has(conflict))
+      }
+
+      if not causes_conflict { return wait }
+    }
+  }
+
+  none
+}
+
+test "at every start of Stone 77, the day is cleared with no wait that could be shorter" {
+  set_time_limit(120s)
+  var proposals = 0
+  for start in 0..24 * 60 {
+    day = with_stone_at(start)
+    if day.conflicts.is_empty() { continue }
+    found = propose(day, 25) else panic("nothing was found at minute {start}")
+    expect (start, found.after.conflicts.size, needless_wait(day, found)) == (start, 0, none)
+    proposals += 1
+  }
+
+  expect proposals == 1115
+}
+
+test "no wait could be shorter on a day that's known to have a solution" {
+  set_time_limit(120s)
+  for seed in 0..2000 {
+    day = Schedule.of(solvable(seed))
+    found = propose(day, 0) else continue
+    expect (seed, needless_wait(day, found)) == (seed, none)
+  }
+}
+
+// With little effort, many of these proposals leave some conflicts.
+test "nor on any other day" (loops: [Loop; 5], sketches: List<Sketch>, seed: u64) {
+  day = Schedule.of(each(sketched(loops, sketches), partly_waits(uneven_railway(seed), seed)))
+  if propose(day, 0, effort: each(2000, 200_000)) is some(found) {
+    expect needless_wait(day, found) is none
+  }
+}
