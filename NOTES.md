@@ -30,6 +30,8 @@
 16. An Alt key never closes anything, changes the plan or saves it.
 17. Undo and redo never select a train or a station that they didn't bring back, unless the selected
     one is gone.
+18. No proposed wait could be shorter, or be dropped, without another change. Either would cause a
+    conflict that the proposal doesn't have.
 
 ## Other rules
 - A stretch is the track between two neighboring stations, whether or not they have loops. So one
@@ -68,7 +70,7 @@
 - Priority runs from 1, the top, to 5. The search counts a minute's delay double for each step up.
 - A train's previewed delay is how much later it ends its last stop. So a wait at its destination
   counts, though its arrival there doesn't change.
-- A proposed wait may add no minutes, if a train that already stops only has to take the loop.
+- A proposed wait adds no minutes if the train only has to take the loop, even if it doesn't stop.
 - A path is a start from the earliest to the latest that the planner gives, and waits of at most so
   many minutes in all, from 0 to 600. Conflicts among other trains don't prevent one.
 - On a path, a train makes all of its own stops, and a wait adds to its stop there. It waits only in

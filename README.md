@@ -141,6 +141,8 @@ where a step stops with an internal error.
 - That `p` finds waits, and prefers small delays. Its search is bounded, so it can miss a solution or
   the best one. The tests have it clear some 2,600 days of up to six trains that are known to have a
   solution. In one run on a million such days it left conflicts on 10. Busier days may fare worse.
+- That shortening or dropping any one of `p`'s waits would cause a conflict, and that it takes under
+  two seconds for 200 trains on 30 stations.
 - That at 80 columns or more, a timetable shows its times, tracks and conflicts whole, under the
   right headings, whatever the names. Of that, just the sharing of columns among the names is proved.
 - What undo and redo select. Of that, just finding the right name in the new list is proved.

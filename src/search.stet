@@ -4,7 +4,7 @@
 // loop before the conflict. That may put it in a third train's way, which is settled in the same
 // manner, and so on until nothing new is left. A beam search keeps the cheapest few of those
 // choices at each step. If some pair can't be parted, it begins again with all the conflicts at
-// once. If that fails too, the pair is left just as it was.
+// once. If that fails too, the pair is left just as it was. Last, it cuts each wait down.
 import ./journey { Journey }
 import ./plan { Call, Plan, Priority, StopMinutes, Train }
 import ./proposal { Proposal, Wait }
@@ -129,28 +129,22 @@ fn Search.choices(edit self, attempt: Attempt) -> List<Attempt> {
   conflict =
     attempt.open.min_by(each => each.span.first) else panic("a settled attempt leaves the beam")
   var found = List<Attempt>()
-  for (train, other) in [(conflict.train, conflict.other), (conflict.other, conflict.train)] {
+  for train in [conflict.train, conflict.other] {
     if conflict.track is :main_line(station) and @can_wait(train, station) {
-      // It only has to step aside, and to stop if it wasn't going to.
+      // It only has to step aside. If it wasn't going to stop, it gets a minute, which may be cut.
       minutes = if attempt.trains[train].calls[station].minutes == 0 { 1 } else { 0 }
       if @with_wait(attempt, train, station, minutes) is some(next) { found.push(next) }
     }
 
-    if @giving_way(attempt, train, other, conflict.track) is some(next) { found.push(next) }
+    if @giving_way(attempt, train, conflict) is some(next) { found.push(next) }
   }
 
   found
 }
 
-// Holds `train` at its last loop before the track, until `other` has left that track.
-fn Search.giving_way(
-  edit self,
-  attempt: Attempt,
-  train: Size,
-  other: Size,
-  track: journey.Track,
-) -> Attempt? {
-  booked = @plan.trains[train]
+// Holds `train` at its last loop before the conflict, until the other train has left that track.
+fn Search.giving_way(edit self, attempt: Attempt, train: Size, conflict: Conflict) -> Attempt? {
+  (booked, track) = (@plan.trains[train], conflict.track)
   back = if booked.runs_down() { -1 } else { 1 }
   var station = if track is :stretch(upper) and booked.runs_down() {
     Int(upper)
@@ -161,9 +155,15 @@ fn Search.giving_way(
   while booked.reaches(station) and not @can_wait(train, station) { station += back }
   if not booked.reaches(station) { return none }
 
-  wanted = attempt.journeys[train].hold(track) else panic("both trains hold a conflict's track")
-  taken = attempt.journeys[other].hold(track) else panic("both trains hold a conflict's track")
-  @with_wait(attempt, train, station, taken.last + 1 - wanted.first)
+  @with_wait(attempt, train, station, attempt.minutes_to_give_way(train, conflict))
+}
+
+// How much later `train` must come to the conflict's track, to find that the other has left it.
+fn Attempt.minutes_to_give_way(self, train: Size, conflict: Conflict) -> Int {
+  other = if conflict.train == train { conflict.other } else { conflict.train }
+  wanted = @journeys[train].hold(conflict.track) else panic("both trains hold a conflict's track")
+  taken = @journeys[other].hold(conflict.track) else panic("both trains hold a conflict's track")
+  taken.last + 1 - wanted.first
 }
 
 fn Search.can_wait(self, train: Size, station: Size) -> Bool {
@@ -257,17 +257,39 @@ fn cost_of(booked: Train, changed: Train) -> Int {
 
 fn weight(priority: Priority) -> Int { 2 << (plan.lowest_priority - priority) }
 
-// A wait may have been for a train that has since been held somewhere else.
+// A wait may have been for a train that has since been held somewhere else, or for less long. So
+// cutting one may let another be cut. The conflicts that are left stay just as they are.
 fn Search.without_needless_waits(edit self, attempt: Attempt) -> Attempt {
   var best = copy attempt
-  for wait in @waits(attempt) {
-    var train = copy best.trains[wait.train].value
-    train.calls[wait.station] = @plan.trains[wait.train].calls[wait.station]
-    simpler = @with_train(best, wait.train, train)
-    if simpler.open.is_empty() { best = simpler }
+  loop {
+    cost = best.cost
+    for wait in @waits(best) {
+      if @with_less_wait(best, wait) is some(shorter) { best = shorter }
+    }
+
+    if best.cost == cost { return best }
+  }
+}
+
+// Drops the wait, or else makes it as short as it can be, if that opens no conflict.
+fn Search.with_less_wait(edit self, attempt: Attempt, wait: Wait) -> Attempt? {
+  booked = @plan.trains[wait.train].calls[wait.station]
+  var train = copy attempt.trains[wait.train].value
+  train.calls[wait.station] = booked
+  dropped = @with_train(attempt, wait.train, train)
+  if dropped.open.is_empty() { return dropped }
+
+  var extra = 0
+  while extra < wait.extra {
+    train.calls[wait.station] = booked.with_wait(extra)
+    shorter = @with_train(attempt, wait.train, train)
+
+    // A longer wait can only end a conflict by letting the other train go first.
+    needs = shorter.open.map(conflict => shorter.minutes_to_give_way(wait.train, conflict))
+    extra += needs.max() else return shorter
   }
 
-  best
+  none
 }
 
 // In order of time.

@@ -42,6 +42,11 @@ test "a train that's already stopping only has to take the loop" {
   expect proposed([0, 500, 0], [stopping(west, 1, 5), east]) == [(0, 1, 0)]
 }
 
+test "one that only has to pass a standing train runs through the loop without stopping" {
+  parked = stopping(service("Parked", 1, 2, 0), 1, 600)
+  expect proposed([0, 500, 0], [west, Train { ..parked, length: 600 }]) == [(0, 1, 0)]
+}
+
 test "a wait can delay a third train" {
   expect proposed([500, 500, 500], [west, east, service("Next", 2, 1, 22)])
     == [(0, 1, 5), (2, 2, 4)]
@@ -126,9 +131,10 @@ test "the search's waits pass the check on any railway" (
 ) {
   day = Schedule.of(sketched(loops, sketches))
   if propose(day, first % 8, effort: 200_000) is some(found) {
-    expect found.waits.all(
-      wait => found.after.plan.trains[wait.train].calls[wait.station].minutes > 0
-    )
+    for wait in found.waits {
+      call = found.after.plan.trains[wait.train].calls[wait.station]
+      expect call.minutes > 0 or call.is_diverted
+    }
   }
 }
 

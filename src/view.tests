@@ -284,6 +284,14 @@ test "a wait stays a wait when its train is moved or edited, or the route change
   expect desk.app.history.past.size == 2 and desk.press("").contains("(3 waiting)")
 }
 
+test "a preview may take a train through a loop without stopping" {
+  parked = Train { ..stopping(service("Parked", 1, 2, 600), 1, 60), length: 600 }
+  var desk = Desk(railway([0, 500, 0], [service("West", 0, 2, 600), parked]))
+  expect desk.press("p").contains("▸1/1 10:10 West waits in B loop, +0 min, ends 0 min late")
+  expect desk.press("\r")
+    .contains(each("No conflicts", "▸B 10:10, no stop, in the loop (diverted)"))
+}
+
 test "it says so if the search finds nothing" {
   var desk = Desk(railway([0, 0], [service("West", 0, 1, 0), service("East", 1, 0, 0)]))
   expect desk.press("p").contains("The search found no waits") and desk.app.mode is :charting

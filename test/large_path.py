@@ -1,8 +1,9 @@
 #!/usr/bin/env python3
-"""Times `g` in the built program, $PROGRAM, with 200 trains on 30 stations.
+"""Times `g` and `p` in the built program, $PROGRAM, with 200 trains on 30 stations.
 
 It searches the whole day with the most waiting that's allowed, which has to take under two seconds.
-Then it accepts the first offer and saves, and checks that only that train has changed.
+Then it accepts the first offer and saves, and checks that only that train has changed. `p` has
+two seconds too, for the conflicts that are left.
 """
 import fcntl
 import json
@@ -58,15 +59,20 @@ def search(folder, others):
         while until not in screen:
             screen += os.read(keyboard, 65536)
 
+    def timed(name, keys, until):
+        began = time.monotonic()
+        press(keys, until)
+        seconds = time.monotonic() - began
+        print(f"{folder}, {name}: {seconds:.2f} s")
+        assert seconds < 2
+
     press(b"", b"conflict")
     press(b"g" + DOWN + DOWN + CLEAR + b"600", b"Latest")
-    began = time.monotonic()
-    press(b"\r", b"Path 1 of")
-    seconds = time.monotonic() - began
-    print(f"{folder}: {seconds:.2f} s")
-    assert seconds < 2
+    timed("g", b"\r", b"Path 1 of")
+    press(b"\rs", b"Saved")
+    timed("p", b"p", b"discard")
 
-    os.write(keyboard, b"\rsq")
+    os.write(keyboard, b"qq")
     try:
         while os.read(keyboard, 65536):
             pass
@@ -94,3 +100,6 @@ search("mixed", [
 search("through", [
     train(f"T{number}", *random.choice(ends), random.randrange(5, 24 * 60)) for number in numbers
 ])
+
+# Each train is close behind the last, so `p` proposes hundreds of waits, and has each to cut down.
+search("convoy", [train(f"T{number}", *ends[0], 5 + number * 3) for number in numbers])
