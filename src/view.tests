@@ -945,3 +945,34 @@ test "undo and redo select what they bring back, and otherwise keep what's selec
     }
   }
 }
+
+fn with_long_names() -> Desk {
+  var trains = sample.railway().trains.map(train => train.value)
+  trains[25].name = "Stone 77 Port Ellery to Highmoor"
+  trains[10].name = "Timber 62 Highmoor to Port Ellery"
+  Desk(Plan.new(sample.railway().stations, trains.map(train => Frozen.of(train))))
+}
+
+// The lines below the chart, on a screen of 24 rows.
+fn Desk.lines_after(edit self, keys: Str) -> List<Text> {
+  @press(keys).lines()[18..23].map(line => "{line.trim_end()}")
+}
+
+test "long names give way to the selected train's times, speed and priority" {
+  var desk = with_long_names()
+  expect desk.lines_after("")[0].contains(each("09:20", "10:52", "620 m, 50 km/h, priority 4"))
+}
+
+test "and to a proposal's minutes" {
+  var desk = with_long_names()
+  lines = desk.lines_after("p")
+  expect lines[1].ends_with("+56 min, ends 83 min late")
+  expect lines[2].ends_with("+27 min, ends 83 min late")
+  expect lines[3].ends_with("+2 min, ends 2 min late")
+}
+
+test "a station's km and loop length give way to its warning" {
+  var desk = each(Desk(sample.railway()), with_long_names())
+  expect desk.lines_after("p\rE{down}{down}{clear}100\r")[1]
+    == "▸Port Ellery 09:20-10:16, 56 min in the loop (56 waiting) (too short)"
+}
