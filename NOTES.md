@@ -97,6 +97,11 @@
   run through a new station without stopping.
 - If two rows of a timetable have the same first time, the last time that each shows decides, and a
   row with one time uses it for both. After that, the train that was added first comes first.
+- In a line below the chart, the widest name is shortened first. The station's line leaves out its km
+  and its loop's length, or "no loop", together. Under 80 columns, a wait's, the train's and the
+  station's lines are made for 80, and cut at the edge.
+- The line of delays has the longest first. It shortens names as far as 12 columns, and then leaves
+  trains out.
 - If a timetable is too wide for the screen, the wider of From and To is shortened first, until
   they're as narrow as their headings. Only then is the train's name, at most down to its heading.
 - A plan with conflicts can be saved. Its timetables are then marked as a draft.

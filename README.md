@@ -47,6 +47,11 @@ and every conflict is still marked, counted and listed, so an X may have no line
 still lists every wait and delay, and Tab there still visits them all. The choice isn't saved, and
 undo and redo leave it alone.
 
+At 80 columns or more, the lines for the selected train, the station and each proposed wait keep their
+times, minutes, track and warnings whole, and the train's length, speed and priority. To make room,
+the station's line leaves out its km and its loop's length, and names are shortened and end in "…".
+The line of delays ends in "…" if it leaves trains out, and each wait's line has its train's delay.
+
 A conflict is two trains in the same minute on one stretch between stations, on a station's main
 line, or in its loop. So for two trains to cross, exactly one has to be in the loop. A train holds
 its track in a station from when it begins to draw in until its whole length has drawn out. So a
@@ -145,6 +150,8 @@ where a step stops with an internal error.
   two seconds for 200 trains on 30 stations.
 - That at 80 columns or more, a timetable shows its times, tracks and conflicts whole, under the
   right headings, whatever the names. Of that, just the sharing of columns among the names is proved.
+- That at 80 columns or more, the lines for the train, the station, the waits and the delays cut no
+  number, whatever the names. There too, just the sharing of columns is proved.
 - What undo and redo select. Of that, just finding the right name in the new list is proved.
 - That no Alt key closes anything, changes the plan or saves it.
 - The forms and route edits, and writing the files, including a full disk and a power cut. So is

@@ -11,7 +11,36 @@ const muted = Style { dim: true }
 const good = Style { color: :green, bold: true }
 pub const bad = Style { color: :numbered(203), bold: true }
 
+// A screen that's narrower may have no room for a line's numbers, however short its names are.
+const least_columns = 80
+
+// The line of delays leaves a train out, sooner than make a name too short to tell.
+const least_name_columns = 12
+
 fn line(take runs: List<Run>) { ui.styled_text(runs, wraps: false) }
+
+// Draws what `runs` makes of the names, once they've been shortened to leave room for the rest.
+fn line_with_names(names: [Text], columns: Size, runs: fn([Text]) -> List<Run>) {
+  room = columns - tui.row_width(runs(List.filled(names.size, Text())))
+  widths = narrowed(names.map(name => tui.display_width(name)), room)
+  line(runs(List.filled_by(names.size, at => tui.truncate(names[at], widths[at]))))
+}
+
+// The widest gives way first, and each keeps a column for its "…".
+fn narrowed(widths: [Size], room: Int) -> List<Size> {
+  claim result.size == widths.size
+  claim result.sum() <= room or result.all(width => width <= 1)
+  claim if widths.sum() <= room { result == widths }
+
+  var kept = copy widths
+  while kept.sum() > room {
+    widest = kept.find_max_by(width => width) else break
+    if kept[widest] <= 1 { break }
+    kept[widest] -= 1
+  }
+
+  kept
+}
 
 // The count comes first, so that a narrow screen still shows it.
 pub fn heading(app: App, columns: Size) {
@@ -50,38 +79,42 @@ fn trains_text(plan: Plan, down_to: Priority) -> Text {
   "{plan.trains.count(train => train.is_chosen(down_to))} of {all}, priority {priorities}"
 }
 
-pub fn selected_train(app: App) {
+pub fn selected_train(app: App, columns: Size) {
   train =
     app.train() else return ui.label("There are no trains yet. Press a to add one.", style: muted)
   stations = app.day().plan.stations
   journey = app.day().journeys[app.focus.train]
   leaves = journey.visit(train.origin) else panic("a train visits its origin")
   arrives = journey.visit(train.destination) else panic("a train visits its destination")
-  line([
+  names: List<Text> = [train.name, stations[train.origin].name, stations[train.destination].name]
+  line_with_names(names, max(columns, least_columns), shown => [
     Run {
-      text: " {train.name} ",
+      text: " {shown[0]} ",
       style: Style { color: chart.train_color(app.focus.train), reverse: true },
     },
-    Run { text: " {stations[train.origin].name} {words.clock(leaves.departure)}" },
-    Run { text: " → {stations[train.destination].name} {words.clock(arrives.arrival)}" },
+    Run { text: " {shown[1]} {words.clock(leaves.departure)}" },
+    Run { text: " → {shown[2]} {words.clock(arrives.arrival)}" },
     Run { text: "  {train.length} m, {train.speed} km/h, priority {train.priority}", style: muted },
   ])
 }
 
-pub fn selected_station(app: App) {
+pub fn selected_station(app: App, columns: Size) {
   station = app.day().plan.stations[app.focus.station]
   room = if station.loop_length == 0 { "no loop" } else { "loop {station.loop_length} m" }
   is_too_long = app.train() is some(train)
     and train.reaches(app.focus.station)
     and 0 < station.loop_length < train.length
-  line([
-    Run { text: "▸{station.name} ", style: Style { bold: true } },
-    Run { text: call_text(app) },
-    Run { text: wait_text(app) },
-    Run { text: "  km {words.kilometers(station.position)}, {room}", style: muted },
-    Run { text: if is_too_long { " (too short)" } else { "" }, style: bad },
-  ])
+  call = Run { text: call_text(app) + wait_text(app) }
+  place = Run { text: "  km {words.kilometers(station.position)}, {room}", style: muted }
+  warning = Run { text: if is_too_long { " (too short)" } else { "" }, style: bad }
+
+  width = max(columns, least_columns)
+  whole: List<Run> = [station_heading(station.name), call, place, warning]
+  if tui.row_width(whole) <= width { return line(whole) }
+  line_with_names([station.name], width, shown => [station_heading(shown[0]), call, warning])
 }
+
+fn station_heading(name: Str) -> Run { Run { text: "▸{name} ", style: Style { bold: true } } }
 
 fn call_text(app: App) -> Text {
   journey = app.day().journeys.get(app.focus.train) else return ""
@@ -128,21 +161,11 @@ fn conflict_text(plan: Plan, conflict: Conflict) -> Text {
 }
 
 // Says how the delay spreads, and lists the waits from the selected one.
-pub fn proposed_waits(preview: Preview, rows: Size) {
+pub fn proposed_waits(preview: Preview, rows: Size, columns: Size) {
   proposal = preview.proposal
   plan = proposal.after.plan
   delays = proposal.delays()
-  var spread: List<Run> = [
-    Run { text: " Delay {delays.sum(each => each.1)} min ", style: chart.waiting },
-  ]
-  for (train, minutes) in delays {
-    spread.push(Run {
-      text: " {plan.trains[train].name} +{minutes} ",
-      style: Style { color: chart.train_color(train) },
-    })
-  }
-
-  line(spread)
+  delayed_trains(plan, delays, columns)
   first = min(preview.wait, max(proposal.waits.size - rows, 0))
   for at in first..first + rows {
     // The blank rows keep the chart the same height as it is outside the preview.
@@ -154,18 +177,45 @@ pub fn proposed_waits(preview: Preview, rows: Size) {
     wait = proposal.waits[at]
     stay = wait.stay(proposal.after)
     late = delays.first_where(each => each.0 == wait.train)?.1 else 0
-    line([
+    names: List<Text> = [plan.trains[wait.train].name, plan.stations[wait.station].name]
+    line_with_names(names, max(columns, least_columns), shown => [
       Run {
         text: "{if at == preview.wait { "▸" } else { " " }}{at + 1}/{proposal.waits.size} {words.period(stay.first, stay.last)} ",
       },
-      Run {
-        text: plan.trains[wait.train].name,
-        style: Style { color: chart.train_color(wait.train) },
-      },
-      Run { text: " waits in {plan.stations[wait.station].name} loop, +{wait.extra} min" },
+      Run { text: shown[0], style: Style { color: chart.train_color(wait.train) } },
+      Run { text: " waits in {shown[1]} loop, +{wait.extra} min" },
       Run { text: ", ends {late} min late", style: muted },
     ])
   }
+}
+
+// The total, and then as many of the trains as there's room for.
+fn delayed_trains(plan: Plan, delays: [(Size, Int)], columns: Size) {
+  var names = List<Text>(), shortest = List<Text>()
+  for (train, _) in delays {
+    shortest.push(tui.truncate(plan.trains[train].name, least_name_columns))
+    if tui.row_width(delay_runs(delays, shortest)) > columns { break }
+    names.push(plan.trains[train].name)
+  }
+
+  line_with_names(names, columns, shown => delay_runs(delays, shown))
+}
+
+// `names` are for the first of the delays, and the rest are left out.
+fn delay_runs(delays: [(Size, Int)], names: [Text]) -> List<Run> {
+  var runs: List<Run> = [
+    Run { text: " Delay {delays.sum(each => each.1)} min ", style: chart.waiting },
+  ]
+  for at, name in names {
+    (train, minutes) = delays[at]
+    runs.push(Run {
+      text: "{if at == 0 { " " } else { "  " }}{name} +{minutes}",
+      style: Style { color: chart.train_color(train) },
+    })
+  }
+
+  if names.size < delays.size { runs.push(Run { text: " …" }) }
+  runs
 }
 
 // The numbers come before the name, so that a long name can't hide them.

@@ -84,16 +84,16 @@ pub fn show(edit app: App, save: fn(Schedule, Bool) fails SaveError) {
 
     list_rows = (rows / 8).clamp(1, 5)
     if app.mode is :previewing(preview) {
-      status.proposed_waits(preview, list_rows + 1)
+      status.proposed_waits(preview, list_rows + 1, columns)
       status.footer(app, preview_hints, columns)
     } else if app.mode is :choosing(offers) {
       status.offered_path(offers)
-      status.selected_station(app)
+      status.selected_station(app, columns)
       status.conflicts(app, list_rows)
       status.footer(app, path_hints, columns)
     } else {
-      status.selected_train(app)
-      status.selected_station(app)
+      status.selected_train(app, columns)
+      status.selected_station(app, columns)
       status.conflicts(app, list_rows)
       status.footer(app, chart_hints, columns)
     }

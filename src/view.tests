@@ -1062,3 +1062,24 @@ test "nor does a wait's line, and the line of delays has whole trains or says th
     if tui.display_width(wholes[0]) <= columns { expect lines[0] == wholes[0] }
   }
 }
+
+test "the widest name gives way first" {
+  var desk = with_long_names()
+  expect desk.lines_after("p")[..2] == [
+    " Delay 85 min  Stone 77 Port Ellery to Hig… +83  Timber 62 Highmoor to Port … +2",
+    "▸1/3 09:20-10:16 Stone 77 … waits in Port Ellery loop, +56 min, ends 83 min late",
+  ]
+}
+
+test "the line of delays is whole if it just fits, and otherwise leaves out a train" {
+  (columns, shown) = each((30, " Delay 9 min  West +5  Next +4"), (29, " Delay 9 min  West +5 …"))
+  var desk = Desk(knock_on(), (columns, 24))
+  expect desk.lines_after("p")[0] == shown
+}
+
+test "a wait's line has room for a wait of most of a day" {
+  crawler = Train { ..service("Crawler from afar", 0, 2, 1439), speed: 1, priority: 1 }
+  var desk = Desk(railway([0, 0, 500], [crawler, service("Held for a whole day", 2, 0, 1439)]))
+  expect desk.lines_after("p")[1]
+    == "▸1/1 23:59-20:00+1 Held for a wh… waits in C loop, +1201 min, ends 1201 min late"
+}
