@@ -1,9 +1,7 @@
 # Notes
 
 ## Open questions
-- Should a preview draw every train that a proposal delays, even outside the chosen priorities? For
-  now it doesn't. Their waits and delays are still listed below the chart, and Tab visits every wait,
-  which selects its train and so draws it.
+None.
 
 ## Rules that must always hold
 1. Two trains on the same piece of single track in the same minute are always flagged.
@@ -55,6 +53,7 @@
 - Conflicts that fall in one cell of the chart share a sign. That's an X if any of them is in sight,
   and otherwise the earliest one's arrow.
 - A train's name or a wait's minutes are left off the chart if there's no room for all of it.
+- A preview doesn't draw a delayed train that's outside the chosen priorities, unless it's selected.
 - A train that's left off the chart has no gray line or yellow wait there in a preview, since a wait
   with no line would be read as the passing train's.
 - `1` to `5` also work in a preview, as the zoom keys do.
