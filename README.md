@@ -151,7 +151,8 @@ where a step stops with an internal error.
 - That at 80 columns or more, a timetable shows its times, tracks and conflicts whole, under the
   right headings, whatever the names. Of that, just the sharing of columns among the names is proved.
 - That at 80 columns or more, the lines for the train, the station, the waits and the delays cut no
-  number, whatever the names. There too, just the sharing of columns is proved.
+  number, whatever the names. It's proved only that the widths chosen for the names fit the room
+  that's left, or are down to a column each, and that names which fit keep their widths.
 - What undo and redo select. Of that, just finding the right name in the new list is proved.
 - That no Alt key closes anything, changes the plan or saves it.
 - The forms and route edits, and writing the files, including a full disk and a power cut. So is
