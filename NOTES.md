@@ -70,6 +70,7 @@ None.
 - A train's previewed delay is how much later it ends its last stop. So a wait at its destination
   counts, though its arrival there doesn't change.
 - A proposed wait adds no minutes if the train only has to take the loop, even if it doesn't stop.
+- Discarding a proposal leaves the train of the last wait that you visited selected.
 - A path is a start from the earliest to the latest that the planner gives, and waits of at most so
   many minutes in all, from 0 to 600. Conflicts among other trains don't prevent one.
 - On a path, a train makes all of its own stops, and a wait adds to its stop there. It waits only in
@@ -107,6 +108,8 @@ None.
 - If plan.json has changed since it was opened or saved, `s` refuses and `S` replaces it.
 - After a save that fails, even just for the timetables, the plan is unsaved until one succeeds.
 - A plan.json that isn't valid is reported and left alone, and the program doesn't start.
+- A plan.json that's a link to outside its folder is refused. A linked folder works, and so does a
+  link within the folder.
 - `q` asks about unsaved changes. After Ctrl-C, a hangup or SIGTERM they're kept in the folder as
   unsaved-N.json, which can be renamed to plan.json.
 - The undo history lasts for the session, and isn't saved.

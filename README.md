@@ -69,6 +69,9 @@ station's line then says "(3 waiting)" for those minutes, or "(diverted)" if onl
 changed. `g` ignores a train's waits, and its path replaces them. To keep one, press `+`, `-` or `l`
 there, which makes the whole stop and its track the train's own.
 
+**A wait stays when you shorten its loop,** even if the train no longer fits there. The station's
+line then says "(too short)", but there may be no conflict.
+
 A plan is for one day and doesn't repeat. **A train that runs past midnight isn't checked against the
 plan's early trains,** so if you run the same plan on the next day, check those yourself.
 
