@@ -1,44 +1,17 @@
-// A Session runs the view with no terminal.
+// The screen as a whole. The tests of each subject are in view_tests/.
 import random
-import unicode
+import extra/tui
+import ./chart
 import ./fixtures {
-  Loop, Sketch, Trip, crossing, express, freight, highland_crossing, of_trips, partly_waits,
-  uneven_railway, railway, renamed, reranked, service, sketched, stopping,
+  Loop, Sketch, Trip, express, freight, of_trips, partly_waits, railway, renamed, reranked, service,
+  sketched, stopping, uneven_railway,
 }
 import ./plan { Call, Plan, Priority, TimeOfDay, Train }
 import ./sample
-import ./timetable
 import ./words
-
-const up = "\x1b[A"
-const down = "\x1b[B"
-const right = "\x1b[C"
-const left = "\x1b[D"
-const shift_tab = "\x1b[Z"
-const clear = "\x15"
-const escape = "\x1b"
-
-type Desk { app: App, session: ui.Session }
-
-fn Desk.new(plan: Plan, size: (Int, Int) = (80, 24)) -> Desk {
-  var desk = Desk { app: App.new(plan), session: ui.Session.new(size) }
-  _ = desk.press("")
-  desk
-}
-
-// Types the keys, and returns the text on the screen.
-fn Desk.press(edit self, keys: Str) -> Text {
-  @session.send_keys(keys)
-  @session
-    .render((edit provider) => with ui.View = edit provider {
-      show(edit @app, (_, _) => {})
-    })
-    .text()
-}
-
-// West and East meet head on between B and C.
-fn meeting() -> Plan {
-  railway([500, 500, 500], [service("West", 0, 2, 600), service("East", 2, 0, 604)])
+import ./view_tests/desks {
+  Desk, clear, desk_at_b, dialog_lines, departure, down, escape, knock_on, left, meeting, right,
+  shift_tab, up,
 }
 
 test "it opens on the freight that has to be fitted in" {
@@ -179,14 +152,6 @@ test "undo and redo say what they did, and a new change ends the redoing" {
   expect desk.press("lr").contains("nothing to redo")
 }
 
-// West's wait for East makes Next wait for West.
-fn knock_on() -> Plan {
-  railway(
-    [0, 500, 500],
-    [service("West", 0, 2, 600), service("East", 2, 0, 604), service("Next", 2, 1, 622)],
-  )
-}
-
 test "p previews how the delay spreads, and changes nothing yet" {
   var desk = Desk(knock_on())
   expect desk.press("p").contains(
@@ -244,10 +209,6 @@ test "the preview shows just the waits and delays that accepting adds" (
   }
 
   expect screens[0].contains(" Delay {total} min") and screens.size == wait_count
-}
-
-fn departure(day: Schedule, train: Size, station: Size) -> Int {
-  day.journeys[train].visit(station)?.departure else panic("it's on the train's run")
 }
 
 // West has a stop of its own on B's main line, and `p` has made it wait there for East.
@@ -371,14 +332,6 @@ test "each offer is brought into sight at any zoom, with its first wait marked" 
   }
 
   expect desk.press("").count("Stone 77") == 2
-}
-
-// The first train is selected, and so is station B.
-fn desk_at_b(trains: [Train]) -> Desk {
-  var desk = Desk(railway([800, 800, 800], trains))
-  desk.app.focus.train = 0
-  _ = desk.press(up + up + down)
-  desk
 }
 
 test "an offer shows its wait in the loop" {
@@ -511,149 +464,6 @@ test "a station can be added, edited and deleted" {
   expect desk.press("D").contains("West starts or ends at C.")
 }
 
-test "t shows the selected station's timetable" {
-  var desk = Desk(meeting())
-  expect desk.press("t").contains("passes   10:14    East")
-  expect not desk.press(escape).contains("passes")
-}
-
-// Whether each of these rows is on the line below the one before.
-fn shows_together(screen: Str, rows: [Str]) -> Bool {
-  lines = screen.lines()
-  top = lines.find_where(line => line.contains(rows[0])) else return false
-  top + rows.size <= lines.size and every at in 0..rows.size { lines[top + at].contains(rows[at]) }
-}
-
-test "t shows the freight in its place, once it's fitted in and after an undo" {
-  var desk = Desk(sample.railway())
-  expect shows_together(desk.press("p\rs" + up.repeat(6) + "t"), [
-    "starts   08:15    Local 23",
-    "09:23    ends     Express 2",
-    "10:00    ends     Local 24",
-    "starts   10:05    Local 25",
-    "starts   10:16    Stone 77",
-    "11:24    ends     Local 26",
-  ])
-  expect shows_together(desk.press("tust"), [
-    "starts   08:15    Local 23",
-    "starts   09:20    Stone 77",
-    "09:23    ends     Express 2",
-  ])
-}
-
-// The lines between a dialog's borders, without the blank ones.
-fn dialog_lines(screen: Str) -> List<Text> {
-  screen.lines()
-    .filter_map(line => line.split_text("│").list().get(1).map(inside => "{inside.trim()}"))
-    .filter(line => not line.is_empty())
-}
-
-test "t shows the rows that are saved, in the same order" (trips: List<Trip>) {
-  var desk = Desk(of_trips(trips), (70, 44))
-  _ = desk.press(up + up)
-  saved = timetable.of_all_stations(desk.app.day())
-  for section in saved.split_text("\n\n").list().last_items(3) {
-    expect dialog_lines(desk.press("t")) == section.lines()[1..].map(line => "{line}")
-    _ = desk.press("t" + down)
-  }
-}
-
-test "t shortens From and To, to keep the track and the conflict in sight" {
-  var desk = Desk(highland_crossing())
-  expect dialog_lines(desk.press("t")) == [
-    "Arrives  Departs  Train                From     To      Track",
-    "10:10    10:15    2H83 Morning local   Invern…  Kyle …  loop   conflict",
-    "10:20    10:30    6S99 Timber empties  Kyle o…  Inver…  loop   conflict",
-  ]
-}
-
-test "and then the train's name" {
-  stations = ["A", "B", "C"].map(letter => letter.repeat(60))
-  var desk = Desk(crossing(stations, ["L".repeat(60), "F".repeat(60)], 1430))
-  expect dialog_lines(desk.press("t")) == [
-    "Arrives  Departs  Train                       From  To  Track",
-    "00:00+1  00:05+1  LLLLLLLLLLLLLLLLLLLLLLLLL…  AAA…  C…  loop   conflict",
-    "00:10+1  00:20+1  FFFFFFFFFFFFFFFFFFFFFFFFF…  CCC…  A…  loop   conflict",
-  ]
-}
-
-test "a sheet that just fits is left whole, and one letter more is shortened" {
-  (letters, shown) = each((37, "L".repeat(37)), (38, "L".repeat(36) + "…"))
-  var desk = Desk(railway([0, 0], [service("L".repeat(letters), 0, 1, 600)]))
-  expect dialog_lines(desk.press("t")) == [
-    "Arrives  Departs  Train                                  From  To  Track",
-    "starts   10:00    {shown}  A     B   main",
-  ]
-}
-
-test "a long timetable still scrolls to its last row" {
-  trains = List.filled_by(40, at => service("T{at} {"x".repeat(60)}", 0, 1, at * 20))
-  var desk = Desk(railway([0, 0], trains))
-  expect dialog_lines(desk.press("t" + down.repeat(40))).last()?.contains("13:00    T39 x") == true
-}
-
-test "an open timetable follows the terminal's width" {
-  var desk = Desk(highland_crossing(), (120, 24))
-  whole = "6S99 Timber empties  Kyle of Lochalsh  Inverness         loop   conflict"
-  expect desk.press("t").contains(whole)
-  desk.session.resize((80, 24))
-  expect desk.press("").count("…  loop   conflict") == 2
-  desk.session.resize((120, 24))
-  expect desk.press("").contains(whole)
-}
-
-// The lines of a timetable as cells, each cut from under its heading. The last has any "conflict".
-fn under_headings(lines: [Text]) -> List<List<Text>> {
-  starts = ["Arrives", "Departs", "Train", "From", "To", "Track"].filter_map(
-    heading => lines[0].find_bytes(heading)
-  )
-  expect starts.size == 6
-  lines.map(line => {
-    var cells = List.filled(6, Text()), column = 0
-    for letter in unicode.graphemes(line) {
-      cells[starts.count(start => start <= column) - 1].add(letter)
-      column += tui.display_width(letter)
-    }
-
-    cells.map(cell => "{cell.trim()}")
-  })
-}
-
-fn is_whole_or_shortened(shown: Str, name: Str) -> Bool {
-  shown == name or (shown.strip_suffix("…") is some(beginning) and name.starts_with(beginning))
-}
-
-// A sheet of more than 16 rows has a scroll bar.
-test "at 80 columns or more, t shortens nothing but names, and From and To first" (
-  trips: List<Trip>,
-  names: u64,
-  extra_columns: u8,
-) {
-  columns = each(80, 80 + extra_columns % 100)
-  var desk = Desk(renamed(of_trips(trips), names), (columns, 24))
-  _ = desk.press(up + up + down)
-  file = timetable.of_all_stations(desk.app.day())
-  saved = file.split_text("\n\n").list().last_items(2)[0].lines()[1..].map(line => "{line}")
-  screen = desk.press("t")
-  shown = dialog_lines(screen.replace("┃", " "))
-  expect min(saved.size, 17) <= shown.size <= saved.size
-  if saved == ["No trains."] { return }
-
-  // A row has the dialog's width, less a margin on each side and the scroll bar's column.
-  bottom = screen.lines().first_where(line => line.contains("╰")) else panic("it has a border")
-  room = bottom.count("─") - 3
-  widest = saved[1..].map(line => tui.display_width(line)).max() else 0
-  if widest <= room { expect shown == saved[..shown.size] }
-
-  wholes = under_headings(saved)
-  for at, cells in under_headings(shown) {
-    whole = wholes[at]
-    expect (cells[0], cells[1], cells[5]) == (whole[0], whole[1], whole[5])
-    for name in 2..5 { expect is_whole_or_shortened(cells[name], whole[name]) }
-    if cells[2] != whole[2] { expect shown[0].ends_with("From  To  Track") }
-  }
-}
-
 // Single keys, and a few whole edits that random keys would seldom spell.
 fn moves() -> List<List<Text>> {
   singles = "\tN<>+-lczxf[]pg\ruredED1357t?".char_list().map(char => "{char}")
@@ -708,8 +518,6 @@ fn fitted_in(size: (Int, Int) = (80, 24)) -> Desk {
   expect desk.press("N".repeat(9)).contains("Stone 77  Port Ellery 15:27 → Highmoor 17:00")
   desk
 }
-
-fn Desk.heading_after(edit self, keys: Str) -> Text { "{@press(keys).lines()[0].trim()}" }
 
 test "1 to 5 count the chosen trains in the heading, and change nothing" {
   var desk = fitted_in()
@@ -769,11 +577,6 @@ test "the help lists 1 to 5, and all of it fits 80 by 24" {
     each("Keys (Esc closes this)", "1-5         show the trains", "out of sight.", "╰")
   )
   for (_, action) in help_lines { expect screen.contains(action) }
-}
-
-fn Desk.selected_after(edit self, keys: Str) -> Text {
-  _ = @press(keys)
-  @app.train()?.name else panic("the plan has trains")
 }
 
 test "Tab and Shift-Tab skip the trains of other priorities" {
@@ -951,11 +754,6 @@ fn with_long_names() -> Desk {
   trains[25].name = "Stone 77 Port Ellery to Highmoor"
   trains[10].name = "Timber 62 Highmoor to Port Ellery"
   Desk(Plan.new(sample.railway().stations, trains.map(train => Frozen.of(train))))
-}
-
-// The lines below the chart, on a screen of 24 rows.
-fn Desk.lines_after(edit self, keys: Str) -> List<Text> {
-  @press(keys).lines()[18..23].map(line => "{line.trim_end()}")
 }
 
 test "long names give way to the selected train's times, speed and priority" {
