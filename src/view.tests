@@ -1,8 +1,7 @@
 // The screen as a whole. The tests of each subject are in view_tests/.
-import random
 import extra/tui
 import ./fixtures { partly_waits, railway, renamed, service, stopping, uneven_railway }
-import ./plan { Call, Plan, TimeOfDay, Train }
+import ./plan { Plan, TimeOfDay, Train }
 import ./sample
 import ./view_tests/desks { Desk, clear, down, escape, knock_on, left, meeting, right, up }
 
@@ -126,123 +125,6 @@ test "a train doesn't draw into its origin" {
   expect desk.press("").contains("No conflicts")
 }
 
-test "a change that can't be made says why, and leaves nothing to undo" {
-  var desk = Desk(railway([0, 500, 500], [service("X", 0, 1, 5)]))
-  expect desk.press("<").contains("must start between 00:00 and 23:59")
-  expect desk.press("-").contains("It doesn't stop here.")
-  expect desk.press("l").contains("A has no loop.")
-  expect desk.press(down + down + "+").contains("X doesn't go to C.")
-  expect desk.press("u").contains("nothing to undo")
-}
-
-test "undo and redo say what they did, and a new change ends the redoing" {
-  var desk = Desk(meeting())
-  expect desk.press(">+u").contains("Undone: make East stop 1 min at B.")
-  expect desk.press("u").contains("Undone: start East at 10:14.")
-    and desk.app.day().plan == meeting()
-  expect desk.press("r").contains("Redone: start East at 10:14.")
-  expect desk.press("lr").contains("nothing to redo")
-}
-
-// West has a stop of its own on B's main line, and `p` has made it wait there for East.
-fn after_waiting(own_minutes: plan.StopMinutes) -> Desk {
-  west = stopping(service("West", 0, 2, 600), 1, own_minutes)
-  var desk = Desk(railway([0, 500, 0], [west, service("East", 2, 0, 604)]))
-  _ = desk.press("p\r")
-  desk
-}
-
-test "the station's line says how much of a stop is waiting, also after undo and redo" {
-  var desk = after_waiting(2)
-  expect desk.press("").contains("▸B 10:10-10:15, 5 min in the loop (3 waiting)  km 10")
-  expect desk.press("u").contains("▸B 10:10-10:12, 2 min on the main line  km 10")
-  expect desk.press("r").contains("▸B 10:10-10:15, 5 min in the loop (3 waiting)  km 10")
-}
-
-test "it says so if a wait has only changed the track" {
-  var desk = after_waiting(5)
-  expect desk.press("").contains("▸B 10:10-10:15, 5 min in the loop (diverted)  km 10")
-}
-
-test "+, - or l makes the whole stop and its track the train's own" {
-  var desk = after_waiting(2)
-  (key, minutes, in_loop) = each(("+", 6, true), ("-", 4, true), ("l", 5, false))
-  expect not desk.press(key).contains("waiting")
-  expect desk.app.day().plan.trains[0].calls[1] == Call { minutes, in_loop }
-  expect desk.press("u").contains("(3 waiting)")
-}
-
-test "a wait stays a wait when its train is moved or edited, or the route changes" {
-  var desk = after_waiting(2)
-  _ = desk.press(each(">", "e2\r", "E2\r", "AMoor\r" + up, up + "+" + down))
-  expect desk.app.history.past.size == 2 and desk.press("").contains("(3 waiting)")
-}
-
-test "a train's speed is edited in a form, which stays open until it's right" {
-  var desk = Desk(meeting())
-  expect desk.press("e" + down.repeat(5) + clear + "0\r").contains("must be a whole number")
-  expect desk.press(clear + "120\r").contains("C 10:04 → A 10:14  200 m, 120 km/h")
-  expect desk.press("u").contains("Undone: edit East.")
-}
-
-test "a form that's canceled or untouched changes nothing" {
-  var desk = Desk(meeting())
-  _ = desk.press(each("eqd" + escape, "e\r"))
-  expect desk.press("u").contains("nothing to undo") and not desk.session.has_quit()
-}
-
-test "trains can be added, and all of them deleted" {
-  var desk = Desk(meeting())
-  expect desk.press("a\r").contains("Freight 1  A 10:10 → C 10:30")
-  expect desk.press("ddd").contains("There are no trains yet.")
-  _ = desk.press("de>+l\tpgcfz")
-  expect desk.press("uuu").contains("3 trains")
-}
-
-test "a station can be added, edited and deleted" {
-  var desk = Desk(meeting())
-  expect desk.press("AMoor\r").contains("▸Moor 10:09, no stop, on the main line  km 15, loop 500 m")
-  expect desk.press("E" + down + down + clear + "150\r").contains("loop 150 m (too short)")
-  expect desk.press("D").contains("Deleted Moor.") and desk.app.day().plan == meeting()
-  expect desk.press("D").contains("West starts or ends at C.")
-}
-
-// Single keys, and a few whole edits that random keys would seldom spell.
-fn moves() -> List<List<Text>> {
-  singles = "\tN<>+-lczxf[]pg\ruredED1357t?".char_list().map(char => "{char}")
-    + [up, down, left, right, escape].map(key => "{key}")
-  edits = ["p\r", "g\r", "g\r\r", "g\r\t\r", "a\r", "AP\r", "AQ\r", "e2\r", "E2\r"]
-  singles.map(key => List.filled(1, key))
-    + edits.map(keys => keys.char_list().map(char => "{char}"))
-}
-
-test "whatever is pressed, undo goes back through every version, and redo forward again" (
-  choices: List<u8>,
-) {
-  var desk = Desk(knock_on(), (50, 16)), versions: List<Plan> = [knock_on()]
-  all = moves()
-  for choice in choices.first_items(40) {
-    for key in all[choice % all.size] {
-      is_undo = key == "u" and desk.app.mode is :charting
-      _ = desk.press(key)
-      plan = desk.app.history.present.plan
-      if plan == versions[versions.size - 1] { continue }
-      if is_undo { _ = versions.pop() } else { versions.push(plan) }
-      expect plan == versions[versions.size - 1]
-    }
-  }
-
-  _ = desk.press(escape)
-  for version in reverse versions[..versions.size - 1] {
-    _ = desk.press("u")
-    expect desk.app.day().plan == version
-  }
-
-  expect desk.press("u").contains("nothing to undo")
-  _ = desk.press("r".repeat(versions.size - 1))
-  expect desk.app.day().plan == versions[versions.size - 1]
-}
-
 test "a wider screen has more hints, and none is cut short" {
   var narrow = Desk(meeting()), wide = Desk(meeting(), (120, 24))
   expect narrow.press("").trim().ends_with("q quit") and wide.press("").contains("u undo")
@@ -260,78 +142,6 @@ test "the help lists 1 to 5, and all of it fits 80 by 24" {
     each("Keys (Esc closes this)", "1-5         show the trains", "out of sight.", "╰")
   )
   for (_, action) in help_lines { expect screen.contains(action) }
-}
-
-test "undo selects the train that it brings back, and redo leaves another selected" {
-  var desk = Desk(sample.railway())
-  expect desk.selected_after("1f\td\tu") == "Express 3"
-  expect desk.selected_after("\t") == "Express 4" and desk.selected_after("r") == "Express 4"
-
-  var afresh = Desk(sample.railway())
-  expect afresh.selected_after("du") == "Stone 77"
-}
-
-test "the same goes for a station" {
-  var desk = Desk(sample.railway())
-  expect desk.press("{down.repeat(3)}D{down}u").contains("\n▸Fell Halt 10:06")
-  expect desk.press(down).contains("\n▸Skerrow 10:17")
-    and desk.press("r").contains("\n▸Skerrow 10:17")
-}
-
-test "undoing an addition leaves another station selected, and redo selects the new one" {
-  var desk = Desk(sample.railway())
-  expect desk.press("AQuay{down}{clear}6.5\r{down}").contains("\n▸Marram 09:36")
-  expect desk.press("u").contains("\n▸Marram 09:36")
-  expect desk.press("r").contains("\n▸Quay 09:28")
-}
-
-// A version's trains or stations, each by a number that it keeps whatever it's called.
-type Ids = List<Int>
-
-// Which of them should be selected, after undo or redo has gone from one version to the other.
-fn due_selection(before: Ids, after: Ids, selected: Size) -> Size {
-  if after.find_where(id => not before.has(id)) is some(brought_back) { return brought_back }
-  if before.is_empty() or after.is_empty() { return 0 }
-  after.find(before[selected]) else min(selected, after.size - 1)
-}
-
-// A deletion removes what was selected, and an addition selects what's new.
-fn after_editing(ids: Ids, count: Size, was_selected: Size, selected: Size, new_id: Int) -> Ids {
-  if count < ids.size { return ids[..was_selected] + ids[was_selected + 1..] }
-  if count > ids.size { ids[..selected] + [new_id] + ids[selected..] } else { ids }
-}
-
-// The new names are few, so that one may pass from one train or station to another.
-test "undo and redo select what they bring back, and otherwise keep what's selected" (seed: u64) {
-  trains = [service("P", 0, 4, 700), service("Q", 4, 0, 500), service("R", 0, 4, 600)]
-  var desk = Desk(railway([500, 500, 500, 500, 500], trains), (50, 16))
-  var versions: List<(Ids, Ids)> = [([-1, -2, -3], [-1, -2, -3, -4, -5])], present = 0
-  var rng = random.new(seed)
-  for at in 0..200 {
-    naming = "{clear}{Char(u8('P' + rng.below(3)))}\r{escape}"
-    moves: List<Text> = ["\t", "N", up, down, "d", "D", ">", "u", "u", "u", "r", "r"]
-    all = moves + ["a", "A", "e", "E"].map(key => "{key}{naming}")
-    keys = all[rng.below(all.size)]
-    (was, steps) = (desk.app.focus, desk.app.history.past.size)
-    _ = desk.press(keys)
-    if desk.app.history.past.size == steps { continue }
-
-    (now, plan) = (desk.app.focus, desk.app.day().plan)
-    (train_ids, station_ids) = copy versions[present]
-    present = desk.app.history.past.size
-    if keys == "u" or keys == "r" {
-      expect now.train == due_selection(train_ids, versions[present].0, was.train)
-      expect now.station == due_selection(station_ids, versions[present].1, was.station)
-    } else {
-      versions.truncate(present)
-      versions.push(
-        (
-          after_editing(train_ids, plan.trains.size, was.train, now.train, at),
-          after_editing(station_ids, plan.stations.size, was.station, now.station, at),
-        )
-      )
-    }
-  }
 }
 
 fn with_long_names() -> Desk {
