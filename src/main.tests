@@ -37,7 +37,7 @@ test "the terminal is put back after SIGTERM" {
   expect Terminal.mode is :normal and Signals.exit_signal == :term
 }
 
-test "it says so if there's no terminal" {
+test "the program says so if there's no terminal" {
   Terminal.attached = false
   expect main() == 1 and Log.lines.any(line => line.contains("can't use the terminal"))
 }
@@ -169,7 +169,7 @@ test "a plan that another planner has replaced isn't given up without asking" {
   expect storage.open("railway").1 == sample.railway().without_train(25)
 }
 
-test "nor are old timetables left beside a new plan without asking" {
+test "q asks first if the plan was saved but its timetables weren't" {
   io.make_folders("railway/timetables.txt")
   expect run_typing(["ds", "q", "d"]) == 0
   expect Stdout.out.contains(each("but not the timetables", "The plan has unsaved changes"))

@@ -28,13 +28,13 @@ test "a run is a path only if it meets no other train" {
   expect not passes(day(), 589, [(1, 1)]) and not passes(day(), 620, [])
 }
 
-test "conflicts among other trains don't prevent one" {
+test "conflicts among other trains don't prevent a path" {
   busy = day(others: [service("P", 0, 2, 900), service("Q", 0, 2, 905)])
   path = Path.checked(busy, 0, any_time, run_of(busy, 621, [])) else panic("it's clear")
   expect path.after.conflicts.size == 2 and path.after.plan.trains[1..] == busy.plan.trains[1..]
 }
 
-test "it has to be within the limits" {
+test "a path's start and its waiting have to be within the limits" {
   expect passes(day(), 589, [(1, 2)], Limits { earliest: 589, latest: 589, most_waiting: 2 })
   expect not passes(
     day(),
@@ -48,20 +48,20 @@ test "it has to be within the limits" {
   )
 }
 
-test "it may take any loop that's long enough, but waits at neither end" {
+test "a path may take any loop that's long enough, but waits at neither end" {
   at = each(0..3)
   expect passes(day([600, 600, 600]), 700, [(at, 0)])
   expect passes(day([600, 600, 600]), 700, [(at, 1)]) == (at == 1)
   expect not passes(day([599, 599, 599]), 700, [(at, each(0, 1))])
 }
 
-test "it waits no nearer than its own length to the station before" {
+test "on a path, a train waits no nearer than its own length to the station before" {
   position = each(599, 600)
   near = day().plan.with_station(1, Station { name: "B", position, loop_length: 800 })
   expect passes(Schedule.of(near), 700, [(1, 1)]) == (position == 600)
 }
 
-test "it can't change the train, or its own stops or tracks" {
+test "a path can't change the train, or its own stops or tracks" {
   booked = Schedule.of(railway([800, 800, 800], [stopping(freight(), 1, 5, true)]))
   run = run_of(booked, 700, [])
   changed = each(

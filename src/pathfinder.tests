@@ -35,7 +35,7 @@ test "a wait doesn't make a stop last over a day" {
 }
 
 // Every way to make the train's calls from station `at` on, with at most this much waiting. This
-// goes by the ticket's words, and knows nothing of shifts.
+// goes by the rules in NOTES.md, and knows nothing of shifts.
 fn every_run(stations: [Station], train: Train, at: Size, most: Int) -> List<Train> {
   var calls: List<Call> = [train.calls[at]]
   if train.length <= stations[at].loop_length {
@@ -132,7 +132,7 @@ fn cramped_railway(seed: u64) -> Plan {
   partly_waits(Plan.new(stations, trains), seed)
 }
 
-test "it agrees with a trial of every run, on cramped railways" {
+test "the least waiting agrees with a trial of every run, on cramped railways" {
   set_time_limit(120s)
   limits = Limits { earliest: 0, latest: 30, most_waiting: 9 }
   var paths = List<Train>()
@@ -145,7 +145,7 @@ test "it agrees with a trial of every run, on cramped railways" {
   expect paths.count(run => run.calls.any(call => call.is_diverted and call.waiting == 0)) >= 500
 }
 
-test "and for any train, limits, distances, lengths and speeds" (seed: u64) {
+test "the least waiting agrees with a trial of every run, for any train and limits" (seed: u64) {
   var rng = random.stream(seed, 1)
   day = Schedule.of(each(cramped_railway(seed), partly_waits(uneven_railway(seed), seed)))
   earliest = rng.below(40)
@@ -175,7 +175,7 @@ test "the sample's freight is offered five paths" {
   ]
 }
 
-test "and six once a proposal has been accepted, whose waits it ignores" {
+test "the sample's freight is offered six paths after a proposal, whose waits are ignored" {
   proposal = search.propose(Schedule.of(sample.railway()), 25) else panic("there's room")
   found = offered(proposal.after.plan, 25)
   expect found.size == 6 and found[..2] == ["10:27 → 12:15 (16)", "11:25 → 12:59 (2)"]
@@ -188,7 +188,9 @@ test "a path with a wait is offered only if the loop is long enough" {
   expect offered(railway([800, 599, 800], trains)) == ["10:21 → 11:01 (0)"]
 }
 
-test "the offers are just what the ticket's three rules leave" (seed: u64) {
+test "each start is offered unless a later one arrives as soon, or it repeats the minute before" (
+  seed: u64,
+) {
   var rng = random.stream(seed, 1)
   day = Schedule.of(each(cramped_railway(seed), uneven_railway(seed)))
   limits = Limits {

@@ -10,7 +10,7 @@ fn meeting(loop_length: LoopLength, others: [Train] = []) -> Schedule {
 
 fn west_waits(extra: StopMinutes) -> List<Wait> { [Wait { train: 0, station: 1, extra }] }
 
-test "a wait that clears the conflict passes" {
+test "a wait that clears the conflict passes the check" {
   proposal = Proposal.checked(meeting(200), west_waits(5)) else panic("it's safe")
   expect proposal.after.conflicts.is_empty()
   expect proposal.after.plan.trains[0].calls[1]
@@ -40,7 +40,7 @@ test "a loop that's taken is rejected, even if the two trains already shared it"
   expect Proposal.checked(day, west_waits(6)) is none
 }
 
-test "so is a loop that another train's tail is still in" {
+test "a wait is rejected if another train's tail is still in its loop" {
   // Goods stands at C, with 400 m of the train in B's loop. Local would wait there for it.
   var stations = route([800, 800, 0])
   stations[2].position = 10_300
@@ -50,7 +50,7 @@ test "so is a loop that another train's tail is still in" {
   expect Proposal.checked(day, [Wait { train: 1, station: 1, extra: 17 }]) is none
 }
 
-test "so is a loop that isn't free yet when the waiting train begins to draw in" {
+test "a wait is rejected if its loop isn't free yet when the train begins to draw in" {
   // Slow draws into B from minute 53, and would wait there from 56 until East has come in at 60.
   slow = Train { ..service("Slow", 0, 2, 16), length: 750, speed: 15 }
   parked_until = each(52, 53, 55)

@@ -11,7 +11,7 @@ test "trains that meet between stations conflict" {
     == [(:stretch(0), 4, 10)]
 }
 
-test "so do trains that follow each other too closely" {
+test "trains that follow each other too closely conflict" {
   expect clashes([500, 500], [service("X", 0, 1, 0), service("Y", 0, 1, 10)])
     == [(:stretch(0), 10, 10)]
   expect clashes([500, 500], [service("X", 0, 1, 0), service("Y", 0, 1, 11)]) == []
@@ -61,7 +61,7 @@ test "a loop isn't free while the tail of a train that stands farther on is in i
     == [(:passing_loop(1), 25, 30)]
 }
 
-test "nor while a slow train is drawing out of it" {
+test "a loop isn't free while a slow train is drawing out of it" {
   // Next arrives in minute 10. Slow stops for 5 minutes, and takes 3 more to go its own length.
   slow = Train { ..stopping(service("Slow", 1, 2, 0), 1, 5, true), length: 750, speed: 15 }
   next = stopping(service("Next", 0, 1, 0), 1, 5, true)
@@ -180,7 +180,7 @@ test "the conflicts match a minute-by-minute model" (loops: [Loop; 5], sketches:
   expect_conflicts_of_model(sketched(loops, sketches))
 }
 
-test "they match it for any distances, lengths and speeds" (seed: u64) {
+test "the conflicts match the model for any distances, lengths and speeds" (seed: u64) {
   expect_conflicts_of_model(uneven_railway(seed))
 }
 

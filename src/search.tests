@@ -15,7 +15,7 @@ fn proposed(loops: [LoopLength], trains: [Train]) -> List<(Size, Size, Int)>? {
 const west = service("West", 0, 2, 0)
 const east = service("East", 2, 0, 4)
 
-test "between equals, the shorter wait is chosen" {
+test "between trains of equal priority, the shorter wait is chosen" {
   expect proposed([500, 500, 500], [west, east]) == [(0, 1, 5)]
 }
 
@@ -42,7 +42,7 @@ test "a train that's already stopping only has to take the loop" {
   expect proposed([0, 500, 0], [stopping(west, 1, 5), east]) == [(0, 1, 0)]
 }
 
-test "one that only has to pass a standing train runs through the loop without stopping" {
+test "a train that only has to pass a standing one runs through the loop without stopping" {
   parked = stopping(service("Parked", 1, 2, 0), 1, 600)
   expect proposed([0, 500, 0], [west, Train { ..parked, length: 600 }]) == [(0, 1, 0)]
 }
@@ -138,7 +138,7 @@ test "the search's waits pass the check on any railway" (
   }
 }
 
-test "they pass it for any distances, lengths and speeds" (seed: u64) {
+test "the search's waits pass the check for any distances, lengths and speeds" (seed: u64) {
   _ = propose(Schedule.of(uneven_railway(seed)), 0, effort: 200_000)
 }
 
@@ -290,7 +290,11 @@ test "no wait could be shorter on a day that's known to have a solution" {
 }
 
 // With little effort, many of these proposals leave some conflicts.
-test "nor on any other day" (loops: [Loop; 5], sketches: List<Sketch>, seed: u64) {
+test "no wait could be shorter on any generated day" (
+  loops: [Loop; 5],
+  sketches: List<Sketch>,
+  seed: u64,
+) {
   day = Schedule.of(each(sketched(loops, sketches), partly_waits(uneven_railway(seed), seed)))
   if propose(day, 0, effort: each(2000, 200_000)) is some(found) {
     expect needless_wait(day, found) is none

@@ -21,7 +21,10 @@ test "a plan reads back as it was written" (loops: [Loop; 5], sketches: List<Ske
   expect decode(encode(sketched(loops, sketches)).bytes) == sketched(loops, sketches)
 }
 
-test "so does one with any distances, stops and name" (seed: u64, name: Text) {
+test "a plan with any distances, stops and name reads back as it was written" (
+  seed: u64,
+  name: Text,
+) {
   plan = uneven_railway(seed)
   station = Station { ..plan.stations[0], name: Name.of(name) else `Ås "Nord" \ 駅` }
   renamed = plan.with_station(0, station) catch _ { plan }  // Another station has that name.

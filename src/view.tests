@@ -2,7 +2,7 @@
 import ./sample
 import ./view_tests/desks { Desk, escape, meeting }
 
-test "it opens on the freight that has to be fitted in" {
+test "the sample opens on the freight that has to be fitted in" {
   var desk = Desk(sample.railway())
   expect desk.press("").contains(each("3 conflicts", "Stone 77  Port Ellery 09:20 → Highmoor"))
 }

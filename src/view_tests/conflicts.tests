@@ -42,7 +42,7 @@ test "a slow train that draws into a taken loop is flagged, and keeps its times"
   expect desk.press("t").contains("10:56    11:06    Slow")
 }
 
-test "it's clear once it begins to draw in a minute after the other has left" {
+test "a slow train is clear if it begins to draw in a minute after the other has left" {
   var desk = Desk(with_slow_in_the_loop(slow(0, 2, 618)))
   expect desk.press("").contains(each(" 1 conflict ", "X 10:55 Local and Slow in the loop at B"))
   expect desk.press(right).contains("No conflicts")

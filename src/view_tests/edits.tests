@@ -56,7 +56,7 @@ test "the station's line says how much of a stop is waiting, also after undo and
   expect desk.press("r").contains("▸B 10:10-10:15, 5 min in the loop (3 waiting)  km 10")
 }
 
-test "it says so if a wait has only changed the track" {
+test "the station's line says so if a wait has only changed the track" {
   var desk = after_waiting(5)
   expect desk.press("").contains("▸B 10:10-10:15, 5 min in the loop (diverted)  km 10")
 }

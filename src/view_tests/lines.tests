@@ -17,7 +17,7 @@ test "long names give way to the selected train's times, speed and priority" {
   expect desk.lines_after("")[0].contains(each("09:20", "10:52", "620 m, 50 km/h, priority 4"))
 }
 
-test "and to a proposal's minutes" {
+test "long names give way to a proposal's minutes" {
   var desk = with_long_names()
   lines = desk.lines_after("p")
   expect lines[1].ends_with("+56 min, ends 83 min late")
@@ -89,7 +89,7 @@ test "at 80 columns or more, the train's line and the station's lose nothing tha
   }
 }
 
-test "nor does a wait's line, and the line of delays has whole trains or says that there are more" {
+test "at 80 columns or more, the lines of waits and delays lose nothing without saying so" {
   set_time_limit(120s)
   for seed in 0..150 {
     columns = 80 + seed % 3 * seed % 50
@@ -117,7 +117,7 @@ test "nor does a wait's line, and the line of delays has whole trains or says th
   }
 }
 
-test "the widest name gives way first" {
+test "in a line below the chart, the widest name gives way first" {
   var desk = with_long_names()
   expect desk.lines_after("p")[..2] == [
     " Delay 85 min  Stone 77 Port Ellery to Hig… +83  Timber 62 Highmoor to Port … +2",

@@ -50,7 +50,7 @@ test "g says so if there's no path, and changes nothing" {
   expect desk.offers() == ["10:27 → 12:57, 58"]
 }
 
-test "a bad limit is refused, and the form stays open" {
+test "a bad limit for a path is refused, and the form stays open" {
   var desk = Desk(sample.railway())
   (keys, reason) =
     each((asking("09:19"), "can't be before the earliest"), (asking("23:59", 601), "from 0 to 600"))

@@ -30,7 +30,7 @@ test "1 to 5 count the chosen trains in the heading, and change nothing" {
   expect desk.press("") == at_first and desk.press("u").contains("nothing to undo")
 }
 
-test "the choice outlasts every other key, and digits in a form are just typed" {
+test "the choice of priorities outlasts every other key, and digits in a form are just typed" {
   var desk = Desk(sample.railway())
   _ = desk.press(
     "2" + each("0", "6", "c", "\t", "fzx[]", ">ur", "d", "a\r", "p\r", "g\r\r", "s", "t1t", "?1?")
@@ -134,7 +134,7 @@ test "a train that's edited to another priority stays until it's left, and undo 
   expect desk.press("u").contains(" 6 of 26 trains, priority 1 ") and desk.draws_just(expresses())
 }
 
-test "so does a train that's just been added" {
+test "a new train of another priority is drawn until Tab leaves it" {
   var desk = fitted_in()
   expect desk.press("1fa{down.repeat(3)}{clear}23:00\r").contains(" 6 of 27 trains, priority 1 ")
   expect desk.draws_just(expresses() + ["Freight 1"])

@@ -71,7 +71,7 @@ test "a preview may take a train through a loop without stopping" {
     .contains(each("No conflicts", "▸B 10:10, no stop, in the loop (diverted)"))
 }
 
-test "it says so if the search finds nothing" {
+test "p says so if the search finds nothing" {
   var desk = Desk(railway([0, 0], [service("West", 0, 1, 0), service("East", 1, 0, 0)]))
   expect desk.press("p").contains("The search found no waits") and desk.app.mode is :charting
 }

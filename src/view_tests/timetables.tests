@@ -55,7 +55,7 @@ test "t shortens From and To, to keep the track and the conflict in sight" {
   ]
 }
 
-test "and then the train's name" {
+test "t shortens a train's name once From and To are as narrow as their headings" {
   stations = ["A", "B", "C"].map(letter => letter.repeat(60))
   var desk = Desk(crossing(stations, ["L".repeat(60), "F".repeat(60)], 1430))
   expect dialog_lines(desk.press("t")) == [
@@ -65,7 +65,7 @@ test "and then the train's name" {
   ]
 }
 
-test "a sheet that just fits is left whole, and one letter more is shortened" {
+test "a timetable that just fits is left whole, and one letter more is shortened" {
   (letters, shown) = each((37, "L".repeat(37)), (38, "L".repeat(36) + "…"))
   var desk = Desk(railway([0, 0], [service("L".repeat(letters), 0, 1, 600)]))
   expect dialog_lines(desk.press("t")) == [

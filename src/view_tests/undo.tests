@@ -59,7 +59,7 @@ test "undo selects the train that it brings back, and redo leaves another select
   expect afresh.selected_after("du") == "Stone 77"
 }
 
-test "the same goes for a station" {
+test "undo selects the station that it brings back, and redo leaves another selected" {
   var desk = Desk(sample.railway())
   expect desk.press("{down.repeat(3)}D{down}u").contains("\n▸Fell Halt 10:06")
   expect desk.press(down).contains("\n▸Skerrow 10:17")
