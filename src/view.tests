@@ -13,6 +13,23 @@ test "? shows the keys" {
   expect not desk.press(escape).contains("next conflict")
 }
 
+test "q closes a timetable or the help, and doesn't quit" {
+  var desk = Desk(sample.railway())
+  at_first = desk.press("")
+  expect desk.press(each("t", "?")) != at_first
+  expect desk.press("q") == at_first and not desk.session.has_quit()
+}
+
+test "s says that the timetables are a draft only while there are conflicts" {
+  var desk = Desk(sample.railway())
+  expect desk.press("s")
+    .lines()
+    .map(line => line.trim())
+    .join(" ")
+    .contains("Saved plan.json and timetables.txt, which is marked as a draft for its conflicts.")
+  expect desk.press("p\rs").contains("Saved plan.json and timetables.txt.")
+}
+
 test "a screen of any size can be drawn" (columns: u8, rows: u8) {
   var desk = Desk(sample.railway(), (columns, rows % 64))
   _ = desk.press(each("t", "g", "g\r"))

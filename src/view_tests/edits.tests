@@ -1,7 +1,8 @@
 // Changing the plan by hand, with single keys and in forms, and what that does to a wait.
 import ../fixtures { railway, service, stopping }
 import ../plan { Call }
-import ./desks { Desk, clear, down, escape, meeting, up }
+import ../sample
+import ./desks { Desk, clear, desk_at_b, down, escape, meeting, up }
 
 test "a change that can't be made says why, and leaves nothing to undo" {
   var desk = Desk(railway([0, 500, 500], [service("X", 0, 1, 5)]))
@@ -9,6 +10,19 @@ test "a change that can't be made says why, and leaves nothing to undo" {
   expect desk.press("-").contains("It doesn't stop here.")
   expect desk.press("l").contains("A has no loop.")
   expect desk.press(down + down + "+").contains("X doesn't go to C.")
+  expect desk.press("u").contains("nothing to undo")
+}
+
+test "= lengthens a stop as + does, and undo says so" {
+  var desk = Desk(sample.railway())
+  expect desk.lines_after("=")[1].starts_with("▸Port Ellery 09:20-09:21, 1 min on the main line")
+  expect desk.press("u").contains("Undone: make Stone 77 stop 1 min at Port Ellery.")
+}
+
+test "a stop of a whole day can't be lengthened" {
+  var desk = desk_at_b([stopping(service("Goods", 0, 2, 600), 1, 1440, true)])
+  expect desk.lines_after("")[1].starts_with("▸B 10:10-10:10+1, 1440 min in the loop")
+  expect desk.press("+").contains("A stop can't last over a day.")
   expect desk.press("u").contains("nothing to undo")
 }
 
@@ -31,6 +45,21 @@ test "trains can be added, and all of them deleted" {
   expect desk.press("ddd").contains("There are no trains yet.")
   _ = desk.press("de>+l\tpgcfz")
   expect desk.press("uuu").contains("3 trains")
+}
+
+test "the first train on a bare line is a freight from end to end" {
+  var desk = Desk(sample.bare_line())
+  expect desk.lines_after("a\r")[0].trim()
+    == "Freight 1  West End 08:00 → East End 08:20  400 m, 60 km/h, priority 4"
+  expect desk.press("c").contains("There are no conflicts.")
+}
+
+test "a station that's added after the last is 10 km on, and has no trains" {
+  var desk = Desk(sample.railway())
+  expect desk.press(down.repeat(6) + "A")
+    .contains(each("Position (km)        84 ", "Loop (m, 0 if none)  500 "))
+  expect desk.lines_after("Quarry\r")[1] == "▸Quarry isn't on this train's run  km 84, loop 500 m"
+  expect desk.press("t").contains("No trains.")
 }
 
 test "a station can be added, edited and deleted" {

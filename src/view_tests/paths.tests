@@ -69,6 +69,17 @@ test "Tab and Shift-Tab go round the offers, and Esc discards them" {
   expect desk.app.day().plan == sample.railway() and desk.press("u").contains("nothing to undo")
 }
 
+test "N goes back to the last offer, and q discards them and brings the train back into sight" {
+  var desk = Desk(sample.railway())
+  expect desk.press("g\rN").contains("Path 5 of 5  22:25 → 23:57, 0 min waiting")
+
+  // Its name is on the chart, as well as in the lines below.
+  expect desk.press("q").lines()[..18].any(line => line.contains("Stone 77"))
+  expect not desk.session.has_quit()
+  expect desk.lines_after("")[0].starts_with(" Stone 77  Port Ellery 09:20 → ")
+  expect desk.lines_after("")[1].starts_with("▸Otterby 09:54, no stop")
+}
+
 test "each offer is brought into sight at any zoom, with its first wait marked" {
   var desk = Desk(sample.railway())
   _ = desk.press(each("", "zz", "xx") + "g\r")

@@ -1,6 +1,7 @@
 // Previewing, accepting and discarding the waits that `p` proposes.
 import ../fixtures { Loop, Sketch, railway, service, sketched, stopping }
 import ../plan { Train }
+import ../sample
 import ../words
 import ./desks { Desk, departure, escape, knock_on }
 
@@ -19,6 +20,22 @@ test "p previews how the delay spreads, and changes nothing yet" {
   _ = desk.press(">+lu")
   expect desk.press(escape).contains(" 1 conflict ") and desk.app.day().plan == knock_on()
   expect desk.press("u").contains("nothing to undo")
+}
+
+test "n and N go round the waits, and q discards them and leaves the last one's train selected" {
+  var desk = Desk(sample.railway())
+  last = "▸3/3 11:39-11:41 Timber 62 waits in Skerrow loop"
+  expect desk.press("pN").contains(last)
+  expect desk.press("n").contains("▸1/3 ") and desk.press("N").contains(last)
+  expect desk.heading_after("q").starts_with("3 conflicts") and not desk.session.has_quit()
+  expect desk.selected_after("") == "Timber 62"
+  expect desk.lines_after("")[1].starts_with("▸Skerrow 11:39, no stop")
+}
+
+test "discarding a proposal leaves the chart where it was scrolled to" {
+  var desk = Desk(sample.railway())
+  times = desk.press("p]]]]").lines()[1]
+  expect desk.press(escape).lines()[1] == times
 }
 
 test "an accepted proposal is what was previewed, and is undone in one step" {
