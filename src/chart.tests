@@ -1,5 +1,7 @@
 import random
-import ./fixtures { Loop, Sketch, railway, reranked, service, sketched, stopping, uneven_railway }
+import ./fixtures {
+  Loop, Sketch, east, railway, reranked, service, sketched, stopping, uneven_railway, west,
+}
 import ./path { Limits }
 import ./plan { Plan, Train }
 import ./schedule { Conflict }
@@ -178,9 +180,7 @@ test "a preview has signs for the conflicts that would be left, and no wait cove
 }
 
 test "a preview writes each wait's extra minutes just after its stay" {
-  day = Schedule.of(
-    railway([0, 500, 0], [stopping(service("West", 0, 2, 0), 1, 2), service("East", 2, 0, 4)])
-  )
+  day = Schedule.of(railway([0, 500, 0], [stopping(west, 1, 2), east]))
   proposal = search.propose(day, 0) else panic("West can wait at B")
   var frame = Frame.new((50, 6))
   draw(edit frame, day, Focus { middle: 0, scale: 1 }, Frozen.of(proposal))
@@ -191,9 +191,7 @@ test "a preview writes each wait's extra minutes just after its stay" {
 }
 
 test "a path is drawn just as a proposal with the same wait is" {
-  day = Schedule.of(
-    railway([0, 500, 0], [stopping(service("West", 0, 2, 0), 1, 2), service("East", 2, 0, 4)])
-  )
+  day = Schedule.of(railway([0, 500, 0], [stopping(west, 1, 2), east]))
   proposal = search.propose(day, 0) else panic("West can wait at B")
   limits = Limits { earliest: 0, latest: 0, most_waiting: 3 }
   offered =
@@ -205,7 +203,7 @@ test "a path is drawn just as a proposal with the same wait is" {
 }
 
 test "a wait's minutes aren't cut short by the edge of the chart" {
-  day = Schedule.of(railway([0, 500, 0], [service("West", 0, 2, 0), service("East", 2, 0, 9)]))
+  day = Schedule.of(railway([0, 500, 0], [west, Train { ..east, start: 9 }]))
   proposal = search.propose(day, 0) else panic("West can wait at B")
 
   // West waits until minute 20, so there are two columns left for +10.
@@ -301,13 +299,13 @@ test "each conflict keeps its sign, whichever trains are left off" (seed: u64, d
 }
 
 test "a train that's left off has no shadow or wait in a preview, until it's selected" {
-  east = Train { ..service("East", 2, 0, 4), priority: 1 }
-  day = Schedule.of(railway([0, 500, 0], [east, service("West", 0, 2, 0)]))
+  chosen = Train { ..east, priority: 1 }
+  day = Schedule.of(railway([0, 500, 0], [chosen, west]))
   proposal = Frozen.of(search.propose(day, 1) else panic("West can wait at B"))
   focus = Focus { middle: 0, scale: 1, down_to: 1 }
   var thinned = Frame.new((50, 8)), selected = Frame.new((50, 8)), whole = Frame.new((50, 8))
   draw(edit thinned, day, focus, proposal)
-  expect thinned.runs() == drawn(Schedule.of(railway([0, 500, 0], [east])), focus, (50, 8)).runs()
+  expect thinned.runs() == drawn(Schedule.of(railway([0, 500, 0], [chosen])), focus, (50, 8)).runs()
 
   draw(edit selected, day, Focus { ..focus, train: 1 }, proposal)
   draw(edit whole, day, Focus { ..focus, train: 1, down_to: 5 }, proposal)

@@ -1,5 +1,6 @@
 // Small railways for the tests.
 import random
+import ./path { Limits }
 import ./plan { Call, LoopLength, Plan, Station, TimeOfDay, Train }
 
 // Stations A, B, C and so on, 10 km apart, with loops of these lengths.
@@ -37,6 +38,26 @@ pub fn railway(loops: [LoopLength], trains: [Train]) -> Plan {
       Frozen.of(Train { ..train, calls })
     }),
   )
+}
+
+// They'd meet head on between B and C. West reaches B at minute 10, and East at 14.
+pub const west = service("West", 0, 2, 0)
+pub const east = service("East", 2, 0, 4)
+
+// West leaves at `start` and East four minutes later. They're the plan's first two trains.
+pub fn meeting(
+  start: TimeOfDay,
+  loops: [LoopLength] = [500, 500, 500],
+  others: [Train] = [],
+) -> Plan {
+  railway(loops, [Train { ..west, start }, Train { ..east, start: start + 4 }] + others)
+}
+
+// Goods' head stands at C from minute 11 to 41, with 400 m of the train still in B's loop.
+pub fn tail_in_the_loop(other: Train) -> Plan {
+  goods = Train { ..stopping(stopping(service("Goods", 0, 2, 0), 1, 0, true), 2, 30), length: 700 }
+  railway([800, 800, 0], [goods, other])
+    .with_station(2, Station { name: "C", position: 10_300, loop_length: 0 })
 }
 
 // A local and a freight that leave opposite ends five minutes apart, and both want the middle loop.
@@ -228,3 +249,5 @@ pub fn freight() -> Train {
 
 // It leaves C for A at 10:00, and passes B at 10:10.
 pub fn express() -> Train { Train { ..service("Express", 2, 0, 600), priority: 1 } }
+
+pub const any_time = Limits { earliest: 0, latest: 1439, most_waiting: 600 }

@@ -1,7 +1,5 @@
-import ./fixtures { express, freight, railway, service, stopping }
+import ./fixtures { any_time, express, freight, railway, service, stopping }
 import ./plan { Call, LoopLength }
-
-const any_time = Limits { earliest: 0, latest: 1439, most_waiting: 600 }
 
 fn day(loops: [LoopLength] = [800, 800, 800], others: [Train] = []) -> Schedule {
   Schedule.of(railway(loops, [freight(), express()] + others))

@@ -1,14 +1,12 @@
 import random
 import ./fixtures {
-  express, freight, partly_waits, railway, route, service, stopping, uneven_railway,
+  any_time, express, freight, partly_waits, railway, route, service, stopping, uneven_railway,
 }
 import ./path { Path }
 import ./plan { Call, LoopLength, Plan }
 import ./sample
 import ./search
 import ./words
-
-const any_time = Limits { earliest: 0, latest: 1439, most_waiting: 600 }
 
 fn finder(trains: [Train], limits: Limits = any_time) -> Pathfinder {
   Pathfinder(Schedule.of(railway([800, 800, 800], trains)), 0, limits)

@@ -1,28 +1,25 @@
-import ./fixtures { railway, route, service, stopping }
+import ./fixtures { meeting, railway, service, stopping, tail_in_the_loop }
 import ./plan { Call, LoopLength }
 
-// West reaches B at 10, and East at 14.
-fn meeting(loop_length: LoopLength, others: [Train] = []) -> Schedule {
-  Schedule.of(
-    railway([500, loop_length, 500], [service("West", 0, 2, 0), service("East", 2, 0, 4)] + others)
-  )
+fn with_loop_at_b(length: LoopLength, others: [Train] = []) -> Schedule {
+  Schedule.of(meeting(0, [500, length, 500], others))
 }
 
 fn west_waits(extra: StopMinutes) -> List<Wait> { [Wait { train: 0, station: 1, extra }] }
 
 test "a wait that clears the conflict passes the check" {
-  proposal = Proposal.checked(meeting(200), west_waits(5)) else panic("it's safe")
+  proposal = Proposal.checked(with_loop_at_b(200), west_waits(5)) else panic("it's safe")
   expect proposal.after.conflicts.is_empty()
   expect proposal.after.plan.trains[0].calls[1]
     == Call { minutes: 5, in_loop: true, waiting: 5, is_diverted: true }
 }
 
 test "waits that don't clear a conflict are rejected" {
-  expect Proposal.checked(meeting(200), each(List<Wait>(), west_waits(4))) is none
+  expect Proposal.checked(with_loop_at_b(200), each(List<Wait>(), west_waits(4))) is none
 }
 
 test "a loop that's missing or too short is rejected" {
-  expect Proposal.checked(meeting(each(0, 199)), west_waits(5)) is none
+  expect Proposal.checked(with_loop_at_b(each(0, 199)), west_waits(5)) is none
 }
 
 test "a short loop is rejected even where the tail would block nobody" {
@@ -41,12 +38,8 @@ test "a loop that's taken is rejected, even if the two trains already shared it"
 }
 
 test "a wait is rejected if another train's tail is still in its loop" {
-  // Goods stands at C, with 400 m of the train in B's loop. Local would wait there for it.
-  var stations = route([800, 800, 0])
-  stations[2].position = 10_300
-  goods = Train { ..stopping(stopping(service("Goods", 0, 2, 0), 1, 0, true), 2, 30), length: 700 }
-  local = stopping(service("Local", 0, 2, 15), 2, 0)
-  day = Schedule.of(Plan.new(stations, [Frozen.of(goods), Frozen.of(local)]))
+  // Local would wait at B for Goods.
+  day = Schedule.of(tail_in_the_loop(service("Local", 0, 2, 15)))
   expect Proposal.checked(day, [Wait { train: 1, station: 1, extra: 17 }]) is none
 }
 
@@ -61,6 +54,7 @@ test "a wait is rejected if its loop isn't free yet when the train begins to dra
 }
 
 test "a wait that puts its train in another's way is rejected" {
-  expect Proposal.checked(meeting(200, [service("Next", 2, 1, 25)]), west_waits(5)) is none
-  expect Proposal.checked(meeting(200, [service("Next", 2, 1, 26)]), west_waits(5)) is not none
+  expect Proposal.checked(with_loop_at_b(200, [service("Next", 2, 1, 25)]), west_waits(5)) is none
+  expect Proposal.checked(with_loop_at_b(200, [service("Next", 2, 1, 26)]), west_waits(5))
+    is not none
 }

@@ -1,4 +1,6 @@
-import ./fixtures { Loop, Sketch, railway, route, service, sketched, stopping, uneven_railway }
+import ./fixtures {
+  Loop, Sketch, railway, route, service, sketched, stopping, tail_in_the_loop, uneven_railway,
+}
 import ./plan { LoopLength, Train }
 
 fn clashes(loops: [LoopLength], trains: [Train]) -> List<(Track, Int, Int)> {
@@ -51,12 +53,7 @@ test "a train can't appear in a station that a long train is lying across" {
 }
 
 test "a loop isn't free while the tail of a train that stands farther on is in it" {
-  // Goods' head stands at C from minute 11 to 41, with 400 m of the train still in B's loop.
-  var stations = route([800, 800, 0])
-  stations[2].position = 10_300
-  goods = Train { ..stopping(stopping(service("Goods", 0, 2, 0), 1, 0, true), 2, 30), length: 700 }
-  local = stopping(stopping(service("Local", 0, 1, 15), 1, 5, true), 2, 0)
-  day = Schedule.of(Plan.new(stations, [Frozen.of(goods), Frozen.of(local)]))
+  day = Schedule.of(tail_in_the_loop(stopping(service("Local", 0, 1, 15), 1, 5, true)))
   expect day.conflicts.map(each => (each.track, each.span.first, each.span.last))
     == [(:passing_loop(1), 25, 30)]
 }

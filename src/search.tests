@@ -1,6 +1,7 @@
 import random
 import ./fixtures {
-  Loop, Sketch, partly_waits, railway, service, sketched, stopping, uneven_railway,
+  Loop, Sketch, east, meeting, partly_waits, railway, service, sketched, stopping, uneven_railway,
+  west,
 }
 import ./plan { LoopLength }
 import ./sample
@@ -10,10 +11,6 @@ fn proposed(loops: [LoopLength], trains: [Train]) -> List<(Size, Size, Int)>? {
   found = try propose(Schedule.of(railway(loops, trains)), 0)
   found.waits.map(wait => (wait.train, wait.station, Int(wait.extra)))
 }
-
-// They'd meet between B and C. West reaches B at 10, and East at 14.
-const west = service("West", 0, 2, 0)
-const east = service("East", 2, 0, 4)
 
 test "between trains of equal priority, the shorter wait is chosen" {
   expect proposed([500, 500, 500], [west, east]) == [(0, 1, 5)]
@@ -70,13 +67,13 @@ test "a hopeless conflict doesn't stop the others from being cleared" {
 }
 
 test "a search that runs out of effort finds nothing" {
-  day = Schedule.of(railway([0, 500, 500], [west, east, service("Next", 2, 1, 22)]))
+  day = Schedule.of(meeting(0, [0, 500, 500], [service("Next", 2, 1, 22)]))
   expect propose(day, 0, effort: 1) is none and propose(day, 0) is not none
 }
 
 test "if there's only effort enough for one conflict, it's the selected train's" {
   later = [Train { ..west, name: "W2", start: 300 }, Train { ..east, name: "E2", start: 304 }]
-  day = Schedule.of(railway([500, 500, 500], [west, east][..] + later))
+  day = Schedule.of(meeting(0, others: later))
   selected = each(0..4)
   partial = List
     .filled_by(200, effort => effort)

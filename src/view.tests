@@ -1,6 +1,7 @@
 // The screen as a whole. The tests of each subject are in view_tests/.
+import ./fixtures { meeting }
 import ./sample
-import ./view_tests/desks { Desk, escape, meeting }
+import ./view_tests/desks { Desk, escape }
 
 test "the sample opens on the freight that has to be fitted in" {
   var desk = Desk(sample.railway())
@@ -8,7 +9,7 @@ test "the sample opens on the freight that has to be fitted in" {
 }
 
 test "? shows the keys" {
-  var desk = Desk(meeting())
+  var desk = Desk(meeting(600))
   expect desk.press("?").contains(each("next conflict", "g           find a path"))
   expect not desk.press(escape).contains("next conflict")
 }
@@ -36,7 +37,7 @@ test "a screen of any size can be drawn" (columns: u8, rows: u8) {
 }
 
 test "a wider screen has more hints, and none is cut short" {
-  var narrow = Desk(meeting()), wide = Desk(meeting(), (120, 24))
+  var narrow = Desk(meeting(600)), wide = Desk(meeting(600), (120, 24))
   expect narrow.press("").trim().ends_with("q quit") and wide.press("").contains("u undo")
 }
 
@@ -46,7 +47,7 @@ test "the count of conflicts shows even if there's no room for the chart" {
 }
 
 test "the help lists 1 to 5, and all of it fits 80 by 24" {
-  var desk = Desk(meeting())
+  var desk = Desk(meeting(600))
   screen = desk.press("?")
   expect screen.contains(
     each("Keys (Esc closes this)", "1-5         show the trains", "out of sight.", "╰")

@@ -1,22 +1,22 @@
 // How conflicts show, as trains are moved and as they draw into stations.
-import ../fixtures { railway, service, stopping }
+import ../fixtures { meeting, railway, service, stopping }
 import ../plan { Plan, TimeOfDay, Train }
-import ./desks { Desk, left, meeting, right }
+import ./desks { Desk, left, right }
 
 test "a conflict is described below the chart" {
-  var desk = Desk(meeting())
+  var desk = Desk(meeting(600))
   expect desk.press("").contains("10:10-10:14 West and East between B and C")
 }
 
 test "a conflict goes out as a train is moved clear, and lights up as it's moved back" {
-  var desk = Desk(meeting())
+  var desk = Desk(meeting(600))
   expect desk.press(">" + right.repeat(6)).contains("2 conflicts")
   expect desk.press(right).contains("No conflicts")
   expect desk.press(left + "<").contains("1 conflict")
 }
 
 test "a crossing can be made by hand, with a stop in the loop" {
-  var desk = Desk(meeting())
+  var desk = Desk(meeting(600))
   expect desk.press("\t+++++").contains("10:14 West and East on the main line at B")
   expect desk.press("l").contains(each("No conflicts", "10:10-10:15, 5 min in the loop"))
 }

@@ -1,7 +1,7 @@
 // What the tests of the screen share: keys to press, a desk to press them at, and some small plans.
 import extra/term_ui as ui
 import ../app { App }
-import ../fixtures { railway, service }
+import ../fixtures { meeting, railway, service }
 import ../plan { Plan, Train }
 import ../schedule { Schedule }
 import ../view
@@ -52,18 +52,8 @@ pub fn dialog_lines(screen: Str) -> List<Text> {
     .filter(line => not line.is_empty())
 }
 
-// West and East meet head on between B and C.
-pub fn meeting() -> Plan {
-  railway([500, 500, 500], [service("West", 0, 2, 600), service("East", 2, 0, 604)])
-}
-
 // West's wait for East makes Next wait for West.
-pub fn knock_on() -> Plan {
-  railway(
-    [0, 500, 500],
-    [service("West", 0, 2, 600), service("East", 2, 0, 604), service("Next", 2, 1, 622)],
-  )
-}
+pub fn knock_on() -> Plan { meeting(600, [0, 500, 500], [service("Next", 2, 1, 622)]) }
 
 // The first train is selected, and so is station B.
 pub fn desk_at_b(trains: [Train]) -> Desk {

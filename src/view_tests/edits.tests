@@ -1,8 +1,8 @@
 // Changing the plan by hand, with single keys and in forms, and what that does to a wait.
-import ../fixtures { railway, service, stopping }
+import ../fixtures { meeting, railway, service, stopping }
 import ../plan { Call }
 import ../sample
-import ./desks { Desk, clear, desk_at_b, down, escape, meeting, up }
+import ./desks { Desk, clear, desk_at_b, down, escape, up }
 
 test "a change that can't be made says why, and leaves nothing to undo" {
   var desk = Desk(railway([0, 500, 500], [service("X", 0, 1, 5)]))
@@ -27,20 +27,20 @@ test "a stop of a whole day can't be lengthened" {
 }
 
 test "a train's speed is edited in a form, which stays open until it's right" {
-  var desk = Desk(meeting())
+  var desk = Desk(meeting(600))
   expect desk.press("e" + down.repeat(5) + clear + "0\r").contains("must be a whole number")
   expect desk.press(clear + "120\r").contains("C 10:04 → A 10:14  200 m, 120 km/h")
   expect desk.press("u").contains("Undone: edit East.")
 }
 
 test "a form that's canceled or untouched changes nothing" {
-  var desk = Desk(meeting())
+  var desk = Desk(meeting(600))
   _ = desk.press(each("eqd" + escape, "e\r"))
   expect desk.press("u").contains("nothing to undo") and not desk.session.has_quit()
 }
 
 test "trains can be added, and all of them deleted" {
-  var desk = Desk(meeting())
+  var desk = Desk(meeting(600))
   expect desk.press("a\r").contains("Freight 1  A 10:10 → C 10:30")
   expect desk.press("ddd").contains("There are no trains yet.")
   _ = desk.press("de>+l\tpgcfz")
@@ -63,17 +63,17 @@ test "a station that's added after the last is 10 km on, and has no trains" {
 }
 
 test "a station can be added, edited and deleted" {
-  var desk = Desk(meeting())
+  var desk = Desk(meeting(600))
   expect desk.press("AMoor\r").contains("▸Moor 10:09, no stop, on the main line  km 15, loop 500 m")
   expect desk.press("E" + down + down + clear + "150\r").contains("loop 150 m (too short)")
-  expect desk.press("D").contains("Deleted Moor.") and desk.app.day().plan == meeting()
+  expect desk.press("D").contains("Deleted Moor.") and desk.app.day().plan == meeting(600)
   expect desk.press("D").contains("West starts or ends at C.")
 }
 
 // West has a stop of its own on B's main line, and `p` has made it wait there for East.
 fn after_waiting(own_minutes: plan.StopMinutes) -> Desk {
-  west = stopping(service("West", 0, 2, 600), 1, own_minutes)
-  var desk = Desk(railway([0, 500, 0], [west, service("East", 2, 0, 604)]))
+  day = meeting(600, [0, 500, 0])
+  var desk = Desk(day.with_train(0, stopping(day.trains[0].value, 1, own_minutes)))
   _ = desk.press("p\r")
   desk
 }

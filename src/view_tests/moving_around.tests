@@ -1,7 +1,7 @@
 // Selecting trains, stations and conflicts, and zooming and scrolling.
-import ../fixtures { railway, service }
+import ../fixtures { meeting, railway, service }
 import ../sample
-import ./desks { Desk, down, meeting, up }
+import ./desks { Desk, down, up }
 
 test "Tab goes through the trains in order of time, and brings each into sight" {
   var desk = Desk(
@@ -16,7 +16,7 @@ test "Tab goes through the trains in order of time, and brings each into sight" 
 }
 
 test "the arrows select a station, and stop at the ends of the line" {
-  var desk = Desk(meeting())
+  var desk = Desk(meeting(600))
   expect desk.press(up.repeat(5)).contains("▸A 10:24, no stop")
   expect desk.press(down.repeat(5)).contains("▸C 10:04, no stop")
 }
@@ -30,7 +30,7 @@ test "c steps through the conflicts, and comes round again" {
 }
 
 test "zooming and scrolling never hide a conflict" {
-  var desk = Desk(meeting())
+  var desk = Desk(meeting(600))
   expect desk.press("z".repeat(20)).contains("1 min per column")
   expect desk.press("]]]").contains("◀")
   expect desk.press("[".repeat(99)).contains("▶")

@@ -1,9 +1,9 @@
 // Thinning out the chart with 1 to 5, and where Tab goes then.
 import ../chart
-import ../fixtures { Trip, freight, of_trips, railway, reranked, service }
+import ../fixtures { Trip, freight, meeting, of_trips, railway, reranked, service }
 import ../plan { Plan, Priority, Train }
 import ../sample
-import ./desks { Desk, clear, desk_at_b, dialog_lines, down, knock_on, meeting, shift_tab }
+import ./desks { Desk, clear, desk_at_b, dialog_lines, down, knock_on, shift_tab }
 
 // The sample, opened afresh with Stone 77 on its third path. Stone 77 is selected.
 fn fitted_in(size: (Int, Int) = (80, 24)) -> Desk {
@@ -41,7 +41,7 @@ test "the choice of priorities outlasts every other key, and digits in a form ar
 
 test "a conflict between trains that are left off is still counted, marked and listed" {
   early = Train { ..service("Early", 0, 2, 540), priority: 1 }
-  var desk = desk_at_b([early, service("West", 0, 2, 600), service("East", 2, 0, 604)])
+  var desk = desk_at_b([early] + meeting(600).trains.map(train => train.value))
   screen = desk.press("1")
   expect screen.contains(each(" 1 conflict ", "X 10:10-10:14 West and East between B and C"))
   expect screen.count("X") == 2 and screen.count("West") == 1 and screen.count("East") == 1
@@ -97,7 +97,7 @@ test "Tab goes round every chosen train, in order of start and then of the plan"
 }
 
 test "Tab does nothing if no train is chosen, or there are none at all" {
-  var desk = Desk(each(meeting(), sample.bare_line()))
+  var desk = Desk(each(meeting(600), sample.bare_line()))
   screen = desk.press("1]]]")
   expect desk.press(each("\t", shift_tab)) == screen
 }

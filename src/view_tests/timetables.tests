@@ -1,13 +1,15 @@
 // A station's timetable, as `t` shows it.
 import unicode
 import extra/tui
-import ../fixtures { Trip, crossing, highland_crossing, of_trips, railway, renamed, service }
+import ../fixtures {
+  Trip, crossing, highland_crossing, meeting, of_trips, railway, renamed, service,
+}
 import ../sample
 import ../timetable
-import ./desks { Desk, dialog_lines, down, escape, meeting, up }
+import ./desks { Desk, dialog_lines, down, escape, up }
 
 test "t shows the selected station's timetable" {
-  var desk = Desk(meeting())
+  var desk = Desk(meeting(600))
   expect desk.press("t").contains("passes   10:14    East")
   expect not desk.press(escape).contains("passes")
 }

@@ -1,15 +1,15 @@
 // Undo and redo: the plans that they bring back, and what they select.
 import random
-import ../fixtures { railway, service }
+import ../fixtures { meeting, railway, service }
 import ../plan { Plan }
 import ../sample
-import ./desks { Desk, clear, down, escape, knock_on, left, meeting, right, up }
+import ./desks { Desk, clear, down, escape, knock_on, left, right, up }
 
 test "undo and redo say what they did, and a new change ends the redoing" {
-  var desk = Desk(meeting())
+  var desk = Desk(meeting(600))
   expect desk.press(">+u").contains("Undone: make East stop 1 min at B.")
   expect desk.press("u").contains("Undone: start East at 10:14.")
-    and desk.app.day().plan == meeting()
+    and desk.app.day().plan == meeting(600)
   expect desk.press("r").contains("Redone: start East at 10:14.")
   expect desk.press("lr").contains("nothing to redo")
 }
