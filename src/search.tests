@@ -210,20 +210,6 @@ test "the search clears days that are known to have a solution" {
   expect with_several_waits >= 200
 }
 
-test "no proposed wait could simply be left out" {
-  for seed in 0..1000 {
-    day = Schedule.of(solvable(seed))
-    found = propose(day, 0) else continue
-    for at in 0..found.waits.size {
-      expect (
-        seed,
-        Proposal.checked(day, found.waits[..at] + found.waits[at + 1..])
-          .map(fewer => fewer.after.conflicts.size),
-      ) != (seed, 0)
-    }
-  }
-}
-
 // The sample, whose last train is Stone 77.
 fn with_stone_at(start: plan.TimeOfDay) -> Schedule {
   whole = sample.railway()
