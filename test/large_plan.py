@@ -4,16 +4,11 @@
 It accepts a proposal and saves, and then checks the saved waits against the loops, and the order of
 the saved timetables.
 """
-import fcntl
 import json
-import os
-import pty
 import random
 import re
-import struct
-import subprocess
-import termios
-import threading
+
+from planner import Planner
 
 STATIONS, TRAINS = 40, 300
 
@@ -36,31 +31,12 @@ for number in range(TRAINS):
         "calls": [{}] * STATIONS,
     })
 
-os.mkdir("busy")
-with open("busy/plan.json", "w") as file:
-    json.dump({"stations": stations, "trains": trains}, file)
-
-keyboard, terminal = pty.openpty()
-fcntl.ioctl(terminal, termios.TIOCSWINSZ, struct.pack("4H", 50, 200, 0, 0))
-program = subprocess.Popen([os.environ["PROGRAM"], "busy"], stdin=terminal, stdout=terminal)
-os.close(terminal)
-watchdog = threading.Timer(50, program.kill)
-watchdog.daemon = True
-watchdog.start()
-
-screen = b""
-while b"conflicts" not in screen:
-    screen += os.read(keyboard, 65536)
+planner = Planner("busy", {"stations": stations, "trains": trains}, seconds=50)
+planner.press(b"", b"conflicts")
 
 # Fit the whole day, propose, accept, undo, redo, thin out the chart, Tab, save and quit.
-os.write(keyboard, b"fp\rur2\tsq")
-try:
-    while os.read(keyboard, 65536):
-        pass
-except OSError:
-    pass  # Linux reports the closed terminal as an error.
+planner.finish(b"fp\rur2\tsq")
 
-assert program.wait() == 0
 with open("busy/plan.json") as file:
     saved = json.load(file)
 waits = [

@@ -5,16 +5,11 @@ It searches the whole day with the most waiting that's allowed, which has to tak
 Then it accepts the first offer and saves, and checks that only that train has changed. `p` has
 two seconds too, for the conflicts that are left.
 """
-import fcntl
 import json
-import os
-import pty
 import random
-import struct
-import subprocess
-import termios
-import threading
 import time
+
+from planner import Planner
 
 STATIONS, TRAINS = 30, 200
 DOWN, CLEAR = b"\x1b[B", b"\x15"
@@ -41,45 +36,22 @@ def search(folder, others):
     # The program opens on the earliest conflict's lesser train, which is Extra.
     extra = {**train("Extra", 0, STATIONS - 1, 0), "priority": 5}
     trains = [extra, train("First", 0, 1, 0)] + others
-    os.mkdir(folder)
-    with open(f"{folder}/plan.json", "w") as file:
-        json.dump({"stations": stations, "trains": trains}, file)
-
-    keyboard, terminal = pty.openpty()
-    fcntl.ioctl(terminal, termios.TIOCSWINSZ, struct.pack("4H", 50, 200, 0, 0))
-    program = subprocess.Popen([os.environ["PROGRAM"], folder], stdin=terminal, stdout=terminal)
-    os.close(terminal)
-    watchdog = threading.Timer(25, program.kill)
-    watchdog.daemon = True
-    watchdog.start()
-
-    def press(keys, until):
-        os.write(keyboard, keys)
-        screen = b""
-        while until not in screen:
-            screen += os.read(keyboard, 65536)
+    planner = Planner(folder, {"stations": stations, "trains": trains}, seconds=25)
 
     def timed(name, keys, until):
         began = time.monotonic()
-        press(keys, until)
+        planner.press(keys, until)
         seconds = time.monotonic() - began
         print(f"{folder}, {name}: {seconds:.2f} s")
         assert seconds < 2
 
-    press(b"", b"conflict")
-    press(b"g" + DOWN + DOWN + CLEAR + b"600", b"Latest")
+    planner.press(b"", b"conflict")
+    planner.press(b"g" + DOWN + DOWN + CLEAR + b"600", b"Latest")
     timed("g", b"\r", b"Path 1 of")
-    press(b"\rs", b"Saved")
+    planner.press(b"\rs", b"Saved")
     timed("p", b"p", b"discard")
+    planner.finish(b"qq")
 
-    os.write(keyboard, b"qq")
-    try:
-        while os.read(keyboard, 65536):
-            pass
-    except OSError:
-        pass  # Linux reports the closed terminal as an error.
-
-    assert program.wait() == 0
     with open(f"{folder}/plan.json") as file:
         saved = json.load(file)["trains"]
     assert saved[0] != trains[0] and saved[1:] == trains[1:]
