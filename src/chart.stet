@@ -1,7 +1,7 @@
 // The time and distance chart: time runs across, stations run down, and each train is a line.
 import extra/tui { Color, Frame, Style }
 import ./dots { Dots }
-import ./journey { Journey, Minute }
+import ./journey { Minute }
 import ./path { Path }
 import ./plan { Priority, Station, lowest_priority }
 import ./proposal { Proposal, Wait }
@@ -47,24 +47,23 @@ pub fn margin(stations: [Station], columns: Size) -> Size {
 
 // With a proposal, it draws the proposed day, over a shadow of where the delayed trains were.
 pub fn draw(edit frame: Frame, booked: Schedule, focus: Focus, proposed: Frozen<Proposal>? = none) {
-  proposal = proposed else return draw_day(edit frame, booked, focus, [], [])
-  shadows = proposal.delays()
-    .filter(((train, _)) => focus.draws(booked, train))
-    .map(((train, _)) => booked.journeys[train])
+  proposal = proposed else return draw_day(edit frame, booked, booked, focus, [], [])
+  moved = proposal.delays().map(((train, _)) => train).filter(train => focus.draws(booked, train))
   waits = proposal.waits.filter(wait => focus.draws(booked, wait.train))
-  draw_day(edit frame, proposal.after, focus, shadows, waits)
+  draw_day(edit frame, booked, proposal.after, focus, moved, waits)
 }
 
 // Draws the day with a train on a path, over a shadow of where it was.
 pub fn draw_path(edit frame: Frame, booked: Schedule, focus: Focus, offered: Path) {
-  draw_day(edit frame, offered.after, focus, [booked.journeys[offered.train]], offered.waits())
+  draw_day(edit frame, booked, offered.after, focus, [offered.train], offered.waits())
 }
 
 fn draw_day(
   edit frame: Frame,
+  booked: Schedule,
   day: Schedule,
   focus: Focus,
-  shadows: [Frozen<Journey>],
+  moved: [Size],
   waits: [Wait],
 ) {
   stations = day.plan.stations
@@ -80,22 +79,17 @@ fn draw_day(
   }
 
   var dots = Dots.new(columns, rows)
-  for journey in shadows { trace_train(edit dots, view, journey.value, shadow) }
+  for train in moved { trace_train(edit dots, view, booked, train, shadow) }
 
-  for train, journey in day.journeys {
+  for train in 0..day.journeys.size {
     if train != focus.train and focus.draws(day, train) {
-      trace_train(edit dots, view, journey.value, Style { color: train_color(train) })
+      trace_train(edit dots, view, day, train, Style { color: train_color(train) })
     }
   }
 
-  if day.journeys.get(focus.train) is some(journey) {
-    trace_train(
-      edit dots,
-      view,
-      journey.value,
-      Style { color: train_color(focus.train), bold: true },
-      is_thick: true,
-    )
+  if focus.train < day.journeys.size {
+    style = Style { color: train_color(focus.train), bold: true }
+    trace_train(edit dots, view, day, focus.train, style, is_thick: true)
   }
 
   var plot = Frame.new((columns, rows))
@@ -177,10 +171,12 @@ fn dot(view: Viewport, station: Size, minute: Minute) -> (Int, Int) {
 fn trace_train(
   edit dots: Dots,
   view: Viewport,
-  journey: Journey,
+  day: Schedule,
+  train: Size,
   style: Style,
   is_thick: Bool = false,
 ) {
+  journey = day.journeys[train].value
   if view.column(journey.span.last) < 0 or view.column(journey.span.first) >= view.columns {
     return
   }
@@ -195,7 +191,7 @@ fn trace_train(
       dots.line((arrival.0, arrival.1 + 2), (departure.0, departure.1 + 2), style)
     }
 
-    next = if journey.runs_down { station + 1 } else { station - 1 }
+    next = day.plan.trains[train].next_station(station)
     next_visit = journey.visit(next) else continue
     onward = dot(view, next, next_visit.arrival)
     dots.line(departure, onward, style)
@@ -252,8 +248,8 @@ fn draw_names(
   for train in order {
     name = day.plan.trains[train].name
     width = tui.display_width(name)
-    places = name_places(view, day.journeys[train].value, width)
-      .filter(((column, row)) => room.fits(column, row, width))
+    places =
+      name_places(view, day, train, width).filter(((column, row)) => room.fits(column, row, width))
     blank = places.first_where(((column, row)) => every each in column..column + width {
       dots.is_blank(each, row)
     })
@@ -266,17 +262,14 @@ fn draw_names(
 }
 
 // Where a name could begin, on either side of the line in each stretch, starting from the origin.
-fn name_places(view: Viewport, journey: Journey, width: Size) -> List<(Int, Int)> {
+fn name_places(view: Viewport, day: Schedule, train: Size, width: Size) -> List<(Int, Int)> {
+  run = day.plan.trains[train].value
+  journey = day.journeys[train].value
   var places = List<(Int, Int)>()
-  for step in 1..journey.visits.size {
-    (from, to) = if journey.runs_down {
-      (step - 1, step)
-    } else {
-      (journey.visits.size - step, journey.visits.size - step - 1)
-    }
-
-    leaves = view.column((journey.visit(from) else continue).departure)
-    arrives = view.column((journey.visit(to) else continue).arrival)
+  for step in 0..run.last_step() {
+    (from, to) = (run.station_at_step(step), run.station_at_step(step + 1))
+    leaves = view.column(journey.visit(from)?.departure else panic("it's on the train's run"))
+    arrives = view.column(journey.visit(to)?.arrival else panic("it's on the train's run"))
     (top, bottom) = (view.station_rows[from], view.station_rows[to])
     row = top + (bottom - top).sign()
     column = leaves + (arrives - leaves) / (bottom - top).abs()

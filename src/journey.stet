@@ -119,14 +119,6 @@ fn visit_of(stations: [Station], train: Train, arrivals: [Minute], at: Int) -> V
   }
 }
 
-fn next_station(train: Train, at: Int) -> Int {
-  if train.runs_down() { at + 1 } else { at - 1 }
-}
-
-fn previous_station(train: Train, at: Int) -> Int {
-  if train.runs_down() { at - 1 } else { at + 1 }
-}
-
 fn distance(stations: [Station], from: Int, to: Int) -> Int {
   (stations[to].position - stations[from].position).abs()
 }
@@ -143,7 +135,7 @@ fn arrival_times(stations: [Station], train: Train) -> List<Minute> {
     invariant arrivals[train.origin] == train.start
       and arrives_on_time(stations, train, arrivals, at)
 
-    next = next_station(train, at)
+    next = train.next_station(at)
     running_time = (distance(stations, at, next) * 60).ceil_div(train.speed * 1000)
     arrivals[next] = arrivals[at] + train.calls[at].minutes + running_time
     at = next
@@ -161,7 +153,7 @@ fn entering_time(stations: [Station], train: Train, arrivals: [Minute], station:
 
   if station == train.origin { return arrivals[station] }
   meters = min(train.length, stations[station].loop_length)
-  before = previous_station(train, station)
+  before = train.previous_station(station)
   max(
     arrivals[station] - meters * 60 / (train.speed * 1000),
     arrivals[before] + train.calls[before].minutes,
@@ -194,12 +186,12 @@ fn passing_time(
   claim passes_on_time(stations, train, arrivals, station, meters, result)
 
   var left = meters, at = station
-  while at != train.destination and left > distance(stations, at, next_station(train, at)) {
+  while at != train.destination and left > distance(stations, at, train.next_station(at)) {
     invariant is_onward(train, station, at)
     invariant left > 0 and left == still_to_go(stations, station, meters, at)
 
-    left -= distance(stations, at, next_station(train, at))
-    at = next_station(train, at)
+    left -= distance(stations, at, train.next_station(at))
+    at = train.next_station(at)
   }
 
   arrivals[at] + train.calls[at].minutes + left * 60 / (train.speed * 1000)

@@ -42,15 +42,16 @@ pub fn Path.checked(before: Schedule, train: Size, limits: Limits, run: Train) -
 
 // In order of time. As in a proposal, one adds no minutes if the train only has to take the loop.
 pub fn Path.waits(self) -> List<Wait> {
-  run = @after.plan.trains[@train]
+  run = @after.plan.trains[@train].value
   var found = List<Wait>()
-  for station, call in run.calls {
+  for step in 0..=run.last_step() {
+    station = run.station_at_step(step)
+    call = run.calls[station]
     if call != call.own() {
       found.push(Wait { train: @train, station, extra: call.waiting })
     }
   }
 
-  if not run.runs_down() { found.reverse() }
   found
 }
 
@@ -64,7 +65,7 @@ pub fn can_wait(stations: [Station], train: Train, at: Size) -> Bool {
     return false
   }
 
-  before = if train.runs_down() { at - 1 } else { at + 1 }
+  before = train.previous_station(at)
   (stations[at].position - stations[before].position).abs() >= train.length
 }
 

@@ -152,7 +152,7 @@ fn Pathfinder.new(day: Schedule, train: Size, limits: Limits) -> Pathfinder {
   booked = day.plan.trains[train].value
   own = Train { ..booked, start: 0, calls: booked.calls.map(call => call.own()) }
   unshifted = Journey.of(day.plan.stations, own)
-  stages = List.filled_by((own.destination - own.origin).abs() + 1, step => {
+  stages = List.filled_by(own.last_step() + 1, step => {
     stage_of(day, train, own, unshifted, limits.most_waiting, step)
   })
 
@@ -228,7 +228,7 @@ fn stage_of(
   proved require runs_on(own, day.plan.stations.size) and step <= last_step(own)
   claim is_stage_of(result, day, train, own, unshifted, most_waiting, step)
 
-  at = if own.runs_down() { own.origin + step } else { own.origin - step }
+  at = own.station_at_step(step)
   visit = unshifted.visit(at) else panic("it's on the train's run")
   stay = Span { first: visit.entered, last: visit.vacated }
   loop_need = Need { held: stay, taken: taken(day, train, :passing_loop(at)) }
@@ -237,7 +237,7 @@ fn stage_of(
     approach: if step == 0 {
       none
     } else {
-      stretch = Track.stretch(if own.runs_down() { at - 1 } else { at })
+      stretch = Track.stretch(own.stretch_into(at))
       held = unshifted.hold(stretch) else panic("it's on the train's run")
       Need { held, taken: taken(day, train, stretch) }
     },

@@ -73,6 +73,29 @@ pub data Train {
 // Whether the train runs down the chart, from the route's first station toward its last.
 pub fn Train.runs_down(self) -> Bool { @origin < @destination }
 
+// The station that's `count` farther on than `from`, the way that the train runs. That may be
+// beyond either end of its run, or off the route.
+fn Train.onward(self, from: Int, count: Int) -> Int {
+  if @runs_down() { from + count } else { from - count }
+}
+
+pub fn Train.next_station(self, at: Int) -> Int { @onward(at, 1) }
+
+pub fn Train.previous_station(self, at: Int) -> Int { @onward(at, -1) }
+
+// Step 0 is its origin, and `last_step` is its destination.
+pub fn Train.station_at_step(self, step: Int) -> Int { @onward(@origin, step) }
+
+pub fn Train.last_step(self) -> Size { (@destination - @origin).abs() }
+
+// The stretch that it comes to this station by. A stretch has the index of its upper station.
+pub fn Train.stretch_into(self, at: Int) -> Int { min(at, @previous_station(at)) }
+
+// The station that it leaves as it enters this stretch.
+pub fn Train.station_before_stretch(self, stretch: Size) -> Size {
+  if @runs_down() { stretch } else { stretch + 1 }
+}
+
 pub fn Train.reaches(self, station: Int) -> Bool {
   min(@origin, @destination) <= station <= max(@origin, @destination)
 }

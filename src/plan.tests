@@ -31,6 +31,17 @@ test "no number of waits changes a train's own stop" (minutes: u8, in_loop: Bool
   expect call.own() == own and call.in_loop and call.minutes == own.minutes + extra.0 + extra.1
 }
 
+test "a train's stations and stretches follow its direction" {
+  (train, stations, stretches) =
+    each((service("Down", 1, 3, 0), [1, 2, 3], [1, 2]), (service("Up", 3, 1, 0), [3, 2, 1], [2, 1]))
+  expect List.filled_by(train.last_step() + 1, step => train.station_at_step(step)) == stations
+  for step, stretch in stretches {
+    (from, to) = (stations[step], stations[step + 1])
+    expect train.next_station(from) == to and train.previous_station(to) == from
+    expect train.stretch_into(to) == stretch and train.station_before_stretch(stretch) == from
+  }
+}
+
 fn both_ways() -> Plan {
   railway([0, 0, 0], [stopping(service("Down", 0, 2, 0), 1, 5), service("Up", 2, 0, 0)])
 }

@@ -144,15 +144,16 @@ fn Search.choices(edit self, attempt: Attempt) -> List<Attempt> {
 
 // Holds `train` at its last loop before the conflict, until the other train has left that track.
 fn Search.giving_way(edit self, attempt: Attempt, train: Size, conflict: Conflict) -> Attempt? {
-  (booked, track) = (@plan.trains[train], conflict.track)
-  back = if booked.runs_down() { -1 } else { 1 }
-  var station = if track is :stretch(upper) and booked.runs_down() {
-    Int(upper)
-  } else {
-    track.station() + back
+  booked = @plan.trains[train].value
+  var station: Int = match conflict.track {
+    :stretch(stretch) => booked.station_before_stretch(stretch)
+    :main_line(at) | :passing_loop(at) => booked.previous_station(at)
   }
 
-  while booked.reaches(station) and not @can_wait(train, station) { station += back }
+  while booked.reaches(station) and not @can_wait(train, station) {
+    station = booked.previous_station(station)
+  }
+
   if not booked.reaches(station) { return none }
 
   @with_wait(attempt, train, station, attempt.minutes_to_give_way(train, conflict))
@@ -187,7 +188,7 @@ fn Search.with_wait(
   // The train now reaches its later waits that much later, so they can be that much shorter.
   var surplus = minutes, at = Int(station)
   while surplus > 0 and at != booked.destination {
-    at += if booked.runs_down() { 1 } else { -1 }
+    at = booked.next_station(at)
     extra = changed.calls[at].minutes - booked.calls[at].minutes
     if surplus >= extra {
       changed.calls[at] = booked.calls[at]
