@@ -6,7 +6,7 @@
 // choices at each step. If some pair can't be parted, it begins again with all the conflicts at
 // once. If that fails too, the pair is left just as it was. Last, it cuts each wait down.
 import ./journey { Journey }
-import ./plan { Call, Plan, Priority, StopMinutes, Train }
+import ./plan { Plan, Priority, Train }
 import ./proposal { Proposal, Wait }
 import ./schedule { Conflict, Schedule }
 
@@ -17,6 +17,8 @@ const beam_widths = [1, 4, 16, 64]
 
 // The plan with some waits added.
 type Attempt {
+  // Each call is the plan's own, or `Call.with_wait` of that. So its `waiting` is right, and counts
+  // any wait that the plan already had.
   trains: List<Frozen<Train>>,
   journeys: List<Frozen<Journey>>,
   // The conflicts that have to be settled before these waits are of any use.
@@ -130,10 +132,12 @@ fn Search.choices(edit self, attempt: Attempt) -> List<Attempt> {
     attempt.open.min_by(each => each.span.first) else panic("a settled attempt leaves the beam")
   var found = List<Attempt>()
   for train in [conflict.train, conflict.other] {
-    if conflict.track is :main_line(station) and @can_wait(train, station) {
-      // It only has to step aside. If it wasn't going to stop, it gets a minute, which may be cut.
+    if conflict.track is :main_line(station) and @fits_in_loop(train, station) {
+      // It only has to step aside. If it wasn't going to stop, it gets a minute, so that its
+      // priority counts in the cost. The search then prefers to divert a train that's stopping
+      // anyway, or else the less important one. The minute is cut at the end, unless it's needed.
       minutes = if attempt.trains[train].calls[station].minutes == 0 { 1 } else { 0 }
-      if @with_wait(attempt, train, station, minutes) is some(next) { found.push(next) }
+      if @with_longer_wait(attempt, train, station, minutes) is some(next) { found.push(next) }
     }
 
     if @giving_way(attempt, train, conflict) is some(next) { found.push(next) }
@@ -150,13 +154,13 @@ fn Search.giving_way(edit self, attempt: Attempt, train: Size, conflict: Conflic
     :main_line(at) | :passing_loop(at) => booked.previous_station(at)
   }
 
-  while booked.reaches(station) and not @can_wait(train, station) {
+  while booked.reaches(station) and not @fits_in_loop(train, station) {
     station = booked.previous_station(station)
   }
 
   if not booked.reaches(station) { return none }
 
-  @with_wait(attempt, train, station, attempt.minutes_to_give_way(train, conflict))
+  @with_longer_wait(attempt, train, station, attempt.minutes_to_give_way(train, conflict))
 }
 
 // How much later `train` must come to the conflict's track, to find that the other has left it.
@@ -167,11 +171,12 @@ fn Attempt.minutes_to_give_way(self, train: Size, conflict: Conflict) -> Int {
   taken.last + 1 - wanted.first
 }
 
-fn Search.can_wait(self, train: Size, station: Size) -> Bool {
+fn Search.fits_in_loop(self, train: Size, station: Size) -> Bool {
   @plan.trains[train].length <= @plan.stations[station].loop_length
 }
 
-fn Search.with_wait(
+// Holds the train in the station's loop for `minutes` more. It's none if that's over a day in all.
+fn Search.with_longer_wait(
   edit self,
   attempt: Attempt,
   train: Size,
@@ -180,10 +185,8 @@ fn Search.with_wait(
 ) -> Attempt? {
   booked = @plan.trains[train].value
   var changed = copy attempt.trains[train].value
-  changed.calls[station] = Call {
-    minutes: try StopMinutes.of(changed.calls[station].minutes + minutes),
-    in_loop: true,
-  }
+  if changed.calls[station].minutes + minutes > plan.max_stop { return none }
+  changed.calls[station] = changed.calls[station].with_wait(minutes)
 
   // The train now reaches its later waits that much later, so they can be that much shorter.
   var surplus = minutes, at = Int(station)
@@ -193,7 +196,7 @@ fn Search.with_wait(
     if surplus >= extra {
       changed.calls[at] = booked.calls[at]
     } else {
-      changed.calls[at].minutes -= surplus
+      changed.calls[at] = booked.calls[at].with_wait(extra - surplus)
     }
 
     surplus -= min(surplus, extra)
@@ -244,36 +247,44 @@ fn Search.is_waiting(self, attempt: Attempt, train: Size, station: Size) -> Bool
   attempt.trains[train].calls[station] != @plan.trains[train].calls[station]
 }
 
-// Each step up in priority doubles what a minute costs. Of two equal delays, fewer waits win.
+// What a wait costs apart from its minutes, so that of two equal delays, the one with fewer waits
+// wins. It's less than any train's minute.
+const cost_per_wait = 1
+
+// Each step up in priority doubles it.
+fn cost_per_minute(priority: Priority) -> Int { 2 << (plan.lowest_priority - priority) }
+
 fn cost_of(booked: Train, changed: Train) -> Int {
   var cost = 0
   for at, call in changed.calls {
     if call != booked.calls[at] {
-      cost += 1 + (call.minutes - booked.calls[at].minutes) * weight(booked.priority)
+      extra = call.minutes - booked.calls[at].minutes
+      cost += cost_per_wait + extra * cost_per_minute(booked.priority)
     }
   }
 
   cost
 }
 
-fn weight(priority: Priority) -> Int { 2 << (plan.lowest_priority - priority) }
-
 // A wait may have been for a train that has since been held somewhere else, or for less long. So
 // cutting one may let another be cut. The conflicts that are left stay just as they are.
 fn Search.without_needless_waits(edit self, attempt: Attempt) -> Attempt {
   var best = copy attempt
+
+  // Each cut takes away a wait or some minutes, so this ends.
   loop {
-    cost = best.cost
+    var has_cut = false
     for wait in @waits(best) {
-      if @with_less_wait(best, wait) is some(shorter) { best = shorter }
+      best = @with_shorter_wait(best, wait) else continue
+      has_cut = true
     }
 
-    if best.cost == cost { return best }
+    if not has_cut { return best }
   }
 }
 
-// Drops the wait, or else makes it as short as it can be, if that opens no conflict.
-fn Search.with_less_wait(edit self, attempt: Attempt, wait: Wait) -> Attempt? {
+// Drops the wait, or else makes it as short as it can be. It's none if any cut opens a conflict.
+fn Search.with_shorter_wait(edit self, attempt: Attempt, wait: Wait) -> Attempt? {
   booked = @plan.trains[wait.train].calls[wait.station]
   var train = copy attempt.trains[wait.train].value
   train.calls[wait.station] = booked

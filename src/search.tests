@@ -3,7 +3,7 @@ import ./fixtures {
   Loop, Sketch, east, meeting, partly_waits, railway, service, sketched, stopping, uneven_railway,
   west,
 }
-import ./plan { LoopLength }
+import ./plan { Call, LoopLength }
 import ./sample
 
 // Each proposed wait's train, station and extra minutes.
@@ -42,6 +42,25 @@ test "a train that's already stopping only has to take the loop" {
 test "a train that only has to pass a standing one runs through the loop without stopping" {
   parked = stopping(service("Parked", 1, 2, 0), 1, 600)
   expect proposed([0, 500, 0], [west, Train { ..parked, length: 600 }]) == [(0, 1, 0)]
+}
+
+test "if either train could step aside, the one that's stopping anyway takes the loop" {
+  parked = stopping(service("Parked", 1, 2, 0), 1, 600)
+  expect proposed([0, 500, 0], [west, parked]) == [(1, 1, 0)]
+}
+
+test "an attempt records its minutes as waiting, also where an earlier wait shortens a later" {
+  day = Schedule.of(railway([500, 500, 500], [stopping(west, 1, 2)]))
+  var search = Search { plan: day.plan, tolerated: Set(), effort_left: 0 }
+  var attempt = Attempt { trains: day.plan.trains, journeys: day.journeys, open: [], cost: 0 }
+  for (station, minutes) in [(1, 5), (1, 1), (0, 4)] {
+    attempt = search.with_longer_wait(attempt, 0, station, minutes) else panic("it's under a day")
+  }
+
+  expect attempt.trains[0].calls[..2] == [
+    Call { minutes: 4, in_loop: true, waiting: 4, is_diverted: true },
+    Call { minutes: 4, in_loop: true, waiting: 2, is_diverted: true },
+  ]
 }
 
 test "a wait can delay a third train" {
