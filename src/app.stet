@@ -1,8 +1,7 @@
 // The state of the interface, and what the planner can do to it. There are no ports here.
-import ./chart { Focus }
+import ./focus { Focus }
 import ./form { Form }
 import ./history { History, has_gained }
-import ./journey { Minute }
 import ./path { Limits, Path }
 import ./pathfinder
 import ./plan { Call, Plan, Priority, StopMinutes, TimeOfDay, Train }
@@ -12,10 +11,7 @@ import ./search
 import ./selection { Step }
 import ./storage { SaveError }
 import ./timetable { Sheet }
-import ./viewport { Scale }
 import ./words
-
-const scales: [Scale] = [1, 2, 3, 5, 10, 15, 20, 30, 60]
 
 // A proposal that's on show, and which of its waits is selected. The plan hasn't changed yet.
 pub data Preview { proposal: Frozen<Proposal>, wait: Size = 0 }
@@ -92,13 +88,7 @@ pub fn App.step_station(edit self, step: Int) {
   @follow_train()
 }
 
-// Scrolls, if need be, to where the selected train is at the selected station.
-fn App.follow_train(edit self) {
-  journey = @day().journeys.get(@focus.train) else return
-  minute = journey.visit(@focus.station)?.departure else journey.span.first
-  start = @focus.start(@columns)
-  if not start <= minute < start + @columns * @focus.scale { @focus.middle = minute }
-}
+fn App.follow_train(edit self) { @focus = @focus.following_train(@day(), @columns) }
 
 // Goes to the next conflict, and selects the train that would usually give way.
 pub fn App.next_conflict(edit self) {
@@ -125,36 +115,11 @@ pub fn App.choose_priorities(edit self, down_to: Priority) {
   @focus.down_to = down_to
 }
 
-// A step of -1 zooms in, on the selected train if that's in sight, and 1 zooms out.
-pub fn App.zoom(edit self, step: Int) {
-  at = scales.find(@focus.scale) else panic("the scale is always one of the list")
-  start = @focus.start(@columns)
-  if @day().journeys.get(@focus.train)?.visit(@focus.station) is some(visit)
-      and step < 0
-      and start <= visit.departure < start + @columns * @focus.scale {
-    @focus.middle = visit.departure
-  }
+pub fn App.zoom(edit self, step: Int) { @focus = @focus.zoomed(@day(), @columns, step) }
 
-  @focus.scale = scales[(at + step).clamp(0, scales.size - 1)]
-}
+pub fn App.scroll(edit self, step: Int) { @focus = @focus.scrolled(@day(), @columns, step) }
 
-// Scrolls by a quarter of the chart for each step.
-pub fn App.scroll(edit self, step: Int) {
-  half = @columns / 2 * @focus.scale
-  middle = @focus.start(@columns) + half + step * max(@columns / 4, 1) * @focus.scale
-  @focus.middle = middle.clamp(0, max(@last_minute(), 24 * 60))
-}
-
-pub fn App.show_whole_day(edit self) {
-  first = @day().journeys.map(journey => journey.span.first).min() else 0
-  last = @last_minute()
-  @focus.scale = scales.first_where(scale => (@columns - 2) * scale > last - first) else 60
-  @focus.middle = (first + last) / 2
-}
-
-fn App.last_minute(self) -> Minute {
-  @day().journeys.map(journey => journey.span.last).max() else (24 * 60)
-}
+pub fn App.show_whole_day(edit self) { @focus = @focus.on_whole_day(@day(), @columns) }
 
 // Moves the selected train's whole journey.
 pub fn App.nudge(edit self, minutes: Int) {

@@ -1,33 +1,14 @@
 // The time and distance chart: time runs across, stations run down, and each train is a line.
 import extra/tui { Color, Frame, Style }
 import ./dots { Dots }
+import ./focus { Focus }
 import ./journey { Minute }
 import ./path { Path }
-import ./plan { Priority, Station, lowest_priority }
+import ./plan { Station }
 import ./proposal { Proposal, Wait }
 import ./schedule { Schedule }
-import ./viewport { Area, Direction, Marker, Scale, Viewport }
+import ./viewport { Area, Direction, Marker, Viewport }
 import ./words
-
-// The part of the chart that the planner is looking at, and what's selected in it.
-pub data Focus {
-  train: Size = 0,
-  station: Size = 0,
-  middle: Minute,
-  scale: Scale,
-  // The planner has chosen the priorities from 1 down to this one.
-  down_to: Priority = lowest_priority,
-}
-
-// The selected train is drawn whatever its priority.
-fn Focus.draws(self, day: Schedule, train: Size) -> Bool {
-  train == @train or day.plan.trains[train].is_chosen(@down_to)
-}
-
-// The first minute of a chart with this many columns.
-pub fn Focus.start(self, columns: Size) -> Minute {
-  max(@middle / @scale - columns / 2, 0) * @scale
-}
 
 // Red is kept for conflicts, and yellow for proposed waits.
 const train_colors: [u8] = [39, 77, 177, 44, 215, 105, 149, 212, 73, 180]

@@ -3,9 +3,10 @@ import ./fixtures {
   Loop, Sketch, east, railway, reranked, service, sketched, stopping, uneven_railway, west,
 }
 import ./path { Limits }
-import ./plan { Plan, Train }
+import ./plan { Plan, Priority, Train }
 import ./schedule { Conflict }
 import ./search
+import ./viewport { Scale }
 
 fn drawn(day: Schedule, focus: Focus, size: (Int, Int)) -> Frame {
   var frame = Frame.new(size)

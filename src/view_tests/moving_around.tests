@@ -37,6 +37,17 @@ test "zooming and scrolling never hide a conflict" {
   expect desk.press("x".repeat(20)).count("X") == 2
 }
 
+test "zooming in centers on the selected train, unless it's out of sight" {
+  var desk = Desk(meeting(600))
+  expect desk.app.focus.middle == 610
+  _ = desk.press("z")
+  expect desk.app.focus.middle == 614  // East is at B then.
+
+  _ = desk.press("]]]]")
+  scrolled_to = desk.app.focus.middle
+  expect desk.press("z").contains("1 min per column") and desk.app.focus.middle == scrolled_to
+}
+
 test "f fits the whole day" {
   var desk = Desk(sample.railway())
   expect desk.press("f").contains(each("06:00", "18:00"))

@@ -1,6 +1,6 @@
 // Thinning out the chart with 1 to 5, and where Tab goes then.
-import ../chart
 import ../fixtures { Trip, freight, meeting, of_trips, railway, reranked, service }
+import ../focus { Focus }
 import ../plan { Plan, Priority, Train }
 import ../sample
 import ./desks { Desk, clear, desk_at_b, dialog_lines, down, knock_on, shift_tab }
@@ -108,7 +108,7 @@ fn Desk.draws_just(edit self, names: [Text]) -> Bool {
   kept = whole.trains.filter(train => names.has(train.name))
   selected = kept.find(whole.trains[@app.focus.train]) else return false
   var bare = Desk(Plan.new(whole.stations, kept))
-  bare.app.focus = chart.Focus { ..@app.focus, train: selected, down_to: 5 }
+  bare.app.focus = Focus { ..@app.focus, train: selected, down_to: 5 }
   @press("").lines()[1..23] == bare.press("").lines()[1..23]
 }
 
