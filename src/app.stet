@@ -26,7 +26,7 @@ pub type Mode =
   | confirming_quit
   | previewing(Preview)
   | choosing(Offers)
-  | editing(Form)
+  | filling_in(Form)
   | reading(Frozen<Sheet>)
 
 // A line for the planner, which stays until the next key.
@@ -195,12 +195,14 @@ pub fn App.open_timetable(edit self) {
 }
 
 pub fn App.edit_train(edit self) {
-  if @train() is not none { @mode = :editing(form.for_train(@day().plan, @focus.train)) }
+  if @train() is not none {
+    @mode = :filling_in(form.for_train(@day().plan, @focus.train))
+  }
 }
 
 // A new train starts at the time in the middle of the chart.
 pub fn App.add_train(edit self) {
-  @mode = :editing(form.for_new_train(@day().plan, @focus.middle.clamp(0, 24 * 60 - 1)))
+  @mode = :filling_in(form.for_new_train(@day().plan, @focus.middle.clamp(0, 24 * 60 - 1)))
 }
 
 // It doesn't ask first, since this can be undone.
@@ -212,11 +214,11 @@ pub fn App.delete_train(edit self) {
 }
 
 pub fn App.edit_station(edit self) {
-  @mode = :editing(form.for_station(@day().plan, @focus.station))
+  @mode = :filling_in(form.for_station(@day().plan, @focus.station))
 }
 
 pub fn App.add_station(edit self) {
-  @mode = :editing(form.for_new_station(@day().plan, @focus.station))
+  @mode = :filling_in(form.for_new_station(@day().plan, @focus.station))
 }
 
 pub fn App.delete_station(edit self) {
@@ -228,29 +230,24 @@ pub fn App.delete_station(edit self) {
 
 // A form that's refused stays open, to be corrected.
 pub fn App.submit_form(edit self) {
-  :editing(typed) = edit @mode else return
-  if typed.subject is :limits {
-    limits = typed.limits() catch e {
-      typed.problem = e.reason
-      return
-    }
-
-    return @find_paths(limits)
-  }
-
-  outcome = typed.apply(@history.present.plan) catch e {
+  :filling_in(typed) = edit @mode else return
+  request = typed.request(@history.present.plan) catch e {
     typed.problem = e.reason
     return
   }
 
-  if typed.subject is :train(_) {
-    @focus.train = outcome.index
-  } else {
-    @focus.station = outcome.index
-  }
-
   @mode = :charting
-  @change(outcome.plan, outcome.label)
+  match request {
+    :change_train(change) => {
+      @focus.train = change.index
+      @change(change.plan, change.label)
+    }
+    :change_station(change) => {
+      @focus.station = change.index
+      @change(change.plan, change.label)
+    }
+    :find_paths(limits) => @find_paths(limits)
+  }
 }
 
 pub fn App.propose(edit self) {
@@ -294,7 +291,7 @@ pub fn App.accept_proposal(edit self) {
 }
 
 pub fn App.ask_for_path(edit self) {
-  if @train() is some(train) { @mode = :editing(form.for_path(train)) }
+  if @train() is some(train) { @mode = :filling_in(form.for_path(train)) }
 }
 
 fn App.find_paths(edit self, limits: Limits) {
@@ -302,7 +299,6 @@ fn App.find_paths(edit self, limits: Limits) {
   claim @history == old @history
   claim @mode is :choosing(_) or @notice is not none
 
-  @mode = :charting
   runs = pathfinder.offers(@day(), @focus.train, limits)
   if runs.is_empty() {
     return @warn(

@@ -1,17 +1,20 @@
-// Turns a part of the plan into fields of text, and what the planner typed back into a plan.
+// Forms: fields of text for the planner to fill in, and what the planner has asked for in them.
 import unicode
 import ./path { Limits }
 import ./plan { Call, Name, Plan, Station, TimeOfDay, Train, refusal }
 import ./words
 
-// What's being edited. A new one has no index yet. The limits of a path aren't part of the plan.
-pub type Subject = train(Size?) | station(Size?) | limits
+// What a form is about. A new train or station has no index yet.
+pub type Subject = train(Size?) | station(Size?) | paths
 
 pub data Field { label: Text, text: Text }
 pub data Form { title: Text, subject: Subject, fields: List<Field>, problem: Text = "" }
 
-// The plan as a form leaves it, and the index that its subject has there.
-pub data Outcome { plan: Plan, index: Size, label: Text }
+// What a form asks for, once it's filled in.
+pub type Request = change_train(Change) | change_station(Change) | find_paths(Limits)
+
+// The plan as a form leaves it, and the index that the train or the station has there.
+pub data Change { plan: Plan, index: Size, label: Text }
 
 pub fn for_train(plan: Plan, at: Size) -> Form {
   train = plan.trains[at].value
@@ -89,7 +92,7 @@ fn station_fields(name: Str, position: Int, loop_length: Int) -> List<Field> {
 pub fn for_path(train: Train) -> Form {
   Form {
     title: "Find a path for {train.name}",
-    subject: :limits,
+    subject: :paths,
     fields: [
       Field { label: "Earliest start", text: words.clock(train.start) },
       Field { label: "Latest start", text: "23:59" },
@@ -98,37 +101,43 @@ pub fn for_path(train: Train) -> Form {
   }
 }
 
-pub fn Form.limits(self) -> Limits {
+// Fails with the reason if a field is wrong, or if the plan can't take the change.
+pub fn Form.request(self, plan: Plan) -> Request {
+  match @subject {
+    :train(index) => :change_train(@train_change(plan, index))
+    :station(index) => :change_station(@station_change(plan, index))
+    :paths => :find_paths(@limits())
+  }
+}
+
+fn Form.train_change(self, plan: Plan, index: Size?) -> Change {
+  if index is some(at) {
+    train = @train(plan.stations, plan.trains[at].calls)
+    return Change { plan: plan.with_train(at, train), index: at, label: "edit {train.name}" }
+  }
+
+  train = @train(plan.stations, List.filled(plan.stations.size, Call {}))
+  Change { plan: plan.adding_train(train), index: plan.trains.size, label: "add {train.name}" }
+}
+
+fn Form.station_change(self, plan: Plan, index: Size?) -> Change {
+  station = @station()
+  if index is some(at) {
+    return Change { plan: plan.with_station(at, station), index: at, label: "edit {station.name}" }
+  }
+
+  Change {
+    plan: plan.adding_station(station),
+    index: plan.place_for(station.position),
+    label: "add {station.name}",
+  }
+}
+
+fn Form.limits(self) -> Limits {
   [from, until, most_waiting] = @fields else panic("a path has three limits")
   (earliest, latest) = (from.time(), until.time())
   if latest < earliest { fail refusal("{until.label} can't be before the earliest.") }
   Limits { earliest, latest, most_waiting: most_waiting.number(0, path.max_waiting) }
-}
-
-pub fn Form.apply(self, plan: Plan) -> Outcome {
-  match @subject {
-    :train(some(at)) => {
-      train = @train(plan.stations, plan.trains[at].calls)
-      Outcome { plan: plan.with_train(at, train), index: at, label: "edit {train.name}" }
-    }
-    :train(none) => {
-      train = @train(plan.stations, List.filled(plan.stations.size, Call {}))
-      Outcome { plan: plan.adding_train(train), index: plan.trains.size, label: "add {train.name}" }
-    }
-    :station(some(at)) => {
-      station = @station()
-      Outcome { plan: plan.with_station(at, station), index: at, label: "edit {station.name}" }
-    }
-    :station(none) => {
-      station = @station()
-      Outcome {
-        plan: plan.adding_station(station),
-        index: plan.place_for(station.position),
-        label: "add {station.name}",
-      }
-    }
-    :limits => panic("a path's limits are read by `limits`, and change no plan")
-  }
 }
 
 fn Form.train(self, stations: [Station], calls: [Call]) -> Train {

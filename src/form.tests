@@ -6,13 +6,20 @@ fn filled(form: Form, texts: [(Size, Str)]) -> Form {
   typed
 }
 
+fn Form.change(self, plan: Plan) -> Change {
+  match @request(plan) {
+    :change_train(change) | :change_station(change) => change
+    :find_paths(_) => panic("this form is for a train or a station")
+  }
+}
+
 fn edited_train(texts: [(Size, Str)]) -> Train {
-  filled(for_train(sample.railway(), 2), texts).apply(sample.railway()).plan.trains[2].value
+  filled(for_train(sample.railway(), 2), texts).change(sample.railway()).plan.trains[2].value
 }
 
 test "a train's form that isn't touched changes nothing" {
   plan = sample.railway()
-  expect for_train(plan, each(0..plan.trains.size)).apply(plan).plan == plan
+  expect for_train(plan, each(0..plan.trains.size)).change(plan).plan == plan
 }
 
 test "every field of a train can be changed, and its stops are kept" {
@@ -54,12 +61,12 @@ test "whatever is typed for a train is accepted or refused" (field: u8, text: Te
 }
 
 test "a new train gets a name that's free" {
-  once = for_new_train(sample.railway(), 0).apply(sample.railway()).plan
-  expect for_new_train(once, 0).apply(once).label == "add Freight 2"
+  once = for_new_train(sample.railway(), 0).change(sample.railway()).plan
+  expect for_new_train(once, 0).change(once).label == "add Freight 2"
 }
 
 fn edited_station(texts: [(Size, Str)]) -> Station {
-  filled(for_station(sample.railway(), 2), texts).apply(sample.railway()).plan.stations[2]
+  filled(for_station(sample.railway(), 2), texts).change(sample.railway()).plan.stations[2]
 }
 
 test "a station can be changed, but not moved past its neighbors" {
@@ -74,7 +81,9 @@ test "whatever is typed for a station is accepted or refused" (field: u8, text: 
 }
 
 fn asked(texts: [(Size, Str)]) -> Limits {
-  filled(for_path(sample.railway().trains[25].value), texts).limits()
+  request = filled(for_path(sample.railway().trains[25].value), texts).request(sample.railway())
+  :find_paths(limits) = request else panic("this form is for a path")
+  limits
 }
 
 test "a path may start from the train's own start to the end of the day, and wait for an hour" {

@@ -67,7 +67,7 @@ const help_lines: [(Str, Str)] = [
 pub fn show(edit app: App, save: fn(Schedule, Bool) fails SaveError) {
   ui.intercept_keys(event => {
     // Only a form's fields have a use for Alt.
-    if event is :key(_, mods) and mods.has_alt { return app.mode is not :editing(_) }
+    if event is :key(_, mods) and mods.has_alt { return app.mode is not :filling_in(_) }
     app.notice = none
     false
   })
@@ -108,7 +108,7 @@ pub fn show(edit app: App, save: fn(Schedule, Bool) fails SaveError) {
     :confirming_quit => quit_dialog(edit app, day => save(day, false))
     :previewing(_) => preview_keys(edit app)
     :choosing(_) => path_keys(edit app)
-    :editing(_) => form_dialog(edit app)
+    :filling_in(_) => form_dialog(edit app)
     :reading(sheet) => timetable_dialog(edit app, copy sheet)
     :help => help_dialog(edit app)
   }
@@ -175,7 +175,7 @@ fn looking_keys(edit app: App) {
 }
 
 fn form_dialog(edit app: App) {
-  :editing(form) = edit app.mode else return
+  :filling_in(form) = edit app.mode else return
   var is_submitted = false, is_canceled = false
   ui.dialog("form", "{form.title}", width: :fixed(60), () => {
     for edit field in form.fields {

@@ -54,7 +54,7 @@ test "a bad limit for a path is refused, and the form stays open" {
   var desk = Desk(sample.railway())
   (keys, reason) =
     each((asking("09:19"), "can't be before the earliest"), (asking("23:59", 601), "from 0 to 600"))
-  expect desk.press(keys).contains(reason) and desk.app.mode is :editing(_)
+  expect desk.press(keys).contains(reason) and desk.app.mode is :filling_in(_)
 }
 
 test "Tab and Shift-Tab go round the offers, and Esc discards them" {
