@@ -2,10 +2,10 @@
 import ./focus { Focus }
 import ./form { Form }
 import ./history { History, has_gained }
-import ./path { Limits, Path }
+import ./path { Limits }
 import ./pathfinder
 import ./plan { Call, Plan, Priority, StopMinutes, TimeOfDay, Train }
-import ./proposal { Proposal, Wait }
+import ./preview { Preview }
 import ./schedule { Schedule }
 import ./search
 import ./selection { Step }
@@ -13,19 +13,11 @@ import ./storage { SaveError }
 import ./timetable { Sheet }
 import ./words
 
-// A proposal that's on show, and which of its waits is selected. The plan hasn't changed yet.
-pub data Preview { proposal: Frozen<Proposal>, wait: Size = 0 }
-
-// The runs that are offered for the selected train, and the path of the one that's on show. The
-// plan hasn't changed yet.
-pub data Offers { limits: Limits, runs: Frozen<List<Train>>, shown: Size, path: Frozen<Path> }
-
 pub type Mode =
   | charting
   | help
   | confirming_quit
   | previewing(Preview)
-  | choosing(Offers)
   | filling_in(Form)
   | reading(Frozen<Sheet>)
 
@@ -57,13 +49,13 @@ pub fn App.new(plan: Plan) -> App {
   app
 }
 
-// The day that's on show, which during a preview is the proposed one.
+pub fn App.preview(self) -> read Preview? {
+  if @mode is :previewing(preview) { preview } else { none }
+}
+
+// The day that's on show, which during a preview is the previewed one.
 pub fn App.day(self) -> read Schedule {
-  match @mode {
-    :previewing(preview) => preview.proposal.after
-    :choosing(offers) => offers.path.after
-    else => @history.present.value
-  }
+  if @mode is :previewing(preview) { preview.after() } else { @history.present.value }
 }
 
 // This is none only if the plan has no trains.
@@ -182,11 +174,9 @@ pub spec fn is_one_change(before: History, after: History, plan: Plan) -> Bool {
 }
 
 fn App.change(edit self, plan: Plan, label: Str) {
-  claim if not (old @mode is :previewing(_) | :choosing(_)) {
-    is_one_change(old @history, @history, plan)
-  }
+  claim is_one_change(old @history, @history, plan)
 
-  if plan != @day().plan { @history.change(plan, label) }
+  if plan != @history.present.plan { @history.change(plan, label) }
   @refocus()
 }
 
@@ -253,7 +243,7 @@ pub fn App.submit_form(edit self) {
 pub fn App.propose(edit self) {
   // It changes nothing yet, and it either shows a proposal or says why there's none.
   claim @history == old @history
-  claim @mode is :previewing(_) or @notice is not none
+  claim @mode is :previewing(:proposal(_)) or @notice is not none
 
   if @day().conflicts.is_empty() {
     return @tell("There are no conflicts, so no waits are needed.")
@@ -263,31 +253,7 @@ pub fn App.propose(edit self) {
     "The search found no waits that clear a conflict without causing another. Try moving a train, or a longer loop."
   )
 
-  @mode = :previewing(Preview { proposal: Frozen.of(found) })
-  @step_wait(0)
-}
-
-// Selects another of the previewed waits, and brings it into sight.
-pub fn App.step_wait(edit self, step: Int) {
-  :previewing(preview) = edit @mode else return
-  preview.wait = (preview.wait + step).floor_mod(preview.proposal.waits.size)
-  Wait { train, station, .. } = preview.proposal.waits[preview.wait]
-  @focus.station = station
-  @select_train(train)
-}
-
-pub fn App.accept_proposal(edit self) {
-  // The plan becomes the one that was previewed, and one undo takes all of its waits back.
-  claim if old @mode is :previewing(shown) {
-    is_one_change(old @history, @history, shown.proposal.after.plan)
-  } else {
-    @history == old @history
-  }
-
-  :previewing(preview) = replace(edit @mode, :charting) else return
-  waits = preview.proposal.waits.size.with_noun("proposed wait", "proposed waits")
-  @change(preview.proposal.after.plan, "accept {waits}")
-  @tell("Accepted {waits}. Press u to undo.")
+  @show_preview(Preview.of_proposal(found))
 }
 
 pub fn App.ask_for_path(edit self) {
@@ -297,7 +263,7 @@ pub fn App.ask_for_path(edit self) {
 fn App.find_paths(edit self, limits: Limits) {
   // It changes nothing yet, and it either shows a path or says that there's none.
   claim @history == old @history
-  claim @mode is :choosing(_) or @notice is not none
+  claim @mode is :previewing(:paths(_)) or @notice is not none
 
   runs = pathfinder.offers(@day(), @focus.train, limits)
   if runs.is_empty() {
@@ -306,48 +272,44 @@ fn App.find_paths(edit self, limits: Limits) {
     )
   }
 
-  @show_offer(limits, Frozen.of(runs), 0)
+  @show_preview(Preview.of_paths(@day(), @focus.train, limits, runs))
 }
 
-pub fn App.step_offer(edit self, step: Int) {
-  :choosing(offers) = copy @mode else return
-  @show_offer(offers.limits, offers.runs, (offers.shown + step).floor_mod(offers.runs.size))
-}
-
-// Centers the chart on the path. If that doesn't all fit, it keeps the first wait in sight.
-fn App.show_offer(edit self, limits: Limits, runs: Frozen<List<Train>>, shown: Size) {
-  run = runs.value[shown]
-  found = Path.checked(@history.present.value, @focus.train, limits, run)
-    else panic("the search only finds runs that are paths")
-  span = found.after.journeys[@focus.train].span
-  @focus.middle = (span.first + span.last) / 2
-  @focus.station = found.waits().first()?.station
-    else @focus.station.clamp(min(run.origin, run.destination), max(run.origin, run.destination))
-  @mode = :choosing(Offers { limits, runs, shown, path: Frozen.of(found) })
+// Brings the preview's selected wait, or its path, into sight.
+fn App.show_preview(edit self, take preview: Preview) {
+  @focus = preview.focus_from(@focus)
+  @mode = :previewing(preview)
   @select_train(@focus.train)
 }
 
-pub fn App.accept_path(edit self) {
-  // The plan becomes the one that was previewed, and one undo takes the whole path back.
-  claim if old @mode is :choosing(offered) {
-    is_one_change(old @history, @history, offered.path.after.plan)
-  } else {
-    @history == old @history
-  }
-
-  :choosing(offers) = replace(edit @mode, :charting) else return
-  after = offers.path.after.plan
-  train = after.trains[offers.path.train]
-  if after == @day().plan { return @tell("{train.name} is already on that path.") }
-  label = "the {words.clock(train.start)} path for {train.name}"
-  @change(after, "accept {label}")
-  @tell("Accepted {label}. Press u to undo.")
+pub fn App.step_preview(edit self, step: Step) {
+  preview = @preview() else return
+  @show_preview(preview.stepped(@history.present.value, step))
 }
 
-// The offers may have been hours away, so the chart goes back to the train.
-pub fn App.discard_paths(edit self) {
-  @mode = :charting
-  @follow_train()
+pub fn App.accept_preview(edit self) {
+  // The plan becomes the one that was previewed, and one undo takes all of that back.
+  claim match old @mode {
+    :previewing(:proposal(shown)) =>
+      is_one_change(old @history, @history, shown.proposal.after.plan)
+    :previewing(:paths(shown)) => is_one_change(old @history, @history, shown.path.after.plan)
+    else => @history == old @history
+  }
+
+  :previewing(preview) = replace(edit @mode, :charting) else return
+  if preview is :paths(offered) and preview.after().plan == @history.present.plan {
+    return @tell("{offered.run().name} is already on that path.")
+  }
+
+  @change(preview.after().plan, "accept {preview.label()}")
+  @tell("Accepted {preview.label()}. Press u to undo.")
+}
+
+pub fn App.discard_preview(edit self) {
+  :previewing(preview) = replace(edit @mode, :charting) else return
+
+  // A path may have been hours away, so the chart goes back to the train.
+  if preview is :paths(_) { @follow_train() }
 }
 
 pub fn App.undo(edit self) {

@@ -3,9 +3,9 @@ import extra/tui { Color, Frame, Style }
 import ./dots { Dots }
 import ./focus { Focus }
 import ./journey { Minute }
-import ./path { Path }
 import ./plan { Station }
-import ./proposal { Proposal, Wait }
+import ./preview { Preview }
+import ./proposal { Wait }
 import ./schedule { Schedule }
 import ./viewport { Area, Direction, Marker, Viewport }
 import ./words
@@ -26,17 +26,12 @@ pub fn margin(stations: [Station], columns: Size) -> Size {
   min(longest + 8, columns / 3)
 }
 
-// With a proposal, it draws the proposed day, over a shadow of where the delayed trains were.
-pub fn draw(edit frame: Frame, booked: Schedule, focus: Focus, proposed: Frozen<Proposal>? = none) {
-  proposal = proposed else return draw_day(edit frame, booked, booked, focus, [], [])
-  moved = proposal.delays().map(((train, _)) => train).filter(train => focus.draws(booked, train))
-  waits = proposal.waits.filter(wait => focus.draws(booked, wait.train))
-  draw_day(edit frame, booked, proposal.after, focus, moved, waits)
-}
-
-// Draws the day with a train on a path, over a shadow of where it was.
-pub fn draw_path(edit frame: Frame, booked: Schedule, focus: Focus, offered: Path) {
-  draw_day(edit frame, booked, offered.after, focus, [offered.train], offered.waits())
+// With a preview, it draws the previewed day, over a shadow of where the moved trains were.
+pub fn draw(edit frame: Frame, booked: Schedule, focus: Focus, preview: read Preview? = none) {
+  shown = preview else return draw_day(edit frame, booked, booked, focus, [], [])
+  moved = shown.moved_trains().filter(train => focus.draws(booked, train))
+  waits = shown.waits().filter(wait => focus.draws(booked, wait.train))
+  draw_day(edit frame, booked, shown.after(), focus, moved, waits)
 }
 
 fn draw_day(

@@ -176,7 +176,7 @@ test "a preview has signs for the conflicts that would be left, and no wait cove
   proposal = search.propose(day, 0, effort: 100_000) else return
   (focus, size) = drawn_view(seed, day)
   var frame = Frame.new(size)
-  draw(edit frame, day, focus, Frozen.of(proposal))
+  draw(edit frame, day, focus, Preview.of_proposal(proposal))
   expect_signs(proposal.after, focus, frame)
 }
 
@@ -184,7 +184,7 @@ test "a preview writes each wait's extra minutes just after its stay" {
   day = Schedule.of(railway([0, 500, 0], [stopping(west, 1, 2), east]))
   proposal = search.propose(day, 0) else panic("West can wait at B")
   var frame = Frame.new((50, 6))
-  draw(edit frame, day, Focus { middle: 0, scale: 1 }, Frozen.of(proposal))
+  draw(edit frame, day, Focus { middle: 0, scale: 1 }, Preview.of_proposal(proposal))
 
   // West is in B's loop from minute 10 to 15, which is 3 minutes more than it had.
   after_stay = margin(day.plan.stations, 50) + 16
@@ -195,11 +195,10 @@ test "a path is drawn just as a proposal with the same wait is" {
   day = Schedule.of(railway([0, 500, 0], [stopping(west, 1, 2), east]))
   proposal = search.propose(day, 0) else panic("West can wait at B")
   limits = Limits { earliest: 0, latest: 0, most_waiting: 3 }
-  offered =
-    Path.checked(day, 0, limits, proposal.after.plan.trains[0].value) else panic("it's clear")
+  offered = Preview.of_paths(day, 0, limits, [proposal.after.plan.trains[0].value])
   var expected = Frame.new((50, 6)), frame = Frame.new((50, 6))
-  draw(edit expected, day, Focus { middle: 0, scale: 1 }, Frozen.of(proposal))
-  draw_path(edit frame, day, Focus { middle: 0, scale: 1 }, offered)
+  draw(edit expected, day, Focus { middle: 0, scale: 1 }, Preview.of_proposal(proposal))
+  draw(edit frame, day, Focus { middle: 0, scale: 1 }, offered)
   expect frame.runs() == expected.runs() and frame.text().contains("+3")
 }
 
@@ -209,7 +208,7 @@ test "a wait's minutes aren't cut short by the edge of the chart" {
 
   // West waits until minute 20, so there are two columns left for +10.
   var frame = Frame.new((margin(day.plan.stations, 50) + 23, 6))
-  draw(edit frame, day, Focus { middle: 0, scale: 1 }, Frozen.of(proposal))
+  draw(edit frame, day, Focus { middle: 0, scale: 1 }, Preview.of_proposal(proposal))
   expect proposal.waits[0].extra == 10 and not frame.text().contains("+1")
 }
 
@@ -240,7 +239,7 @@ test "each name and wait on the chart is written whole" (
   proposal = search.propose(day, 0, effort: 100_000)
   (focus, size) = drawn_view(seed, day)
   var frame = Frame.new(size)
-  draw(edit frame, day, focus, proposal.map(found => Frozen.of(found)))
+  draw(edit frame, day, focus, proposal.map(found => Preview.of_proposal(found)))
 
   var whole = day.plan.trains.map(train => "{train.name}")
   if proposal is some(found) { whole.append(found.waits.map(wait => "+{wait.extra}")) }
@@ -302,7 +301,7 @@ test "each conflict keeps its sign, whichever trains are left off" (seed: u64, d
 test "a train that's left off has no shadow or wait in a preview, until it's selected" {
   chosen = Train { ..east, priority: 1 }
   day = Schedule.of(railway([0, 500, 0], [chosen, west]))
-  proposal = Frozen.of(search.propose(day, 1) else panic("West can wait at B"))
+  proposal = Preview.of_proposal(search.propose(day, 1) else panic("West can wait at B"))
   focus = Focus { middle: 0, scale: 1, down_to: 1 }
   var thinned = Frame.new((50, 8)), selected = Frame.new((50, 8)), whole = Frame.new((50, 8))
   draw(edit thinned, day, focus, proposal)

@@ -1,9 +1,10 @@
 // The lines of text above and below the chart.
 import extra/term_ui as ui
 import extra/tui { Run, Style }
-import ./app { App, Offers, Preview }
+import ./app { App }
 import ./chart
 import ./plan { Plan, Priority, lowest_priority }
+import ./preview { OfferedPaths, ProposedWaits }
 import ./schedule { Conflict }
 import ./words
 
@@ -52,7 +53,7 @@ pub fn heading(app: App, columns: Size) {
       Run { text: " {count.with_noun("conflict", "conflicts")} ", style: chart.alarm }
     },
     Run {
-      text: if app.mode is :previewing(_) | :choosing(_) {
+      text: if app.mode is :previewing(_) {
         if count < booked { " if accepted, down from {booked} " } else { " if accepted " }
       } else {
         ""
@@ -161,12 +162,12 @@ fn conflict_text(plan: Plan, conflict: Conflict) -> Text {
 }
 
 // Says how the delay spreads, and lists the waits from the selected one.
-pub fn proposed_waits(preview: Preview, rows: Size, columns: Size) {
-  proposal = preview.proposal
+pub fn proposed_waits(proposed: ProposedWaits, rows: Size, columns: Size) {
+  proposal = proposed.proposal
   plan = proposal.after.plan
   delays = proposal.delays()
   delayed_trains(plan, delays, columns)
-  first = min(preview.wait, max(proposal.waits.size - rows, 0))
+  first = min(proposed.selected, max(proposal.waits.size - rows, 0))
   for at in first..first + rows {
     // The blank rows keep the chart the same height as it is outside the preview.
     if at >= proposal.waits.size {
@@ -180,7 +181,7 @@ pub fn proposed_waits(preview: Preview, rows: Size, columns: Size) {
     names: List<Text> = [plan.trains[wait.train].name, plan.stations[wait.station].name]
     line_with_names(names, max(columns, least_columns), shown => [
       Run {
-        text: "{if at == preview.wait { "▸" } else { " " }}{at + 1}/{proposal.waits.size} {words.period(stay.first, stay.last)} ",
+        text: "{if at == proposed.selected { "▸" } else { " " }}{at + 1}/{proposal.waits.size} {words.period(stay.first, stay.last)} ",
       },
       Run { text: shown[0], style: Style { color: chart.train_color(wait.train) } },
       Run { text: " waits in {shown[1]} loop, +{wait.extra} min" },
@@ -219,13 +220,13 @@ fn delay_runs(delays: [(Size, Int)], names: [Text]) -> List<Run> {
 }
 
 // The numbers come before the name, so that a long name can't hide them.
-pub fn offered_path(offers: Offers) {
-  (train, day) = (offers.path.train, offers.path.after)
-  run = day.plan.trains[train]
+pub fn offered_path(offered: OfferedPaths) {
+  (train, day) = (offered.path.train, offered.path.after)
+  run = offered.run()
   arrives = day.journeys[train].visit(run.destination) else panic("a train visits its destination")
   waiting = run.calls.sum(call => call.waiting)
   line([
-    Run { text: " Path {offers.shown + 1} of {offers.runs.size} ", style: chart.waiting },
+    Run { text: " Path {offered.shown + 1} of {offered.runs.size} ", style: chart.waiting },
     Run {
       text: " {words.clock(run.start)} → {words.clock(arrives.arrival)}, {waiting} min waiting  ",
     },

@@ -26,7 +26,7 @@ const chart_hints: [(Str, Str)] = [
   ("c", "next conflict"),
 ]
 
-const preview_hints: [(Str, Str)] = [
+const proposal_hints: [(Str, Str)] = [
   ("Enter", "accept"),
   ("Esc", "discard"),
   ("Tab", "next wait"),
@@ -75,28 +75,10 @@ pub fn show(edit app: App, save: fn(Schedule, Bool) fails SaveError) {
   ui.with_size((columns, rows) => {
     app.columns = columns - chart.margin(app.day().plan.stations, columns)
     status.heading(app, columns)
-    booked = app.history.present.value
-    ui.canvas((edit frame) => match app.mode {
-      :previewing(preview) => chart.draw(edit frame, booked, app.focus, preview.proposal)
-      :choosing(offers) => chart.draw_path(edit frame, booked, app.focus, offers.path.value)
-      else => chart.draw(edit frame, booked, app.focus)
-    })
-
-    list_rows = (rows / 8).clamp(1, 5)
-    if app.mode is :previewing(preview) {
-      status.proposed_waits(preview, list_rows + 1, columns)
-      status.footer(app, preview_hints, columns)
-    } else if app.mode is :choosing(offers) {
-      status.offered_path(offers)
-      status.selected_station(app, columns)
-      status.conflicts(app, list_rows)
-      status.footer(app, path_hints, columns)
-    } else {
-      status.selected_train(app, columns)
-      status.selected_station(app, columns)
-      status.conflicts(app, list_rows)
-      status.footer(app, chart_hints, columns)
-    }
+    ui.canvas(
+      (edit frame) => chart.draw(edit frame, app.history.present.value, app.focus, app.preview())
+    )
+    lines_below_chart(app, (rows / 8).clamp(1, 5), columns)
   })
 
   match app.mode {
@@ -107,10 +89,30 @@ pub fn show(edit app: App, save: fn(Schedule, Bool) fails SaveError) {
     }
     :confirming_quit => quit_dialog(edit app, day => save(day, false))
     :previewing(_) => preview_keys(edit app)
-    :choosing(_) => path_keys(edit app)
     :filling_in(_) => form_dialog(edit app)
     :reading(sheet) => timetable_dialog(edit app, copy sheet)
     :help => help_dialog(edit app)
+  }
+}
+
+fn lines_below_chart(app: App, list_rows: Size, columns: Size) {
+  match app.preview() {
+    none => {
+      status.selected_train(app, columns)
+      status.selected_station(app, columns)
+      status.conflicts(app, list_rows)
+      status.footer(app, chart_hints, columns)
+    }
+    some(:proposal(proposed)) => {
+      status.proposed_waits(proposed, list_rows + 1, columns)
+      status.footer(app, proposal_hints, columns)
+    }
+    some(:paths(offered)) => {
+      status.offered_path(offered)
+      status.selected_station(app, columns)
+      status.conflicts(app, list_rows)
+      status.footer(app, path_hints, columns)
+    }
   }
 }
 
@@ -147,18 +149,10 @@ fn chart_keys(edit app: App) {
 
 fn preview_keys(edit app: App) {
   looking_keys(edit app)
-  if ui.is_pressed(:tab) or is_typed('n') { app.step_wait(1) }
-  if ui.is_pressed(:tab, mods: :shift) or is_typed('N') { app.step_wait(-1) }
-  if ui.is_pressed(:enter) { app.accept_proposal() }
-  if ui.is_pressed(:escape) or is_typed('q') { app.mode = :charting }
-}
-
-fn path_keys(edit app: App) {
-  looking_keys(edit app)
-  if ui.is_pressed(:tab) or is_typed('n') { app.step_offer(1) }
-  if ui.is_pressed(:tab, mods: :shift) or is_typed('N') { app.step_offer(-1) }
-  if ui.is_pressed(:enter) { app.accept_path() }
-  if ui.is_pressed(:escape) or is_typed('q') { app.discard_paths() }
+  if ui.is_pressed(:tab) or is_typed('n') { app.step_preview(1) }
+  if ui.is_pressed(:tab, mods: :shift) or is_typed('N') { app.step_preview(-1) }
+  if ui.is_pressed(:enter) { app.accept_preview() }
+  if ui.is_pressed(:escape) or is_typed('q') { app.discard_preview() }
 }
 
 fn looking_keys(edit app: App) {

@@ -99,13 +99,13 @@ test "at 80 columns or more, the lines of waits and delays lose nothing without 
     )
     var desk = Desk(named)
     (lines, wholes) = desk.lines_and_wholes("p", columns)
-    :previewing(preview) = desk.app.mode else continue
-    for at, wait in preview.proposal.waits.first_items(4) {
+    :previewing(:proposal(proposed)) = desk.app.mode else continue
+    for at, wait in proposed.proposal.waits.first_items(4) {
       names: List<Text> = [named.trains[wait.train].name, named.stations[wait.station].name]
       expect_fitted(lines[at + 1], wholes[at + 1], names, columns)
     }
 
-    delays = preview.proposal.delays()
+    delays = proposed.proposal.delays()
     listed = delays.first_items(lines[0].count(" +"))
     whole = " Delay {delays.sum(each => each.1)} min"
       + listed.map(each => "  {named.trains[each.0].name} +{each.1}").join("")

@@ -12,7 +12,7 @@ fn asking(latest: Str, most_waiting: Int = 60) -> Text {
 
 // Goes once round the offers, and returns what the screen says of each.
 fn Desk.offers(edit self) -> List<Text> {
-  :choosing(offers) = copy @app.mode else return []
+  :previewing(:paths(offers)) = copy @app.mode else return []
   var shown = List<Text>()
   for number in 1..=offers.runs.size {
     after_count =
@@ -84,7 +84,7 @@ test "each offer is brought into sight at any zoom, with its first wait marked" 
   var desk = Desk(sample.railway())
   _ = desk.press(each("", "zz", "xx") + "g\r")
   for _ in 0..4 {
-    :choosing(offers) = copy desk.app.mode else panic("it's previewing")
+    :previewing(:paths(offers)) = copy desk.app.mode else panic("it's previewing")
     expect desk.press("").contains("+{offers.path.waits()[0].extra}")
     _ = desk.press("\t")
   }
@@ -167,7 +167,7 @@ test "any offer that's accepted is as it was shown, is clear, and changes only t
   var desk = Desk(before)
   at = desk.app.focus.train
   var screen = desk.press(each("g\r", asking(words.clock(before.trains[at].start), 5)))
-  if desk.app.mode is :choosing(_) { screen = desk.press("\t".repeat(presses % 4)) }
+  if desk.app.mode is :previewing(:paths(_)) { screen = desk.press("\t".repeat(presses % 4)) }
   _ = desk.press("\r")
   after = desk.app.day()
   if screen.contains("There's no path") {

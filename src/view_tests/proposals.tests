@@ -56,8 +56,8 @@ test "the preview shows just the waits and delays that accepting adds" (
   var desk = Desk(sketched(loops, sketches.first_items(5)), (120, 24))
   before = copy desk.app.day()
   var screens: List<Text> = [desk.press("p")]
-  :previewing(preview) = copy desk.app.mode else return
-  for _ in 1..preview.proposal.waits.size { screens.push(desk.press("\t")) }
+  :previewing(:proposal(proposed)) = copy desk.app.mode else return
+  for _ in 1..proposed.proposal.waits.size { screens.push(desk.press("\t")) }
   _ = desk.press("\r")
   after = desk.app.day()
 
