@@ -1,7 +1,8 @@
 // What a journey's times have to be, and the harm that they rule out. None of this is built.
 part of journey
 
-// These are the train's own times, by the rules in NOTES.md. They leave no choice of any time.
+// These are the train's own times, by the rules in README.md and NOTES.md. They leave no choice of
+// any time.
 pub spec fn is_journey_of(journey: Journey, stations: [Station], train: Train) -> Bool {
   opaque
   runs_on(train, stations.size)

@@ -33,7 +33,7 @@ test "a wait doesn't make a stop last over a day" {
 }
 
 // Every way to make the train's calls from station `at` on, with at most this much waiting. This
-// goes by the rules in NOTES.md, and knows nothing of shifts.
+// goes by the rules in README.md and NOTES.md, and knows nothing of shifts.
 fn every_run(stations: [Station], train: Train, at: Size, most: Int) -> List<Train> {
   var calls: List<Call> = [train.calls[at]]
   if train.length <= stations[at].loop_length {

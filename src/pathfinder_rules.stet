@@ -1,7 +1,7 @@
 // What the search has to find, and the proof that it misses nothing. None of this is built.
 part of pathfinder
 
-// `run` is a path for that train, by the rules in NOTES.md, and `times` is its journey.
+// `run` is a path for that train, by README.md and NOTES.md, and `times` is its journey.
 pub spec fn is_path(day: Schedule, train: Int, limits: Limits, run: Train, times: Journey) -> Bool {
   0 <= train < day.plan.trains.size
     and is_within(limits, run)
