@@ -30,8 +30,9 @@ None.
 These are the ones that neither SPEC.md nor README.md gives.
 
 ### Holding track
-- A stretch is between two neighboring stations, whether or not they have loops. A train holds any
-  track through the minute in which it leaves it, so the next comes a minute later.
+- A stretch is between two neighboring stations, whether or not they have loops. So one train may
+  follow another as soon as that one has left the next station.
+- A train holds a track through the minute in which it leaves, so the next comes a minute later.
 - A train draws into a station for the time that it needs to go its own length, or the loop's if
   that's shorter. So it doesn't draw in at a station with no loop, and nor does it at its origin.
 - If a train stops again less than its length beyond a station, it holds its track in that station
@@ -45,6 +46,7 @@ These are the ones that neither SPEC.md nor README.md gives.
   10 km long, as are loops. Stations are within 10,000 km of km 0, on either side.
 - A train's start is when it appears at its origin, and it leaves after any stop there. Its stops
   stay with their stations if its From or To is changed.
+- A wait counts as part of the train's stop, everywhere but in `g` and the station's line.
 - Stations have different names, and so do trains, whatever their case.
 - A station can't be moved past its neighbors, or deleted while a train starts or ends there. Trains
   run through a new station without stopping.
